@@ -1,0 +1,56 @@
+// Turns what the devices allow, in nanoseconds, into what the master counts, which is timer ticks.
+
+// The shortest clock pulses that a device allows, from its data sheet.
+pub data Speed { low_ns: u32, high_ns: u32, period_ns: u32 }
+
+pub const standard = Speed { low_ns: 4700, high_ns: 4000, period_ns: 10_000 }  // 100 kHz
+pub const fast = Speed { low_ns: 1300, high_ns: 600, period_ns: 2500 }         // 400 kHz
+pub const fast_plus = Speed { low_ns: 500, high_ns: 260, period_ns: 1000 }     // 1 MHz
+
+// The shortest time that can pass between two ticks of the timer.
+pub type TickNs = u32 where it > 0
+
+pub type PulseTicks = Int where 1 <= it <= u32.max_value()
+
+// A low pulse takes at least two ticks, so that the data line can change in the middle of it.
+pub type Timing { pub readonly low: PulseTicks, pub readonly high: PulseTicks } where low >= 2
+
+// Returns the fastest timing that suits every device on the bus, including those that are never
+// addressed, since they all listen. With no devices listed, it's the standard speed.
+pub fn Timing.new(tick_ns: TickNs, devices: [Speed]) -> Timing {
+  claim every device in devices { result.suits(device, tick_ns) }
+
+  slowest = if devices.is_empty() { standard } else { strictest(devices) }
+  high = max(ticks_for(slowest.high_ns, tick_ns), 1)
+  rest_of_period = ticks_for(slowest.period_ns, tick_ns) - high
+  low = max(max(ticks_for(slowest.low_ns, tick_ns), rest_of_period), 2)
+  Timing { low, high }
+}
+
+pub spec fn Timing.suits(self, device: Speed, tick_ns: Int) -> Bool {
+  @low * tick_ns >= device.low_ns
+    and @high * tick_ns >= device.high_ns
+    and (@low + @high) * tick_ns >= device.period_ns
+}
+
+// Each of the three limits may come from a different device.
+fn strictest(devices: [Speed]) -> Speed {
+  claim every device in devices { result.covers(device) }
+
+  var limits = Speed { low_ns: 0, high_ns: 0, period_ns: 0 }
+  for at, device in devices {
+    invariant every earlier in devices[..at] { limits.covers(earlier) }
+
+    limits.low_ns = max(limits.low_ns, device.low_ns)
+    limits.high_ns = max(limits.high_ns, device.high_ns)
+    limits.period_ns = max(limits.period_ns, device.period_ns)
+  }
+
+  limits
+}
+
+spec fn Speed.covers(self, other: Speed) -> Bool {
+  @low_ns >= other.low_ns and @high_ns >= other.high_ns and @period_ns >= other.period_ns
+}
+
+fn ticks_for(ns: u32, tick_ns: TickNs) -> Int { Int(ns).ceil_div(tick_ns) }
