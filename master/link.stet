@@ -1,0 +1,108 @@
+// Puts one symbol at a time on the wires, and knows nothing of bytes or addresses.
+//
+// Every symbol but a start is one clock pulse:
+//
+//     clock  ‾‾\________/‾‾‾‾‾‾‾‾‾‾‾‾‾‾‾‾‾
+//     data   =====X=======================
+//     phase     low     rising   high
+//
+// The next symbol has to begin in the tick in which this one is done.
+
+import ../wires { Lines }
+import ./timing { Timing }
+
+pub type Symbol = start | restart | send(Bool) | listen | stop
+
+// A symbol that's done gives the level that the data line had under the high clock.
+pub type Progress = pending | done(Bool)
+
+type Phase = idle | low | rising | high | stopping
+
+pub type Link {
+  symbol: Symbol = :listen,
+  phase: Phase = :idle,
+  ticks_left: Size = 0,
+  data_pin: Bool = true,
+  sampled: Bool = true,
+}
+
+pub fn Link.new() -> Link { Link {} }
+
+pub fn Link.pins(self) -> Lines { Lines { clock: @phase != :low, data: @data_pin } }
+
+pub fn Link.begin(edit self, symbol: Symbol, timing: Timing) {
+  @symbol = symbol
+  if symbol == :start {
+    @data_pin = false
+    @phase = :rising
+  } else {
+    // The data stays as it is for a tick, so that no device sees it move under a high clock.
+    @enter(:low, timing.low)
+  }
+}
+
+pub fn Link.step(edit self, seen: Lines, timing: Timing) -> Progress {
+  match @phase {
+    :idle => :pending
+    :low => @step_low()
+    :rising => @step_rising(seen, timing)
+    :high => @step_high(timing)
+    :stopping => @step_stopping(seen)
+  }
+}
+
+fn Link.step_low(edit self) -> Progress {
+  @data_pin = data_for(@symbol)
+  if @count_down() { @phase = :rising }
+  :pending
+}
+
+// The high time counts from the first tick that sees the clock high, and not from when it was let
+// go. A device may hold it low, and may let go just before a tick.
+fn Link.step_rising(edit self, seen: Lines, timing: Timing) -> Progress {
+  if not seen.clock { return :pending }
+  @sampled = seen.data
+
+  // At the standard speed, a repeated start needs more warning than a high pulse gives.
+  @enter(:high, if @symbol == :restart { max(timing.low, timing.high) } else { timing.high })
+  :pending
+}
+
+fn Link.step_high(edit self, timing: Timing) -> Progress {
+  if not @count_down() { return :pending }
+  match @symbol {
+    :start | :send(_) | :listen => return :done(@sampled)
+    :restart => @begin(:start, timing)
+    :stop => {
+      @data_pin = true
+      @phase = :stopping
+    }
+  }
+
+  :pending
+}
+
+fn Link.step_stopping(edit self, seen: Lines) -> Progress {
+  if not seen.data { return :pending }
+  @phase = :idle
+  :done(true)
+}
+
+fn Link.enter(edit self, phase: Phase, ticks: Size) {
+  @phase = phase
+  @ticks_left = ticks
+}
+
+// Counts a tick of this phase, and returns true if it was the last.
+fn Link.count_down(edit self) -> Bool {
+  if @ticks_left <= 1 { return true }
+  @ticks_left -= 1
+  false
+}
+
+// What the data pin does as the clock rises.
+table data_for(symbol: Symbol) -> Bool {
+  :send(level)        => level
+  :listen or :restart => true
+  :start or :stop     => false
+}
