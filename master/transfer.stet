@@ -1,0 +1,123 @@
+// Turns a list of reads and writes into symbols, and knows nothing of time.
+
+import ./failure { Failure, Reason }
+import ./link { Symbol }
+
+pub type Address = u8 where it <= 0x7f
+
+// A device starts to send as soon as it's addressed, and only stops after a whole byte, so there's
+// no such thing as an empty read.
+pub type ReadSize = Size where it >= 1
+
+// A read brings its own buffer, so that no tick has to allocate.
+pub type Message { address: Address, is_read: Bool, bytes: List<u8> }
+  where not is_read or bytes.size >= 1
+
+// A write of no bytes just asks whether the device is there.
+pub fn Message.writing(address: Address, bytes: [u8]) -> Message {
+  Message { address, is_read: false, bytes: copy bytes }
+}
+
+pub fn Message.reading(address: Address, size: ReadSize) -> Message {
+  Message { address, is_read: true, bytes: List.filled(size, u8(0)) }
+}
+
+// The address, and then a bit for the direction.
+fn Message.header(self) -> u8 {
+  (u8(@address) << 1) | if @is_read { 1 } else { 0 }
+}
+
+type Stage = start | header | body | stop | done
+
+// A byte takes nine pulses: its bits, highest first, and then the receiver's acknowledgment.
+const acknowledgment = 8
+
+type Pulse = Int where 0 <= it <= acknowledgment
+
+pub type Transfer {
+  messages: List<Message>,
+  stage: Stage,
+  message: Size = 0,
+  bytes_done: Size = 0,
+  pulse: Pulse = 0,
+  reason: Reason? = none,
+}
+
+pub fn Transfer.new(take messages: List<Message>) -> Transfer {
+  stage: Stage = if messages.is_empty() { :done } else { :start }
+  Transfer { messages, stage }
+}
+
+// Returns the symbol to send now, or none if the transfer is over.
+pub fn Transfer.symbol(self) -> Symbol? {
+  match @stage {
+    :start => if @message == 0 { :start } else { :restart }
+    :header => sending(@messages[@message].header(), @pulse)
+    :body => @body_symbol(@messages[@message])
+    :stop => :stop
+    :done => none
+  }
+}
+
+fn Transfer.body_symbol(self, message: Message) -> Symbol {
+  if not message.is_read { return sending(message.bytes[@bytes_done], @pulse) }
+  if @pulse < acknowledgment { return :listen }
+
+  // Leaving the last byte unacknowledged tells the device to let go of the data line.
+  :send(@bytes_done + 1 == message.bytes.size)
+}
+
+fn sending(byte: u8, pulse: Pulse) -> Symbol {
+  if pulse == acknowledgment { :listen } else { :send(((byte >> (7 - pulse)) & 1) == 1) }
+}
+
+// Moves past the current symbol, during which the data line had this level.
+pub fn Transfer.advance(edit self, level: Bool) {
+  match @stage {
+    :start => @stage = :header
+    :header | :body => if @pulse < acknowledgment { @end_bit(level) } else { @end_byte(level) }
+    :stop | :done => @stage = :done
+  }
+}
+
+fn Transfer.end_bit(edit self, level: Bool) {
+  @pulse += 1
+  if @stage == :body and @messages[@message].is_read {
+    edit byte = @messages[@message].bytes[@bytes_done]
+    byte = (byte <<% 1) | if level { 1 } else { 0 }
+  }
+}
+
+fn Transfer.end_byte(edit self, is_unacknowledged: Bool) {
+  @pulse = 0
+  if is_unacknowledged and (@stage == :header or not @messages[@message].is_read) {
+    @reason = if @stage == :header { :no_answer } else { :refused }
+    @stage = :stop
+    return
+  }
+
+  done = if @stage == :body { @bytes_done + 1 } else { 0 }
+  if done < @messages[@message].bytes.size {
+    @stage = :body
+    @bytes_done = done
+  } else if @message + 1 < @messages.size {
+    @stage = :start
+    @message += 1
+    @bytes_done = 0
+  } else {
+    @stage = :stop
+    @bytes_done = done
+  }
+}
+
+// Returns the bytes of all the reads, in order.
+pub fn Transfer.outcome(self) -> List<u8> fails Failure {
+  var received = List<u8>()
+  for at, message in @messages {
+    if not message.is_read or at > @message { continue }
+    received.extend(if at < @message { message.bytes[..] } else { message.bytes[..@bytes_done] })
+  }
+
+  reason = @reason else return received
+  fail Failure { reason, message: @message, bytes: @bytes_done, received }
+}
