@@ -1,15 +1,104 @@
 // A master for a two-wire bus (I²C), for a board that has two spare pins and no bus controller.
+//
+// It touches no hardware. On each tick of a timer, read the pins, pass their levels to
+// `Master.tick`, and set the pins as it says.
 
 pub module
 
+import ./master/failure
+import ./master/link { Link }
 import ./master/timing
+import ./master/transfer { Transfer }
+import ./wires
 
-pub type PulseTicks = timing.PulseTicks
+pub type Lines = wires.Lines
+pub type Edge = wires.Edge
+
+pub const released: Lines = wires.released
 
 pub type Speed = timing.Speed
 pub type TickNs = timing.TickNs
+pub type PulseTicks = timing.PulseTicks
 pub type Timing = timing.Timing
 
 pub const standard: Speed = timing.standard
 pub const fast: Speed = timing.fast
 pub const fast_plus: Speed = timing.fast_plus
+
+pub type Address = transfer.Address
+pub type ReadSize = transfer.ReadSize
+pub type Message = transfer.Message
+
+pub type Failure = failure.Failure
+pub type Reason = failure.Reason
+
+// A transaction was begun before `finish` had given the outcome of the one before it.
+pub data Unfinished {}
+
+Unfinished is Shown {
+  fn text(self) -> Text { "the previous transaction hasn't been finished" }
+}
+
+type Stage = idle | waiting | transferring | ended
+
+pub type Master { pub readonly timing: Timing, stage: Stage, link: Link, transfer: Transfer }
+
+pub fn Master.new(timing: Timing) -> Master {
+  Master { timing, stage: :idle, link: Link.new(), transfer: Transfer([]) }
+}
+
+// Begins a transaction, which the coming ticks carry out. Its messages are joined by repeated
+// starts, so no other master gets in between them.
+pub fn Master.begin(edit self, take messages: List<Message>) fails Unfinished {
+  if @stage != :idle { fail Unfinished {} }
+  @stage = if messages.is_empty() { :ended } else { :waiting }
+  @transfer = Transfer(messages)
+}
+
+// Takes the levels on the wires, and returns what to do with the pins until the next tick.
+pub fn Master.tick(edit self, seen: Lines) -> Lines {
+  claim never allocates
+  claim never frees
+  claim terminates
+
+  match @stage {
+    :idle | :ended => {}
+    :waiting => @send_next()
+    :transferring => @step_transfer(seen)
+  }
+
+  @pins()
+}
+
+// What the latest tick returned.
+pub fn Master.pins(self) -> Lines { @link.pins() }
+
+// Whether a transaction has been begun, and needs more ticks.
+pub fn Master.is_running(self) -> Bool { @stage is not :idle | :ended }
+
+// Once a transaction has ended, returns the bytes of all its reads, in order, or fails with what
+// went wrong. It does so just once, and at other times returns none.
+pub fn Master.finish(edit self) -> List<u8>? fails Failure {
+  if @stage != :ended { return none }
+  @stage = :idle
+  replace(edit @transfer, Transfer([])).outcome()
+}
+
+fn Master.step_transfer(edit self, seen: Lines) {
+  match @link.step(seen, @timing) {
+    :pending => {}
+    :done(level) => {
+      @transfer.advance(level)
+      @send_next()
+    }
+  }
+}
+
+fn Master.send_next(edit self) {
+  if @transfer.symbol() is some(symbol) {
+    @link.begin(symbol, @timing)
+    @stage = :transferring
+  } else {
+    @stage = :ended
+  }
+}
