@@ -1,0 +1,47 @@
+// Masters and devices on simulated shared wires, for trying a driver without a board.
+
+pub module
+
+import ./simulator/device
+import ./twowire { Failure, Lines, Master, Message, TickNs, Timing, Unfinished, released }
+
+pub type Device = device.Device
+
+// In each tick, every party sees the levels that the tick before left.
+pub type Bus {
+  pub readonly tick_ns: TickNs,
+  pub readonly ticks: Size = 0,
+  pub readonly lines: Lines = released,
+  pub devices: List<Device>,
+  pub masters: List<Master> = [],
+}
+
+pub fn Bus.new(tick_ns: TickNs, take devices: List<Device>) -> Bus { Bus { tick_ns, devices } }
+
+// Adds a master that's timed for the slowest device, and returns its position in `masters`.
+pub fn Bus.add_master(edit self) -> Size {
+  @masters.push(Master(Timing(@tick_ns, @devices.map(each => each.speed))))
+  @masters.size - 1
+}
+
+// `outside` is what anything else does to the wires, such as a device of your own, or a fault.
+pub fn Bus.tick(edit self, outside: Lines = released) {
+  var next = outside
+  for edit master in @masters { next = next.joined(master.tick(@lines)) }
+  for edit each in @devices { next = next.joined(each.tick(@lines)) }
+  @lines = next
+  @ticks += 1
+}
+
+// Has a master carry out a transaction, and returns the bytes that it read.
+pub fn Bus.run(edit self, master: Size, take messages: List<Message>) -> List<u8>
+    fails Failure | Unfinished {
+  @masters[master].begin(messages)
+  @finish(master) else panic("a transaction that was begun has an outcome")
+}
+
+// Ticks until a master's transaction ends, and returns its outcome, or none if it had none.
+pub fn Bus.finish(edit self, master: Size) -> List<u8>? fails Failure {
+  while @masters[master].is_running() { @tick() }
+  @masters[master].finish()
+}

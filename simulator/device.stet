@@ -1,0 +1,104 @@
+// A simulated device with a row of registers, as a small memory chip or a sensor has.
+//
+// The first byte of a write selects a register, and each byte that's written or read after that
+// moves on to the next. Past the last register, writes are refused and reads give 0xff.
+
+import ../twowire { Address, Lines, Speed, released, standard }
+
+type Role = ignoring | matching_address | selecting | storing | sending
+
+pub type Device {
+  pub readonly address: Address,
+  pub readonly speed: Speed,
+  pub registers: List<u8>,
+  // How many ticks it holds the clock low after each byte, while it thinks.
+  pub stretch_ticks: Size,
+  selected: Size = 0,
+  role: Role = :ignoring,
+  // The role that it takes on once this byte has been acknowledged.
+  next_role: Role = :ignoring,
+  pulses: Size = 0,
+  byte: u8 = 0,
+  hold_left: Size = 0,
+  data_pin: Bool = true,
+  last_seen: Lines = released,
+}
+
+pub fn Device.new(
+  address: Address,
+  registers: [u8],
+  speed: Speed = standard,
+  stretch_ticks: Size = 0,
+) -> Device {
+  Device { address, speed, registers: copy registers, stretch_ticks }
+}
+
+// Takes the levels on the wires, and returns what it does to them until the next tick.
+pub fn Device.tick(edit self, seen: Lines) -> Lines {
+  if @hold_left > 0 { @hold_left -= 1 }
+  if seen.edge_from(@last_seen) is some(edge) {
+    match edge {
+      :start => @restart(:matching_address)
+      :stop => @restart(:ignoring)
+      :clock_rose => if @role != :ignoring { @sample(seen.data) }
+      :clock_fell => if @role != :ignoring { @end_pulse() }
+    }
+  }
+
+  @last_seen = seen
+  Lines { clock: @hold_left == 0, data: @data_pin }
+}
+
+fn Device.restart(edit self, role: Role) {
+  @role = role
+  @pulses = 0
+  @data_pin = true
+}
+
+// The byte is a shift register. When it's being sent, that brings each bit to the top in turn.
+fn Device.sample(edit self, level: Bool) {
+  @pulses += 1
+  if @pulses <= 8 {
+    @byte = (@byte <<% 1) | if level { 1 } else { 0 }
+  } else if @role == :sending {
+    @next_role = if level { :ignoring } else { :sending }
+  }
+}
+
+fn Device.end_pulse(edit self) {
+  if @pulses == 9 { @begin_byte() }
+  if @role == :sending {
+    @data_pin = @pulses == 8 or @byte >= 0x80
+  } else if @pulses == 8 {
+    @next_role = @receive()
+    @data_pin = @next_role == :ignoring
+  }
+}
+
+fn Device.begin_byte(edit self) {
+  @restart(@next_role)
+  if @role != :ignoring { @hold_left = @stretch_ticks }
+  if @role == :sending {
+    @byte = @registers.get(@selected) else 0xff
+    @selected += 1
+  }
+}
+
+// Acts on a whole byte, and returns the next role, which is :ignoring if it refuses the byte.
+fn Device.receive(edit self) -> Role {
+  if @role == :matching_address {
+    if (@byte >> 1) != @address { return :ignoring }
+    return if (@byte & 1) == 1 { :sending } else { :selecting }
+  }
+
+  if @role == :selecting {
+    if @byte >= @registers.size { return :ignoring }
+    @selected = @byte
+  } else {
+    if @selected >= @registers.size { return :ignoring }
+    @registers[@selected] = @byte
+    @selected += 1
+  }
+
+  :storing
+}
