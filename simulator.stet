@@ -3,9 +3,12 @@
 pub module
 
 import ./simulator/device
+import ./simulator/trace
 import ./twowire { Failure, Lines, Master, Message, TickNs, Timing, Unfinished, released }
 
 pub type Device = device.Device
+pub type Trace = trace.Trace
+pub type Change = trace.Change
 
 // In each tick, every party sees the levels that the tick before left.
 pub type Bus {
@@ -14,6 +17,9 @@ pub type Bus {
   pub readonly lines: Lines = released,
   pub devices: List<Device>,
   pub masters: List<Master> = [],
+  // What the wires did since `start_recording`.
+  pub readonly trace: Trace = Trace.new(),
+  is_recording: Bool = false,
 }
 
 pub fn Bus.new(tick_ns: TickNs, take devices: List<Device>) -> Bus { Bus { tick_ns, devices } }
@@ -24,6 +30,12 @@ pub fn Bus.add_master(edit self) -> Size {
   @masters.size - 1
 }
 
+// Starts a new trace. It takes memory for each edge, so a bus keeps none until it's asked to.
+pub fn Bus.start_recording(edit self) {
+  @trace = Trace.new()
+  @is_recording = true
+}
+
 // `outside` is what anything else does to the wires, such as a device of your own, or a fault.
 pub fn Bus.tick(edit self, outside: Lines = released) {
   var next = outside
@@ -31,6 +43,7 @@ pub fn Bus.tick(edit self, outside: Lines = released) {
   for edit each in @devices { next = next.joined(each.tick(@lines)) }
   @lines = next
   @ticks += 1
+  if @is_recording { @trace.record(next) }
 }
 
 // Has a master carry out a transaction, and returns the bytes that it read.
