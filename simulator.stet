@@ -4,7 +4,7 @@ pub module
 
 import ./simulator/device
 import ./simulator/trace
-import ./twowire { Failure, Lines, Master, Message, TickNs, Timing, Unfinished, released }
+import ./twowire { Failure, Lines, Master, Message, Patience, TickNs, Timing, Unfinished, released }
 
 pub type Device = device.Device
 pub type Trace = trace.Trace
@@ -25,8 +25,8 @@ pub type Bus {
 pub fn Bus.new(tick_ns: TickNs, take devices: List<Device>) -> Bus { Bus { tick_ns, devices } }
 
 // Adds a master that's timed for the slowest device, and returns its position in `masters`.
-pub fn Bus.add_master(edit self) -> Size {
-  @masters.push(Master(Timing(@tick_ns, @devices.map(each => each.speed))))
+pub fn Bus.add_master(edit self, patience: Patience = Patience {}) -> Size {
+  @masters.push(Master(Timing(@tick_ns, @devices.map(each => each.speed), patience)))
   @masters.size - 1
 }
 

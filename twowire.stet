@@ -18,6 +18,8 @@ pub const released: Lines = wires.released
 
 pub type Speed = timing.Speed
 pub type TickNs = timing.TickNs
+pub type Wait = timing.Wait
+pub type Patience = timing.Patience
 pub type PulseTicks = timing.PulseTicks
 pub type Timing = timing.Timing
 
@@ -91,6 +93,7 @@ fn Master.step_transfer(edit self, seen: Lines) {
       @transfer.advance(level)
       @send_next()
     }
+    :failed(reason) => @give_up(reason)
   }
 }
 
@@ -101,4 +104,9 @@ fn Master.send_next(edit self) {
   } else {
     @stage = :ended
   }
+}
+
+fn Master.give_up(edit self, reason: Reason) {
+  @transfer.abandon(reason)
+  @stage = :ended
 }

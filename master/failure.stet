@@ -3,6 +3,7 @@
 pub table Reason | description: Str {
   no_answer      | "no device acknowledged the address"
   refused        | "the device refused a byte"
+  clock_held     | "the clock was held low for too long"
 }
 
 pub data Failure {

@@ -9,12 +9,14 @@
 // The next symbol has to begin in the tick in which this one is done.
 
 import ../wires { Lines }
+import ./failure { Reason }
 import ./timing { Timing }
 
 pub type Symbol = start | restart | send(Bool) | listen | stop
 
-// A symbol that's done gives the level that the data line had under the high clock.
-pub type Progress = pending | done(Bool)
+// A symbol that's done gives the level that the data line had under the high clock. When one
+// fails, the link has let go of both lines.
+pub type Progress = pending | done(Bool) | failed(Reason)
 
 type Phase = idle | low | rising | high | stopping
 
@@ -34,7 +36,7 @@ pub fn Link.begin(edit self, symbol: Symbol, timing: Timing) {
   @symbol = symbol
   if symbol == :start {
     @data_pin = false
-    @phase = :rising
+    @enter(:rising, timing.stretch)
   } else {
     // The data stays as it is for a tick, so that no device sees it move under a high clock.
     @enter(:low, timing.low)
@@ -44,23 +46,26 @@ pub fn Link.begin(edit self, symbol: Symbol, timing: Timing) {
 pub fn Link.step(edit self, seen: Lines, timing: Timing) -> Progress {
   match @phase {
     :idle => :pending
-    :low => @step_low()
+    :low => @step_low(timing)
     :rising => @step_rising(seen, timing)
     :high => @step_high(timing)
     :stopping => @step_stopping(seen)
   }
 }
 
-fn Link.step_low(edit self) -> Progress {
+fn Link.step_low(edit self, timing: Timing) -> Progress {
   @data_pin = data_for(@symbol)
-  if @count_down() { @phase = :rising }
+  if @count_down() { @enter(:rising, timing.stretch) }
   :pending
 }
 
 // The high time counts from the first tick that sees the clock high, and not from when it was let
 // go. A device may hold it low, and may let go just before a tick.
 fn Link.step_rising(edit self, seen: Lines, timing: Timing) -> Progress {
-  if not seen.clock { return :pending }
+  if not seen.clock {
+    return if @count_down() { @let_go(:clock_held) } else { :pending }
+  }
+
   @sampled = seen.data
 
   // At the standard speed, a repeated start needs more warning than a high pulse gives.
@@ -86,6 +91,12 @@ fn Link.step_stopping(edit self, seen: Lines) -> Progress {
   if not seen.data { return :pending }
   @phase = :idle
   :done(true)
+}
+
+fn Link.let_go(edit self, reason: Reason) -> Progress {
+  @phase = :idle
+  @data_pin = true
+  :failed(reason)
 }
 
 fn Link.enter(edit self, phase: Phase, ticks: Size) {

@@ -10,21 +10,36 @@ pub const fast_plus = Speed { low_ns: 500, high_ns: 260, period_ns: 1000 }     /
 // The shortest time that can pass between two ticks of the timer.
 pub type TickNs = u32 where it > 0
 
+pub type Wait = Duration where it >= 0s
+
+// How long the master waits for others.
+pub data Patience {
+  // How long a device may hold the clock low at a time.
+  stretch: Wait = 100ms,
+}
+
 pub type PulseTicks = Int where 1 <= it <= u32.max_value()
 
 // A low pulse takes at least two ticks, so that the data line can change in the middle of it.
-pub type Timing { pub readonly low: PulseTicks, pub readonly high: PulseTicks } where low >= 2
+pub type Timing {
+  pub readonly low: PulseTicks,
+  pub readonly high: PulseTicks,
+  pub readonly stretch: Size,
+} where low >= 2
 
 // Returns the fastest timing that suits every device on the bus, including those that are never
 // addressed, since they all listen. With no devices listed, it's the standard speed.
-pub fn Timing.new(tick_ns: TickNs, devices: [Speed]) -> Timing {
+pub fn Timing.new(tick_ns: TickNs, devices: [Speed], patience: Patience = Patience {}) -> Timing {
   claim every device in devices { result.suits(device, tick_ns) }
 
   slowest = if devices.is_empty() { standard } else { strictest(devices) }
   high = max(ticks_for(slowest.high_ns, tick_ns), 1)
   rest_of_period = ticks_for(slowest.period_ns, tick_ns) - high
   low = max(max(ticks_for(slowest.low_ns, tick_ns), rest_of_period), 2)
-  Timing { low, high }
+
+  // With less patience than this, a rival's ordinary pulses would look like a fault.
+  two_periods = 2 * (low + high)
+  Timing { low, high, stretch: max(ticks_beyond(patience.stretch, tick_ns), two_periods) }
 }
 
 pub spec fn Timing.suits(self, device: Speed, tick_ns: Int) -> Bool {
@@ -54,3 +69,8 @@ spec fn Speed.covers(self, other: Speed) -> Bool {
 }
 
 fn ticks_for(ns: u32, tick_ns: TickNs) -> Int { Int(ns).ceil_div(tick_ns) }
+
+// No Size is large enough for the longest waits, but the largest is over two years of nanoseconds.
+fn ticks_beyond(wait: Wait, tick_ns: TickNs) -> Size {
+  Size(min(i128(wait.micros()) * 1000 / i128(tick_ns) + 1, 1 << 56))
+}

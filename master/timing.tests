@@ -34,3 +34,9 @@ test "no tick could be saved" (tick_ns: TickNs, first: Speed, second: Speed) {
     or (low - 1) * tick_ns < max(first.low_ns, second.low_ns)
     or (low - 1 + high) * tick_ns < max(first.period_ns, second.period_ns)
 }
+
+test "patience is never less than was asked for, or than two periods" {
+  expect Timing(1000, [standard], Patience { stretch: 35ms }).stretch == 35_001
+  expect Timing(1000, [standard], Patience { stretch: 0s }).stretch == 20
+  expect Timing(1, [standard], Patience { stretch: 24h * 10_000_000 }).stretch == 1 << 56
+}

@@ -110,6 +110,12 @@ fn Transfer.end_byte(edit self, is_unacknowledged: Bool) {
   }
 }
 
+// Ends the transfer where it is. If it was already stopping for a refusal, that stays the reason.
+pub fn Transfer.abandon(edit self, reason: Reason) {
+  @reason = @reason else reason
+  @stage = :done
+}
+
 // Returns the bytes of all the reads, in order.
 pub fn Transfer.outcome(self) -> List<u8> fails Failure {
   var received = List<u8>()

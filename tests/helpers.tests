@@ -1,13 +1,19 @@
 import ../simulator { Bus, Device }
-import ../twowire { Address, Edge, Message, ReadSize }
+import ../twowire { Address, Edge, Lines, Message, Patience, ReadSize }
 
 // The masters' positions on a bus.
 pub const us: Size = 0
 
+pub const clock_low = Lines { clock: false, data: true }
+pub const data_low = Lines { clock: true, data: false }
+
+// Short waits keep the tests quick.
+pub const patience = Patience { stretch: 1ms }
+
 // A bus that ticks each microsecond, with one master, and is being recorded.
 pub fn bus_with(take devices: List<Device>) -> Bus {
   var bus = Bus(1000, devices)
-  _ = bus.add_master()
+  _ = bus.add_master(patience)
   bus.start_recording()
   bus
 }
@@ -33,4 +39,18 @@ pub fn expect_legal_timing(bus: Bus) {
     expect lasts(bus, :clock_rose, :start, device.speed.low_ns)
     expect lasts(bus, :clock_rose, :stop, device.speed.high_ns)
   }
+}
+
+// Ticks until the wires have carried this much, and the clock has just fallen.
+pub fn tick_until(edit bus: Bus, traffic: Str) {
+  while bus.trace.decode() != traffic {
+    expect bus.masters.any(master => master.is_running())
+    bus.tick()
+  }
+}
+
+// Ticks until our transaction ends, while a fault does this to the wires.
+pub fn finish_under(edit bus: Bus, fault: Lines) -> List<u8>? {
+  while bus.masters[us].is_running() { bus.tick(fault) }
+  bus.masters[us].finish()
 }
