@@ -24,9 +24,14 @@ pub type Bus {
 
 pub fn Bus.new(tick_ns: TickNs, take devices: List<Device>) -> Bus { Bus { tick_ns, devices } }
 
-// Adds a master that's timed for the slowest device, and returns its position in `masters`.
-pub fn Bus.add_master(edit self, patience: Patience = Patience {}) -> Size {
-  @masters.push(Master(Timing(@tick_ns, @devices.map(each => each.speed), patience)))
+// Adds a master that's timed for the slowest device, and returns its position in `masters`. It can
+// have a slower timer than the bus, whose ticks are then rounded up to whole ones of the bus.
+pub fn Bus.add_master(
+  edit self,
+  patience: Patience = Patience {},
+  tick_ns: TickNs? = none,
+) -> Size {
+  @masters.push(Master(Timing(tick_ns else @tick_ns, @devices.map(each => each.speed), patience)))
   @masters.size - 1
 }
 
@@ -39,7 +44,11 @@ pub fn Bus.start_recording(edit self) {
 // `outside` is what anything else does to the wires, such as a device of your own, or a fault.
 pub fn Bus.tick(edit self, outside: Lines = released) {
   var next = outside
-  for edit master in @masters { next = next.joined(master.tick(@lines)) }
+  for edit master in @masters {
+    is_due = @ticks % Int(master.timing.tick_ns).ceil_div(@tick_ns) == 0
+    next = next.joined(if is_due { master.tick(@lines) } else { master.pins() })
+  }
+
   for edit each in @devices { next = next.joined(each.tick(@lines)) }
   @lines = next
   @ticks += 1

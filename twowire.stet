@@ -9,6 +9,7 @@ import ./master/failure
 import ./master/link { Link }
 import ./master/timing
 import ./master/transfer { Transfer }
+import ./master/watch { Verdict, Watch }
 import ./wires
 
 pub type Lines = wires.Lines
@@ -43,10 +44,18 @@ Unfinished is Shown {
 
 type Stage = idle | waiting | transferring | ended
 
-pub type Master { pub readonly timing: Timing, stage: Stage, link: Link, transfer: Transfer }
+pub type Master {
+  pub readonly timing: Timing,
+  stage: Stage,
+  watch: Watch,
+  link: Link,
+  transfer: Transfer,
+  // How many more ticks this transaction may wait for its turn.
+  wait_left: Size = 0,
+}
 
 pub fn Master.new(timing: Timing) -> Master {
-  Master { timing, stage: :idle, link: Link.new(), transfer: Transfer([]) }
+  Master { timing, stage: :idle, watch: Watch(timing), link: Link.new(), transfer: Transfer([]) }
 }
 
 // Begins a transaction, which the coming ticks carry out. Its messages are joined by repeated
@@ -55,17 +64,21 @@ pub fn Master.begin(edit self, take messages: List<Message>) fails Unfinished {
   if @stage != :idle { fail Unfinished {} }
   @stage = if messages.is_empty() { :ended } else { :waiting }
   @transfer = Transfer(messages)
+  @wait_left = @timing.turn
+  @watch.renew_patience(@timing)
 }
 
-// Takes the levels on the wires, and returns what to do with the pins until the next tick.
+// Takes the levels on the wires, and returns what to do with the pins until the next tick. Call
+// it between transactions too, since that's how the master knows when a rival has the bus.
 pub fn Master.tick(edit self, seen: Lines) -> Lines {
   claim never allocates
   claim never frees
   claim terminates
 
+  verdict = @watch.observe(seen, @timing)
   match @stage {
     :idle | :ended => {}
-    :waiting => @send_next()
+    :waiting => @wait_for_bus(verdict)
     :transferring => @step_transfer(seen)
   }
 
@@ -84,6 +97,19 @@ pub fn Master.finish(edit self) -> List<u8>? fails Failure {
   if @stage != :ended { return none }
   @stage = :idle
   replace(edit @transfer, Transfer([])).outcome()
+}
+
+fn Master.wait_for_bus(edit self, verdict: Verdict) {
+  is_overdue = @wait_left == 0
+  if not is_overdue { @wait_left -= 1 }
+  match verdict {
+    :free => @send_next()
+    :clock_held => @give_up(:clock_held)
+    :data_stuck => @give_up(:data_stuck)
+    :moving => if is_overdue { @give_up(:bus_busy) }
+    // Wires that stay still will get a more precise verdict than :bus_busy.
+    :settling => {}
+  }
 }
 
 fn Master.step_transfer(edit self, seen: Lines) {

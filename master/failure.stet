@@ -1,9 +1,13 @@
 // Why a transaction failed, and how far it got.
 
-pub table Reason | description: Str {
-  no_answer      | "no device acknowledged the address"
-  refused        | "the device refused a byte"
-  clock_held     | "the clock was held low for too long"
+pub table Reason   | description: Str {
+  no_answer        | "no device acknowledged the address"
+  refused          | "the device refused a byte"
+  clock_held       | "the clock was held low for too long"
+  data_stuck       | "the data line is stuck low"
+  bus_busy         | "the bus was never free"
+  lost_arbitration | "another master won the bus"
+  glitch           | "the data line moved in the middle of a bit"
 }
 
 pub data Failure {

@@ -48,7 +48,7 @@ pub fn Link.step(edit self, seen: Lines, timing: Timing) -> Progress {
     :idle => :pending
     :low => @step_low(timing)
     :rising => @step_rising(seen, timing)
-    :high => @step_high(timing)
+    :high => @step_high(seen, timing)
     :stopping => @step_stopping(seen)
   }
 }
@@ -63,34 +63,53 @@ fn Link.step_low(edit self, timing: Timing) -> Progress {
 // go. A device may hold it low, and may let go just before a tick.
 fn Link.step_rising(edit self, seen: Lines, timing: Timing) -> Progress {
   if not seen.clock {
+    // A rival pulled the clock just as the data fell, so no device can have seen a start.
+    if @symbol == :start { return @let_go(:lost_arbitration) }
     return if @count_down() { @let_go(:clock_held) } else { :pending }
   }
 
+  if @is_outvoted(seen) { return @let_go(:lost_arbitration) }
   @sampled = seen.data
-
-  // At the standard speed, a repeated start needs more warning than a high pulse gives.
-  @enter(:high, if @symbol == :restart { max(timing.low, timing.high) } else { timing.high })
+  @enter(:high, if @symbol == :restart { timing.start_setup() } else { timing.high })
   :pending
 }
 
-fn Link.step_high(edit self, timing: Timing) -> Progress {
+fn Link.step_high(edit self, seen: Lines, timing: Timing) -> Progress {
+  if not seen.clock {
+    // A quicker rival has ended the pulse. The next symbol joins its low pulse, which keeps the two
+    // masters in step, but it's too late for a stop or a repeated start.
+    return if @symbol is :restart | :stop { @let_go(:lost_arbitration) } else { :done(@sampled) }
+  }
+
+  if @is_outvoted(seen) { return @let_go(:lost_arbitration) }
+  if @symbol == :listen and seen.data != @sampled { return @let_go(:glitch) }
   if not @count_down() { return :pending }
   match @symbol {
     :start | :send(_) | :listen => return :done(@sampled)
     :restart => @begin(:start, timing)
     :stop => {
       @data_pin = true
-      @phase = :stopping
+      @enter(:stopping, timing.quiet)
     }
   }
 
   :pending
 }
 
+// If the data stays low, a rival is either stopping more slowly, or going on with a zero.
 fn Link.step_stopping(edit self, seen: Lines) -> Progress {
-  if not seen.data { return :pending }
+  if not seen.clock { return @let_go(:lost_arbitration) }
+  if not seen.data {
+    return if @count_down() { @let_go(:data_stuck) } else { :pending }
+  }
+
   @phase = :idle
   :done(true)
+}
+
+// Whether it's sending a one and sees a zero. A repeated start begins like a one.
+fn Link.is_outvoted(self, seen: Lines) -> Bool {
+  @symbol is :send(true) | :restart and not seen.data
 }
 
 fn Link.let_go(edit self, reason: Reason) -> Progress {

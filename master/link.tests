@@ -55,3 +55,22 @@ test "an idle link leaves the wires alone" (seen: Lines) {
   var link = Link.new()
   expect link.step(seen, brisk()) == :pending and link.pins() == released
 }
+
+test "a one that reads as a zero fails in that tick" {
+  lost: List<Progress> = [:failed(:lost_arbitration)]
+  expect play([:send(true)], data: "______") == ("___-", "----", lost)
+  expect play([:send(true)], data: "-----_") == ("___---", "------", lost)
+}
+
+test "a low data line under a low clock is no loss" {
+  expect play([:send(true)], clock: "_____", data: "_____").2 == [:done(true)]
+}
+
+test "a pulse that a rival ends early is followed by a whole low pulse" {
+  (scl, _, results) = play([:listen, :listen], clock: "----_", data: "____")
+  expect scl == "___--___---" and results == [:done(false), :done(true)]
+}
+
+test "a start that meets a falling clock is lost" {
+  expect play([:start], clock: "_").2 == [:failed(:lost_arbitration)]
+}

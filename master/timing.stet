@@ -16,16 +16,24 @@ pub type Wait = Duration where it >= 0s
 pub data Patience {
   // How long a device may hold the clock low at a time.
   stretch: Wait = 100ms,
+  // How long the wires have to be still under a high clock to show that no master is using them,
+  // unless a stop was seen. It has to be longer than any rival's high pulses.
+  quiet: Wait = 1ms,
+  // How long a transaction waits for its turn while others keep the bus moving.
+  turn: Wait = 1s,
 }
 
 pub type PulseTicks = Int where 1 <= it <= u32.max_value()
 
 // A low pulse takes at least two ticks, so that the data line can change in the middle of it.
 pub type Timing {
+  pub readonly tick_ns: TickNs,
   pub readonly low: PulseTicks,
   pub readonly high: PulseTicks,
   pub readonly stretch: Size,
-} where low >= 2
+  pub readonly quiet: Size,
+  pub readonly turn: Size,
+} where low >= 2 and quiet > low + high
 
 // Returns the fastest timing that suits every device on the bus, including those that are never
 // addressed, since they all listen. With no devices listed, it's the standard speed.
@@ -39,8 +47,19 @@ pub fn Timing.new(tick_ns: TickNs, devices: [Speed], patience: Patience = Patien
 
   // With less patience than this, a rival's ordinary pulses would look like a fault.
   two_periods = 2 * (low + high)
-  Timing { low, high, stretch: max(ticks_beyond(patience.stretch, tick_ns), two_periods) }
+  Timing {
+    tick_ns,
+    low,
+    high,
+    stretch: max(ticks_beyond(patience.stretch, tick_ns), two_periods),
+    quiet: max(ticks_beyond(patience.quiet, tick_ns), two_periods),
+    turn: ticks_beyond(patience.turn, tick_ns),
+  }
 }
+
+// How long both lines are high before a start. At the standard speed, that's longer than a high
+// pulse, and as long as a low one.
+pub fn Timing.start_setup(self) -> PulseTicks { max(@low, @high) }
 
 pub spec fn Timing.suits(self, device: Speed, tick_ns: Int) -> Bool {
   @low * tick_ns >= device.low_ns

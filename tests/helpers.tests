@@ -3,18 +3,25 @@ import ../twowire { Address, Edge, Lines, Message, Patience, ReadSize }
 
 // The masters' positions on a bus.
 pub const us: Size = 0
+pub const rival: Size = 1
 
 pub const clock_low = Lines { clock: false, data: true }
 pub const data_low = Lines { clock: true, data: false }
 
 // Short waits keep the tests quick.
-pub const patience = Patience { stretch: 1ms }
+pub const patience = Patience { stretch: 1ms, quiet: 100us, turn: 20ms }
 
 // A bus that ticks each microsecond, with one master, and is being recorded.
 pub fn bus_with(take devices: List<Device>) -> Bus {
   var bus = Bus(1000, devices)
   _ = bus.add_master(patience)
   bus.start_recording()
+  bus
+}
+
+pub fn shared_bus_with(take devices: List<Device>) -> Bus {
+  var bus = bus_with(devices)
+  _ = bus.add_master(patience)
   bus
 }
 

@@ -12,7 +12,6 @@ test "a device that holds the clock too long is given up on, and the next transa
   expect bus.run(us, write(0x50, [0, 9])) fails Failure { reason: :clock_held, bytes: 0, .. }
   expect bus.masters[us].pins() == released
   bus.devices[0].stretch_ticks = 0
-  while bus.lines != released { bus.tick() }
   expect bus.run(us, read_from(0x50, 0, 1)) == [1]
 }
 

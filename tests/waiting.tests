@@ -1,0 +1,56 @@
+import ../simulator { Device }
+import ../twowire { Failure, Master, Patience, released }
+import ./helpers {
+  bus_with, clock_low, expect_legal_timing, finish_under, read_from, rival, shared_bus_with,
+  tick_until, us, write,
+}
+
+test "a master waits for a rival's stop, and then only briefly" {
+  var bus = shared_bus_with([Device(0x50, [1, 2], stretch_ticks: 300)])
+  bus.masters[rival].begin(read_from(0x50, 0, 1))
+  tick_until(edit bus, "S")
+  expect bus.run(us, read_from(0x50, 1, 1)) == [2]
+  expect bus.trace.decode() == "S a0+ 00+ S a1+ 01- P S a0+ 01+ S a1+ 02- P"
+  expect bus.trace.shortest(:stop, :start) == 7
+  expect_legal_timing(bus)
+}
+
+test "a master that wakes during a rival's run of ones doesn't take it for a free bus" {
+  var bus = shared_bus_with([Device(0x50, [0, 0])])
+  bus.masters[rival].begin(write(0x50, [0, 0xff, 0xff]))
+  tick_until(edit bus, "S a0+ 00+")
+  for _ in 0..each(0..12) { bus.tick() }
+  bus.masters[us] = Master(bus.masters[us].timing)
+  expect bus.run(us, read_from(0x50, 0, 2)) == [0xff, 0xff]
+  expect bus.trace.decode().starts_with("S a0+ 00+ ff+ ff+ P S")
+}
+
+test "a rival that vanishes without a stop doesn't keep the bus" {
+  var bus = shared_bus_with([Device(0x50, [1])])
+  bus.masters[rival].begin(write(0x50, [0, 0xff]))
+  tick_until(edit bus, "S a0+ 00+ (3)")
+  bus.masters[rival] = Master(bus.masters[rival].timing)
+  expect bus.run(us, read_from(0x50, 0, 1)) == [1]
+}
+
+test "a master gives up when its turn never comes, without disturbing the rival" {
+  var bus = shared_bus_with([Device(0x50, List.filled(300, u8(5)))])
+  bus.masters[rival].begin(read_from(0x50, 0, 300))
+  tick_until(edit bus, "S")
+  expect bus.run(us, write(0x50, [0, 1])) fails Failure { reason: :bus_busy, bytes: 0, .. }
+  expect bus.finish(rival) is some(bytes) and bytes == List.filled(300, u8(5))
+}
+
+test "a master with no patience for its turn can still use a free bus" {
+  var bus = bus_with([Device(0x50, [1])])
+  hasty = bus.add_master(Patience { turn: 0s })
+  expect bus.run(hasty, read_from(0x50, 0, 1)) == [1]
+  expect bus.run(hasty, read_from(0x50, 0, 1)) == [1]
+}
+
+test "a clock that's low from the beginning is reported as held" {
+  var bus = bus_with([Device(0x50, [1])])
+  bus.masters[us].begin(write(0x50, []))
+  expect finish_under(edit bus, clock_low) fails Failure { reason: :clock_held, .. }
+  expect bus.trace.decode() == "" and bus.masters[us].pins() == released
+}
