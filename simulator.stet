@@ -35,6 +35,11 @@ pub fn Bus.add_master(
   @masters.size - 1
 }
 
+// Resets a master, as a watchdog would. It forgets everything, and its pins float.
+pub fn Bus.reset_master(edit self, master: Size) {
+  @masters[master] = Master(@masters[master].timing)
+}
+
 // Starts a new trace. It takes memory for each edge, so a bus keeps none until it's asked to.
 pub fn Bus.start_recording(edit self) {
   @trace = Trace.new()

@@ -42,7 +42,10 @@ Unfinished is Shown {
   fn text(self) -> Text { "the previous transaction hasn't been finished" }
 }
 
-type Stage = idle | waiting | transferring | ended
+// The most that a device can have left to pull low: an acknowledgment, and then eight zeros.
+const clearing_pulses = 9
+
+type Stage = idle | waiting | clearing | transferring | ended
 
 pub type Master {
   pub readonly timing: Timing,
@@ -52,6 +55,8 @@ pub type Master {
   transfer: Transfer,
   // How many more ticks this transaction may wait for its turn.
   wait_left: Size = 0,
+  // How many more pulses it may spend on freeing the data line.
+  pulses_left: Size = 0,
 }
 
 pub fn Master.new(timing: Timing) -> Master {
@@ -65,6 +70,7 @@ pub fn Master.begin(edit self, take messages: List<Message>) fails Unfinished {
   @stage = if messages.is_empty() { :ended } else { :waiting }
   @transfer = Transfer(messages)
   @wait_left = @timing.turn
+  @pulses_left = clearing_pulses
   @watch.renew_patience(@timing)
 }
 
@@ -79,6 +85,7 @@ pub fn Master.tick(edit self, seen: Lines) -> Lines {
   match @stage {
     :idle | :ended => {}
     :waiting => @wait_for_bus(verdict)
+    :clearing => @step_clearing(seen)
     :transferring => @step_transfer(seen)
   }
 
@@ -105,10 +112,33 @@ fn Master.wait_for_bus(edit self, verdict: Verdict) {
   match verdict {
     :free => @send_next()
     :clock_held => @give_up(:clock_held)
-    :data_stuck => @give_up(:data_stuck)
+    :data_stuck => @pulse_stuck_device()
     :moving => if is_overdue { @give_up(:bus_busy) }
     // Wires that stay still will get a more precise verdict than :bus_busy.
     :settling => {}
+  }
+}
+
+// A device whose master was reset in the middle of a byte is still waiting for its next pulse.
+fn Master.pulse_stuck_device(edit self) {
+  if @pulses_left == 0 { return @give_up(:data_stuck) }
+  @pulses_left -= 1
+  @link.begin(:listen, @timing)
+  @stage = :clearing
+}
+
+// The pulses end as soon as the data is high, since a device that was being written to would take
+// any more as a byte of ones. No stop follows either: it takes another pulse, in which a device
+// that was sending could pull the data low again. The transaction's own start resets every device.
+fn Master.step_clearing(edit self, seen: Lines) {
+  match @link.step(seen, @timing) {
+    :pending => {}
+    :done(false) => @pulse_stuck_device()
+    :done(true) | :failed(:glitch) => {
+      @link = Link.new()
+      @stage = :waiting
+    }
+    :failed(reason) => @give_up(reason)
   }
 }
 

@@ -1,5 +1,5 @@
 import ../simulator { Device }
-import ../twowire { Failure, Master, Patience, released }
+import ../twowire { Failure, Patience, released }
 import ./helpers {
   bus_with, clock_low, expect_legal_timing, finish_under, read_from, rival, shared_bus_with,
   tick_until, us, write,
@@ -20,7 +20,7 @@ test "a master that wakes during a rival's run of ones doesn't take it for a fre
   bus.masters[rival].begin(write(0x50, [0, 0xff, 0xff]))
   tick_until(edit bus, "S a0+ 00+")
   for _ in 0..each(0..12) { bus.tick() }
-  bus.masters[us] = Master(bus.masters[us].timing)
+  bus.reset_master(us)
   expect bus.run(us, read_from(0x50, 0, 2)) == [0xff, 0xff]
   expect bus.trace.decode().starts_with("S a0+ 00+ ff+ ff+ P S")
 }
@@ -29,7 +29,7 @@ test "a rival that vanishes without a stop doesn't keep the bus" {
   var bus = shared_bus_with([Device(0x50, [1])])
   bus.masters[rival].begin(write(0x50, [0, 0xff]))
   tick_until(edit bus, "S a0+ 00+ (3)")
-  bus.masters[rival] = Master(bus.masters[rival].timing)
+  bus.reset_master(rival)
   expect bus.run(us, read_from(0x50, 0, 1)) == [1]
 }
 

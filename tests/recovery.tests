@@ -1,0 +1,80 @@
+import ../simulator { Bus, Device }
+import ../twowire { Failure, Message, released }
+import ./helpers {
+  bus_with, clock_low, data_low, expect_legal_timing, finish_under, patience, read_from, rival,
+  tick_until, us, write,
+}
+
+// The worst case: the device has yet to acknowledge its address and send eight zeros.
+fn stuck_bus() -> Bus {
+  var bus = bus_with([Device(0x50, [0, 0x42])])
+  bus.masters[us].begin([Message.reading(0x50, 1)])
+  tick_until(edit bus, "S (8)")
+  bus.reset_master(us)
+  for _ in 0..5 { bus.tick() }
+  expect bus.lines == data_low
+  bus.start_recording()
+  bus
+}
+
+test "a device that a reset left sending zeros is pulsed free" {
+  var bus = stuck_bus()
+  expect bus.run(us, read_from(0x50, 1, 1)) == [0x42]
+  expect bus.trace.decode() == "S (8) S a0+ 01+ S a1+ 42- P"  // The trace begins with the data low.
+  expect_legal_timing(bus)
+}
+
+test "two masters can free the line together" {
+  var bus = stuck_bus()
+  _ = bus.add_master(patience)
+  for _ in 0..200 { bus.tick() }
+  for master in [us, rival] { bus.masters[master].begin(write(0x50, [1, 7])) }
+  expect bus.finish(us) is not none and bus.finish(rival) is not none
+  expect bus.devices[0].registers == [0, 7]
+  expect_legal_timing(bus)
+}
+
+test "after a reset at any tick, the next transaction works, and nothing stray was written" {
+  pattern = each(u8(0), 0x55, 0xaa, 0xfe)
+  var bus = bus_with([Device(0x50, [pattern, pattern, 1, 1], stretch_ticks: each(0, 20))])
+  bus.masters[us].begin(read_from(0x50, 0, 2) + write(0x50, [2, pattern, pattern]))
+  while bus.masters[us].is_running() {
+    bus.tick()
+    var after_reset = copy bus
+    after_reset.reset_master(us)
+
+    // A device that's acknowledging the next tick has already been sent its whole byte.
+    after_reset.tick()
+    registers = copy after_reset.devices[0].registers
+    expect registers.all(byte => byte == pattern or byte == 1)
+    expect after_reset.run(us, read_from(0x50, 0, 4)) == registers
+  }
+}
+
+test "a line that never comes free gets nine pulses for each transaction, and no more" {
+  var bus = bus_with([Device(0x50, [1])])
+  for attempt in 1..=2 {
+    bus.masters[us].begin(write(0x50, [0, 2]))
+    expect finish_under(edit bus, data_low) fails Failure { reason: :data_stuck, bytes: 0, .. }
+    expect bus.trace.changes.count(change => not change.lines.clock) == 9 * attempt
+    expect bus.masters[us].pins() == released
+  }
+
+  expect_legal_timing(bus)
+  expect bus.run(us, read_from(0x50, 0, 1)) == [1]
+}
+
+test "a line that comes free under a high clock isn't a failure" {
+  var bus = bus_with([Device(0x50, [1])])
+  bus.masters[us].begin(read_from(0x50, 0, 1))
+  while bus.lines.clock { bus.tick(data_low) }
+  while not bus.lines.clock { bus.tick(data_low) }
+  expect bus.finish(us) is some(bytes) and bytes == [1]
+}
+
+test "a clock that's held while the line is being freed is reported as held" {
+  var bus = stuck_bus()
+  bus.masters[us].begin(write(0x50, []))
+  while bus.lines.clock { bus.tick() }
+  expect finish_under(edit bus, clock_low) fails Failure { reason: :clock_held, .. }
+}
