@@ -1,0 +1,211 @@
+// Compares the masters with a plain model that works in whole bytes, and has no wires or clock.
+
+import ../simulator { Bus, Device }
+import ../twowire { Failure, Lines, Message, Reason, fast, released, standard }
+import ./helpers { bus_with, expect_legal_timing, patience, us }
+
+// With so few choices, rivals often agree for a while, and writes often run out of room.
+table Byte | value: u8 {
+  zero     | 0
+  one      | 1
+  two      | 2
+  top      | 0x80
+  ones     | 0xff
+}
+
+table Chip | address: u8 {
+  first    | 0x50
+  second   | 0x51
+  missing  | 0x53
+}
+
+type Count = Int where 1 <= it <= 3
+type Request = put(Chip, List<Byte>) | get(Chip, Count)
+type Requests = List<Request> where 1 <= it.size <= 4
+
+data Outcome { reason: Reason? = none, message: Int = 0, bytes: Int = 0, received: List<u8> = [] }
+data Memory { registers: List<u8> = [0x11, 0x80, 0], selected: Int = 0 }
+
+// Returns the traffic that the requests should make, and how they should end.
+fn model(edit chips: [Memory; 2], requests: [Request]) -> (Text, Outcome) {
+  var traffic = "", received = List<u8>()
+  for message, request in requests {
+    (chip, direction) = match request {
+      :put(to, _) => (to, 0)
+      :get(from, _) => (from, 1)
+    }
+
+    traffic.add("S {(2 * Int(chip.address) + direction).hex(2)}")
+    if chip == :missing {
+      return ("{traffic}- P", Outcome { reason: :no_answer, message, received })
+    }
+
+    traffic.add("+ ")
+    edit memory = chips[Int(chip)]
+    match request {
+      :put(_, bytes) => for at, byte in bytes {
+        traffic.add(Int(byte.value).hex(2))
+        register = if at == 0 { Int(byte.value) } else { memory.selected }
+        if register >= memory.registers.size {
+          return ("{traffic}- P", Outcome { reason: :refused, message, bytes: at, received })
+        }
+
+        traffic.add("+ ")
+        if at > 0 { memory.registers[register] = byte.value }
+        memory.selected = if at == 0 { register } else { register + 1 }
+      }
+      :get(_, count) => for at in 0..count {
+        byte = memory.registers.get(memory.selected) else 0xff
+        memory.selected += 1
+        received.push(byte)
+        traffic.add("{Int(byte).hex(2)}{if at + 1 < count { "+" } else { "-" }} ")
+      }
+    }
+  }
+
+  ("{traffic}P", Outcome { received })
+}
+
+fn messages(requests: [Request]) -> List<Message> {
+  requests.map(request => match request {
+    :put(chip, bytes) => Message.writing(chip.address, bytes.map(byte => byte.value))
+    :get(chip, count) => Message.reading(chip.address, count)
+  })
+}
+
+fn outcome(edit bus: Bus, master: Size) -> Outcome {
+  received = bus.finish(master) catch Failure { reason, message, bytes, received: so_far } {
+    return Outcome { reason, message, bytes, received: so_far }
+  }
+
+  Outcome { received: received else panic("the master had a transaction") }
+}
+
+fn devices(stretch_ticks: Size) -> List<Device> {
+  [
+    Device(0x50, Memory {}.registers, fast),
+    Device(0x51, Memory {}.registers, standard, stretch_ticks),
+  ]
+}
+
+test "a lone master does what the model does" (first: Requests, second: Requests, stretch: u8) {
+  var bus = bus_with(devices(stretch)), chips = [Memory {}, Memory {}]
+  for requests in [first, second] {
+    bus.start_recording()
+    bus.masters[us].begin(messages(requests))
+    ending = outcome(edit bus, us)
+    expect (bus.trace.decode(), ending) == model(edit chips, requests)
+    expect_legal_timing(bus)
+  }
+
+  for at, chip in chips { expect bus.devices[at].registers == chip.registers }
+}
+
+// `period` is its timer's, in microseconds, and `delay` is how much later than the others it's
+// ready.
+data Contender { requests: Requests, period: Count, delay: u8 }
+
+// How a contender's last try ended, and how many stops the wires had carried by then.
+data Ending { outcome: Outcome, stops: Int }
+
+// Runs them all at once. Those that lose try again.
+fn compete(edit bus: Bus, contenders: [Contender]) -> List<Ending> {
+  var endings = contenders.map(_ => none_yet())
+  for tick in 0..1_000_000 {
+    for at, contender in contenders {
+      if tick == contender.delay { bus.masters[at].begin(messages(contender.requests)) }
+      if tick < contender.delay or bus.masters[at].is_running() or endings[at].stops > 0 {
+        continue
+      }
+
+      ending = outcome(edit bus, at)
+      if ending.reason == :lost_arbitration {
+        bus.masters[at].begin(messages(contender.requests))
+      } else {
+        endings[at] = Ending { outcome: ending, stops: bus.trace.decode().count("P") }
+      }
+    }
+
+    if endings.all(each => each.stops > 0) { return endings }
+    bus.tick()
+  }
+
+  panic("a contender never finished")
+}
+
+fn none_yet() -> Ending { Ending { outcome: Outcome {}, stops: 0 } }
+
+fn expect_one_at_a_time(contenders: [Contender], stretch: Size) {
+  var bus = Bus(1000, devices(stretch))
+  for each in contenders { _ = bus.add_master(tick_ns: u32(1000 * each.period)) }
+  for _ in 0..1200 { bus.tick() }
+  bus.start_recording()
+  endings = compete(edit bus, contenders)
+
+  // Every transaction on the wires is the whole of some contender's, with no trace of the losers.
+  var chips = [Memory {}, Memory {}], transactions = List<Text>()
+  for stops in 1..=(endings.map(each => each.stops).max() else 0) {
+    before = copy chips
+    var traffic = Set<Text>()
+    for at, ending in endings {
+      if ending.stops != stops { continue }
+      chips = copy before
+      (spelling, expected) = model(edit chips, contenders[at].requests)
+      expect ending.outcome == expected
+      traffic.add(spelling)
+    }
+
+    expect traffic.size == 1
+    transactions.append(traffic.keys())
+  }
+
+  expect bus.trace.decode() == transactions.join(" ")
+  for at, chip in chips { expect bus.devices[at].registers == chip.registers }
+  expect_legal_timing(bus)
+}
+
+test "three masters at once act as if they had taken turns" (
+  contenders: [Contender; 3],
+  stretch: u8,
+) {
+  expect_one_at_a_time(contenders, stretch % 16)
+}
+
+// Generated rivals seldom agree as far as a stop or a repeated start, where the hard cases are.
+test "every way for two masters to part after a shared byte" {
+  shared_write: Request = :put(:first, [:zero])
+  partings: List<Requests> = [
+    [shared_write],
+    [shared_write, :get(:first, 1)],
+    [shared_write, :get(:first, 2)],
+    [:put(:first, [:zero, :one])],
+    [:put(:first, [:zero, :ones])],
+  ]
+
+  ours = Contender { requests: each(partings), period: each(1..=3), delay: 0 }
+  theirs = Contender { requests: each(partings), period: each(1..=3), delay: each(0, 1) }
+  expect_one_at_a_time([ours, theirs], 0)
+}
+
+data Burst { pull: Lines, ticks: u8 }
+
+test "under endless noise a transaction still ends, and then the bus works" (
+  requests: Requests,
+  first: Burst,
+  rest: List<Burst>,
+) {
+  var bus = bus_with(devices(0))
+  bus.masters[us].begin(messages(requests))
+  while bus.masters[us].is_running() {
+    expect bus.ticks < 1_000_000
+    for burst in [first] + rest {
+      for _ in 0..=Int(burst.ticks) { bus.tick(burst.pull) }
+    }
+  }
+
+  expect bus.masters[us].pins() == released
+  _ = outcome(edit bus, us)
+  for _ in 0..3 { bus.tick() }
+  bus.masters[us].begin(messages([:put(:first, [:zero]), :get(:first, 3)]))
+  expect outcome(edit bus, us) == Outcome { received: bus.devices[0].registers }
+}
