@@ -79,6 +79,7 @@ pub fn Master.begin(edit self, take messages: List<Message>) fails Unfinished {
 pub fn Master.tick(edit self, seen: Lines) -> Lines {
   claim never allocates
   claim never frees
+  claim never panics
   claim terminates
 
   verdict = @watch.observe(seen, @timing)

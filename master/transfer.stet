@@ -42,6 +42,9 @@ pub type Transfer {
   pulse: Pulse = 0,
   reason: Reason? = none,
 }
+  claim if @messages.is_empty() { @stage == :done } else { @message < @messages.size }
+  claim if @message < @messages.size { @bytes_done <= @messages[@message].bytes.size }
+  claim if @stage == :body { @bytes_done < @messages[@message].bytes.size }
 
 pub fn Transfer.new(take messages: List<Message>) -> Transfer {
   stage: Stage = if messages.is_empty() { :done } else { :start }
@@ -81,6 +84,8 @@ pub fn Transfer.advance(edit self, level: Bool) {
 }
 
 fn Transfer.end_bit(edit self, level: Bool) {
+  proved require @pulse < acknowledgment
+
   @pulse += 1
   if @stage == :body and @messages[@message].is_read {
     edit byte = @messages[@message].bytes[@bytes_done]
@@ -89,6 +94,8 @@ fn Transfer.end_bit(edit self, level: Bool) {
 }
 
 fn Transfer.end_byte(edit self, is_unacknowledged: Bool) {
+  proved require @stage is :header | :body
+
   @pulse = 0
   if is_unacknowledged and (@stage == :header or not @messages[@message].is_read) {
     @reason = if @stage == :header { :no_answer } else { :refused }
