@@ -45,14 +45,14 @@ Unfinished is Shown {
 // The most that a device can have left to pull low: an acknowledgment, and then eight zeros.
 const clearing_pulses = 9
 
-type Stage = idle | waiting | clearing | transferring | ended
+internal type Stage = idle | waiting | clearing | transferring | ended
 
 pub type Master {
   pub readonly timing: Timing,
-  stage: Stage,
-  watch: Watch,
-  link: Link,
-  transfer: Transfer,
+  internal readonly stage: Stage,
+  internal readonly watch: Watch,
+  internal readonly link: Link,
+  internal readonly transfer: Transfer,
   // How many more ticks this transaction may wait for its turn.
   wait_left: Size = 0,
   // How many more pulses it may spend on freeing the data line.
@@ -135,10 +135,7 @@ fn Master.step_clearing(edit self, seen: Lines) {
   match @link.step(seen, @timing) {
     :pending => {}
     :done(false) => @pulse_stuck_device()
-    :done(true) | :failed(:glitch) => {
-      @link = Link.new()
-      @stage = :waiting
-    }
+    :done(true) | :failed(:glitch) => @stage = :waiting
     :failed(reason) => @give_up(reason)
   }
 }

@@ -18,14 +18,14 @@ pub type Symbol = start | restart | send(Bool) | listen | stop
 // fails, the link has let go of both lines.
 pub type Progress = pending | done(Bool) | failed(Reason)
 
-type Phase = idle | low | rising | high | stopping
+pub type Phase = idle | low | rising | high | stopping
 
 pub type Link {
-  symbol: Symbol = :listen,
-  phase: Phase = :idle,
-  ticks_left: Size = 0,
-  data_pin: Bool = true,
-  sampled: Bool = true,
+  pub readonly symbol: Symbol = :listen,
+  pub readonly phase: Phase = :idle,
+  pub readonly ticks_left: Size = 0,
+  pub readonly data_pin: Bool = true,
+  pub readonly sampled: Bool = true,
 }
 
 pub fn Link.new() -> Link { Link {} }
@@ -78,14 +78,14 @@ fn Link.step_high(edit self, seen: Lines, timing: Timing) -> Progress {
   if not seen.clock {
     // A quicker rival has ended the pulse. The next symbol joins its low pulse, which keeps the two
     // masters in step, but it's too late for a stop or a repeated start.
-    return if @symbol is :restart | :stop { @let_go(:lost_arbitration) } else { :done(@sampled) }
+    return if @symbol is :restart | :stop { @let_go(:lost_arbitration) } else { @complete() }
   }
 
   if @is_outvoted(seen) { return @let_go(:lost_arbitration) }
   if @symbol == :listen and seen.data != @sampled { return @let_go(:glitch) }
   if not @count_down() { return :pending }
   match @symbol {
-    :start | :send(_) | :listen => return :done(@sampled)
+    :start | :send(_) | :listen => return @complete()
     :restart => @begin(:start, timing)
     :stop => {
       @data_pin = true
@@ -103,13 +103,17 @@ fn Link.step_stopping(edit self, seen: Lines) -> Progress {
     return if @count_down() { @let_go(:data_stuck) } else { :pending }
   }
 
-  @phase = :idle
-  :done(true)
+  @complete()
 }
 
 // Whether it's sending a one and sees a zero. A repeated start begins like a one.
 fn Link.is_outvoted(self, seen: Lines) -> Bool {
   @symbol is :send(true) | :restart and not seen.data
+}
+
+fn Link.complete(edit self) -> Progress {
+  @phase = :idle
+  :done(@sampled)
 }
 
 fn Link.let_go(edit self, reason: Reason) -> Progress {
@@ -131,7 +135,7 @@ fn Link.count_down(edit self) -> Bool {
 }
 
 // What the data pin does as the clock rises.
-table data_for(symbol: Symbol) -> Bool {
+pub table data_for(symbol: Symbol) -> Bool {
   :send(level)        => level
   :listen or :restart => true
   :start or :stop     => false

@@ -27,20 +27,20 @@ fn Message.header(self) -> u8 {
   (u8(@address) << 1) | if @is_read { 1 } else { 0 }
 }
 
-type Stage = start | header | body | stop | done
+pub type Stage = start | header | body | stop | done
 
 // A byte takes nine pulses: its bits, highest first, and then the receiver's acknowledgment.
 const acknowledgment = 8
 
-type Pulse = Int where 0 <= it <= acknowledgment
+pub type Pulse = Int where 0 <= it <= acknowledgment
 
 pub type Transfer {
-  messages: List<Message>,
-  stage: Stage,
-  message: Size = 0,
-  bytes_done: Size = 0,
-  pulse: Pulse = 0,
-  reason: Reason? = none,
+  pub readonly messages: List<Message>,
+  pub readonly stage: Stage,
+  pub readonly message: Size = 0,
+  pub readonly bytes_done: Size = 0,
+  pub readonly pulse: Pulse = 0,
+  pub readonly reason: Reason? = none,
 }
   claim if @messages.is_empty() { @stage == :done } else { @message < @messages.size }
   claim if @message < @messages.size { @bytes_done <= @messages[@message].bytes.size }

@@ -7,7 +7,7 @@ import ./timing { Timing }
 // long enough to say more.
 pub type Verdict = moving | settling | free | data_stuck | clock_held
 
-pub type Watch { last_seen: Lines, ticks_left: Size }
+pub type Watch { pub readonly last_seen: Lines, pub readonly ticks_left: Size }
 
 // A master may wake in the middle of a rival's transaction, so it doesn't assume a free bus.
 pub fn Watch.new(timing: Timing) -> Watch {
