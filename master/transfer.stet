@@ -10,7 +10,7 @@ pub type Address = u8 where it <= 0x7f
 pub type ReadSize = Size where it >= 1
 
 // A read brings its own buffer, so that no tick has to allocate.
-pub type Message { address: Address, is_read: Bool, bytes: List<u8> }
+pub type Message { pub readonly address: Address, pub readonly is_read: Bool, bytes: List<u8> }
   where not is_read or bytes.size >= 1
 
 // A write of no bytes just asks whether the device is there.

@@ -1,0 +1,29 @@
+// A law would prove little if its observer noticed nothing.
+
+import ./simulator { Bus, Device }
+
+fn observe(take ours: List<Message>, take theirs: List<Message>) -> Observer {
+  var bus = Bus(1000, [Device(0x50, [0, 0])]), observer = Observer {}
+  us = bus.add_master()
+  rival = bus.add_master()
+  bus.masters[us].begin(ours)
+  bus.masters[rival].begin(theirs)
+  while bus.masters[us].is_running() {
+    (before, seen) = (bus.masters[us].pins(), bus.lines)
+    bus.tick()
+    observer.watch(before, seen, bus.masters[us].pins())
+  }
+
+  observer
+}
+
+test "the observer counts starts and acknowledged bytes" {
+  observer = observe([Message.reading(0x50, 1), Message.writing(0x50, [0, 1, 2, 3, 4])], [])
+  expect observer.starts == 2 and observer.bytes == 3 and not observer.was_outvoted
+}
+
+test "the observer sees a loss in an address, a byte or an acknowledgment" {
+  expect observe([Message.writing(0x51, [])], [Message.writing(0x50, [])]).was_outvoted
+  expect observe([Message.writing(0x50, [1])], [Message.writing(0x50, [0])]).was_outvoted
+  expect observe([Message.reading(0x50, 1)], [Message.reading(0x50, 2)]).was_outvoted
+}
