@@ -51,7 +51,9 @@ pub fn expect_legal_timing(bus: Bus) {
 // Ticks until the wires have carried this much, and the clock has just fallen.
 pub fn tick_until(edit bus: Bus, traffic: Str) {
   while bus.trace.decode() != traffic {
+    // Without these, a test that missed its moment would run on and on.
     expect bus.masters.any(master => master.is_running())
+    expect bus.trace.decode().size <= traffic.size + " (8)".size
     bus.tick()
   }
 }
