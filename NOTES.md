@@ -13,3 +13,15 @@
 5. A data line that a reset left stuck is freed, and freeing it writes nothing to any device.
 6. Every transaction ends, with its data or a failure, and leaves both lines released.
 7. A tick is one short step. It never waits, allocates or panics, whatever the wires do.
+
+## Other rules
+- A read is of at least one byte. A write may be empty, which asks whether the device is there. An empty list succeeds without touching the wires.
+- The reserved addresses aren't refused, so a caller can send a general call.
+- With no devices listed, the clock runs at the standard 100 kHz.
+- A low pulse is at least two ticks, and a high one is a tick longer than it has to be, since it's counted from when it's first seen. So the clock is always somewhat slower than the devices allow.
+- A master that hasn't seen a stop, as after a reset, starts only once the wires have been still for `quiet` (1 ms by default). Data that's low for that long under a high clock counts as stuck.
+- `stretch` and `quiet` are never less than two clock periods. `stretch` limits each hold of the clock, and each transaction gets all of it.
+- Freeing a stuck line ends at the first pulse that finds it high, and is followed by the transaction's own start, with no stop. So a device that only saves on a stop drops a write that the reset cut off.
+- A transaction whose stop doesn't reach the wires fails, with all of its last message's bytes counted. If it was stopping for a refusal, that stays the reason.
+- Masters that send the very same message at once can both succeed, and the device sees it once.
+- A simulated master is timed for the devices that are on the bus when it's added.
