@@ -68,11 +68,11 @@ When a write is cut off, the device may have taken the next byte without the mas
 These hold for any calls, and any levels at all on the wires (proved.stet):
 - No low pulse that the master makes, and no high pulse that it ends, is shorter than any listed device allows. That includes the pulses that free a stuck line, and assumes that ticks are never closer together than you said.
 - Once it has sent a one and seen a zero, it pulls neither line for the rest of the transaction, from that very tick.
-- A failed write's count is exactly the acknowledgments that were on the wires for that message's bytes.
+- A failed write's count is exactly the acknowledgments that were on the wires for that message's bytes. A refusal is reported exactly when there was one.
 - With no transaction running, it pulls neither line. It never moves both pins in one tick.
 - A tick always returns, and never panics, allocates or frees.
 
 ## What's only tested
-That the right bytes are written and read, that a failure has the right reason, that a winner's transaction is unharmed, and that every transaction ends: up to three masters with different timers are compared with a plain model, and one is run under noise. The clock's period and the times around starts and stops are measured on the simulated wires. Freeing a stuck line is tested with a reset at every tick of a transaction. The simulator itself is only tested, and nothing has been tried on real hardware.
+That the right bytes are written and read, that a failure's reason is otherwise the right one, that a winner's transaction is unharmed, and that every transaction ends: up to three masters with different timers are compared with a plain model, and one is run under noise. The clock's period and the times around starts and stops are measured on the simulated wires. Freeing a stuck line is tested with a reset at every tick of a transaction. The simulator itself is only tested, and nothing has been tried on real hardware.
 
 test/large.stet writes and reads 1 MiB, at about 20 ns a tick for a master and a device together.

@@ -126,6 +126,7 @@ data Observer {
   // Since the latest start, the bytes that a device acknowledged, or that the master read.
   bytes: Int = 0,
   was_outvoted: Bool = false,
+  was_refused: Bool = false,
 }
 
 fn Observer.watch(edit self, before: Lines, seen: Lines, after: Lines) {
@@ -136,7 +137,7 @@ fn Observer.watch(edit self, before: Lines, seen: Lines, after: Lines) {
   }
 
   if after.clock and before.data and not after.data {
-    self = Observer { starts: @starts + 1, was_outvoted: @was_outvoted }
+    self = Observer { starts: @starts + 1, was_outvoted: @was_outvoted, was_refused: @was_refused }
   } else if @starts > 0 and not after.clock {
     @end_pulse(before.data)
   }
@@ -153,14 +154,21 @@ fn Observer.end_pulse(edit self, data_pin: Bool) {
     return
   }
 
-  if not @is_address and (@is_read or not @level) { @bytes += 1 }
+  if @level and (@is_address or not @is_read) {
+    @was_refused = true
+  } else if not @is_address {
+    @bytes += 1
+  }
+
   @is_address = false
   @pulse = 0
 }
 
 // Whatever came before it, and whatever the wires do during it:
 // - Once the master has sent a one and seen a zero, it pulls neither line, from that very tick on.
-// - A failure reports the bytes that the observer counted, or none if that message never started.
+// - A failure reports the bytes that the observer counted. It only names a message that never
+//   started, with no bytes, if the one before was carried in full.
+// - A refusal is reported exactly when there was one.
 pub fn yields_and_counts(
   timing: Timing,
   earlier: [Call],
@@ -188,12 +196,16 @@ pub fn yields_and_counts(
     if observer.was_outvoted and master.pins() != released { return false }
   }
 
-  _ = master.finish() catch failure {
-    if observer.starts == failure.message { return failure.bytes == 0 }
-    return observer.starts == failure.message + 1 and failure.bytes == observer.bytes
+  carried = copy master.transfer.messages
+  received = master.finish() catch failure {
+    if (failure.reason is :no_answer | :refused) != observer.was_refused { return false }
+    if observer.starts == failure.message + 1 { return failure.bytes == observer.bytes }
+    return observer.starts == failure.message
+      and failure.bytes == 0
+      and (failure.message == 0 or carried.get(failure.message - 1)?.bytes.size == observer.bytes)
   }
 
-  true
+  received is none or not observer.was_refused
 }
 
 fn observed_tick(edit master: Master, edit observer: Observer, seen: Lines) {
@@ -213,13 +225,20 @@ spec fn agrees(observer: Observer, master: Master) -> Bool {
   is_count_right = if has_started {
     transfer.bytes_done == observer.bytes
   } else {
-    observer.starts == transfer.message and transfer.bytes_done == 0
+    observer.starts == transfer.message
+      and transfer.bytes_done == 0
+      and (transfer.message == 0
+        or observer.bytes == transfer.messages[transfer.message - 1].bytes.size)
   }
 
   is_read =
     transfer.message < transfer.messages.size and transfer.messages[transfer.message].is_read
   is_between_bytes = observer.pulse == 0 and not observer.is_address
   is_count_right
+    and observer.was_refused == (transfer.reason is some(:no_answer | :refused))
+    and (master.stage == :ended
+      or transfer.reason is none
+      or (observer.was_refused and transfer.stage == :stop))
     and (not observer.was_outvoted or master.stage == :ended or link.phase == :stopping)
     and match master.stage {
       :idle => false

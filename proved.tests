@@ -19,7 +19,10 @@ fn observe(take ours: List<Message>, take theirs: List<Message>) -> Observer {
 
 test "the observer counts starts and acknowledged bytes" {
   observer = observe([Message.reading(0x50, 1), Message.writing(0x50, [0, 1, 2, 3, 4])], [])
-  expect observer.starts == 2 and observer.bytes == 3 and not observer.was_outvoted
+  expect observer.starts == 2
+    and observer.bytes == 3
+    and observer.was_refused
+    and not observer.was_outvoted
 }
 
 test "the observer sees a loss in an address, a byte or an acknowledgment" {

@@ -77,6 +77,7 @@ pub fn Master.begin(edit self, take messages: List<Message>) fails Unfinished {
 // Takes the levels on the wires, and returns what to do with the pins until the next tick. Call
 // it between transactions too, since that's how the master knows when a rival has the bus.
 pub fn Master.tick(edit self, seen: Lines) -> Lines {
+  claim result == @pins()
   claim never allocates
   claim never frees
   claim never panics

@@ -10,8 +10,11 @@ pub type Address = u8 where it <= 0x7f
 pub type ReadSize = Size where it >= 1
 
 // A read brings its own buffer, so that no tick has to allocate.
-pub type Message { pub readonly address: Address, pub readonly is_read: Bool, bytes: List<u8> }
-  where not is_read or bytes.size >= 1
+pub type Message {
+  pub readonly address: Address,
+  pub readonly is_read: Bool,
+  pub readonly bytes: List<u8>,
+} where not is_read or bytes.size >= 1
 
 // A write of no bytes just asks whether the device is there.
 pub fn Message.writing(address: Address, bytes: [u8]) -> Message {
@@ -42,7 +45,11 @@ pub type Transfer {
   pub readonly pulse: Pulse = 0,
   pub readonly reason: Reason? = none,
 }
-  claim if @messages.is_empty() { @stage == :done } else { @message < @messages.size }
+  claim if @messages.is_empty() {
+    @stage == :done and @message == 0
+  } else {
+    @message < @messages.size
+  }
   claim if @message < @messages.size { @bytes_done <= @messages[@message].bytes.size }
   claim if @stage == :body { @bytes_done < @messages[@message].bytes.size }
 
