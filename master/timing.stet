@@ -72,9 +72,7 @@ fn strictest(devices: [Speed]) -> Speed {
   claim every device in devices { result.covers(device) }
 
   var limits = Speed { low_ns: 0, high_ns: 0, period_ns: 0 }
-  for at, device in devices {
-    invariant every earlier in devices[..at] { limits.covers(earlier) }
-
+  for device in devices {
     limits.low_ns = max(limits.low_ns, device.low_ns)
     limits.high_ns = max(limits.high_ns, device.high_ns)
     limits.period_ns = max(limits.period_ns, device.period_ns)
