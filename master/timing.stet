@@ -39,6 +39,11 @@ pub type Timing {
 // addressed, since they all listen. With no devices listed, it's the standard speed.
 pub fn Timing.new(tick_ns: TickNs, devices: [Speed], patience: Patience = Patience {}) -> Timing {
   claim every device in devices { result.suits(device, tick_ns) }
+  claim if devices.is_empty() { result.suits(standard, tick_ns) }
+  claim outlasts(result.stretch, tick_ns, patience.stretch)
+  claim outlasts(result.quiet, tick_ns, patience.quiet)
+  claim outlasts(result.turn, tick_ns, patience.turn)
+  claim min(result.stretch, result.quiet) >= 2 * (result.low + result.high)
 
   slowest = if devices.is_empty() { standard } else { strictest(devices) }
   high = max(ticks_for(slowest.high_ns, tick_ns), 1)
@@ -65,6 +70,11 @@ pub spec fn Timing.suits(self, device: Speed, tick_ns: Int) -> Bool {
   @low * tick_ns >= device.low_ns
     and @high * tick_ns >= device.high_ns
     and (@low + @high) * tick_ns >= device.period_ns
+}
+
+// Whether this many ticks take longer than the wait, or are as many as can be counted.
+spec fn outlasts(ticks: Int, tick_ns: Int, wait: Wait) -> Bool {
+  ticks * tick_ns > wait.micros() * 1000 or ticks == 1 << 56
 }
 
 // Each of the three limits may come from a different device.

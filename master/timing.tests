@@ -40,3 +40,14 @@ test "patience is never less than was asked for, or than two periods" {
   expect Timing(1000, [standard], Patience { stretch: 0s }).stretch == 20
   expect Timing(1, [standard], Patience { stretch: 24h * 10_000_000 }).stretch == 1 << 56
 }
+
+test "the default patience is what the README says" {
+  expect Patience {} == Patience { stretch: 100ms, quiet: 1ms, turn: 1s }
+  timing = Timing(1000, [standard])
+  expect (timing.stretch, timing.quiet, timing.turn) == (100_001, 1001, 1_000_001)
+}
+
+test "with no patience at all, it still waits two periods for a clock or a still bus" {
+  timing = Timing(1000, [standard], Patience { stretch: 0s, quiet: 0s, turn: 0s })
+  expect (timing.stretch, timing.quiet, timing.turn) == (20, 20, 1)
+}

@@ -1,5 +1,7 @@
 import ../simulator { Bus, Device }
-import ../twowire { Address, Edge, Lines, Message, Patience, ReadSize }
+import ../twowire {
+  Address, Edge, Lines, Message, Patience, ReadSize, Speed, fast, fast_plus, standard,
+}
 
 // The masters' positions on a bus.
 pub const us: Size = 0
@@ -36,15 +38,29 @@ fn lasts(bus: Bus, from: Edge, to: Edge, ns: Int) -> Bool {
   ticks * bus.tick_ns >= ns
 }
 
+// What the I²C specification (UM10204) gives for each mode. The numbers are written out again on
+// purpose, since measuring the wires against the package's own constants would hide a slip in them.
+pub fn data_sheet(speed: Speed) -> Speed {
+  if speed == standard {
+    return Speed { low_ns: 4700, high_ns: 4000, period_ns: 10_000 }
+  }
+
+  if speed == fast { return Speed { low_ns: 1300, high_ns: 600, period_ns: 2500 } }
+  if speed == fast_plus { return Speed { low_ns: 500, high_ns: 260, period_ns: 1000 } }
+  speed
+}
+
 // Measures the recorded wires against what each device allows.
 pub fn expect_legal_timing(bus: Bus) {
   for device in bus.devices {
-    expect lasts(bus, :clock_fell, :clock_rose, device.speed.low_ns)
-    expect lasts(bus, :clock_rose, :clock_fell, device.speed.high_ns)
-    expect lasts(bus, :clock_rose, :clock_rose, device.speed.period_ns)
-    expect lasts(bus, :start, :clock_fell, device.speed.high_ns)
-    expect lasts(bus, :clock_rose, :start, device.speed.low_ns)
-    expect lasts(bus, :clock_rose, :stop, device.speed.high_ns)
+    allowed = data_sheet(device.speed)
+    expect lasts(bus, :clock_fell, :clock_rose, allowed.low_ns)
+    expect lasts(bus, :clock_rose, :clock_fell, allowed.high_ns)
+    expect lasts(bus, :clock_rose, :clock_rose, allowed.period_ns)
+    expect lasts(bus, :start, :clock_fell, allowed.high_ns)
+    expect lasts(bus, :clock_rose, :start, allowed.low_ns)
+    expect lasts(bus, :clock_rose, :stop, allowed.high_ns)
+    expect lasts(bus, :stop, :start, allowed.low_ns)
   }
 }
 

@@ -1,6 +1,6 @@
 import ../simulator { Bus, Device }
 import ../twowire { Speed, fast, fast_plus, standard }
-import ./helpers { bus_with, expect_legal_timing, read_from, us, write }
+import ./helpers { bus_with, data_sheet, expect_legal_timing, patience, read_from, us, write }
 
 test "the wires carry just what was asked for" {
   var bus = bus_with([Device(0x50, [0, 0x12, 0x34])])
@@ -28,5 +28,19 @@ test "no pulse is too short, wherever in it a device lets go of the clock" {
   bus.start_recording()
   bus.devices[0].stretch_ticks = each(0, 1, 2, 5, 6, 7, 50)
   expect bus.run(us, read_from(0x50, 0, 2)) == [1, 2]
+  expect_legal_timing(bus)
+}
+
+test "the named speeds are those of the I²C specification" {
+  speed = each(standard, fast, fast_plus)
+  expect speed == data_sheet(speed)
+}
+
+// A coarse tick rounds every pulse up, which hides one that's a little short.
+test "no pulse is too short when the tick is fine" {
+  var bus = Bus(each(u32(10), 100), [Device(0x50, [1, 2], each(standard, fast, fast_plus))])
+  _ = bus.add_master(patience)
+  bus.start_recording()
+  for _ in 0..2 { expect bus.run(us, read_from(0x50, 0, 2)) == [1, 2] }
   expect_legal_timing(bus)
 }
