@@ -1,0 +1,148 @@
+// What the master puts on the wires, and what it reports of them.
+
+part of proved
+
+// Follows one transaction as a person with a scope on the master's pins would. It knows nothing of
+// the messages, or of the master's state.
+data Observer {
+  starts: Int = 0,
+  // The pulse within the byte, from 0 to 8, or -1 while a start is being held.
+  pulse: Int = -1,
+  is_address: Bool = true,
+  is_read: Bool = false,
+  level: Bool = true,
+  // Since the latest start, the bytes that a device acknowledged, or that the master read.
+  bytes: Int = 0,
+  was_outvoted: Bool = false,
+  was_refused: Bool = false,
+}
+
+fn Observer.watch(edit self, before: Lines, seen: Lines, after: Lines) {
+  if not before.clock { return }
+  if seen.clock {
+    @level = seen.data
+    if @is_masters_bit() and before.data and not seen.data { @was_outvoted = true }
+  }
+
+  if after.clock and before.data and not after.data {
+    self = Observer { starts: @starts + 1, was_outvoted: @was_outvoted, was_refused: @was_refused }
+  } else if @starts > 0 and not after.clock {
+    @end_pulse(before.data)
+  }
+}
+
+fn Observer.is_masters_bit(self) -> Bool {
+  @pulse >= 0 and if @is_read and not @is_address { @pulse == 8 } else { @pulse < 8 }
+}
+
+fn Observer.end_pulse(edit self, data_pin: Bool) {
+  if @is_address and @pulse == 7 { @is_read = data_pin }
+  if @pulse < 8 {
+    @pulse += 1
+    return
+  }
+
+  if @level and (@is_address or not @is_read) {
+    @was_refused = true
+  } else if not @is_address {
+    @bytes += 1
+  }
+
+  @is_address = false
+  @pulse = 0
+}
+
+// Whatever came before it, and whatever the wires do during it:
+// - Once the master has sent a one and seen a zero, it pulls neither line, from that very tick on.
+// - A failure reports the bytes that the observer counted. It only names a message that never
+//   started, with no bytes, if the one before was carried in full.
+// - A refusal is reported exactly when there was one.
+pub fn yields_and_counts(
+  timing: Timing,
+  earlier: [Call],
+  take messages: List<Message>,
+  wires: [Lines],
+) -> Bool {
+  claim result
+
+  var master = master_after(timing, earlier), observer = Observer {}
+  master.begin(messages) catch Unfinished(_) { return true }
+  for seen in wires {
+    invariant is_consistent(master) and agrees(observer, master)
+
+    observed_tick(edit master, edit observer, seen)
+    if observer.was_outvoted and master.pins() != released { return false }
+  }
+
+  carried = copy master.transfer.messages
+  received = master.finish() catch failure {
+    if (failure.reason is :no_answer | :refused) != observer.was_refused { return false }
+    if observer.starts == failure.message + 1 { return failure.bytes == observer.bytes }
+    return observer.starts == failure.message
+      and failure.bytes == 0
+      and (failure.message == 0 or carried.get(failure.message - 1)?.bytes.size == observer.bytes)
+  }
+
+  received is none or not observer.was_refused
+}
+
+fn observed_tick(edit master: Master, edit observer: Observer, seen: Lines) {
+  proved require is_consistent(master) and agrees(observer, master)
+  claim is_consistent(master)
+  claim agrees(observer, master)
+
+  before = master.pins()
+  observer.watch(before, seen, master.tick(seen))
+}
+
+// The observer and the master are at the same place in the transaction.
+spec fn agrees(observer: Observer, master: Master) -> Bool {
+  link = master.link
+  transfer = master.transfer
+  has_started = observer.starts == transfer.message + 1
+  is_count_right = if has_started {
+    transfer.bytes_done == observer.bytes
+  } else {
+    observer.starts == transfer.message
+      and transfer.bytes_done == 0
+      and (transfer.message == 0
+        or observer.bytes == transfer.messages[transfer.message - 1].bytes.size)
+  }
+
+  is_read =
+    transfer.message < transfer.messages.size and transfer.messages[transfer.message].is_read
+  is_between_bytes = observer.pulse == 0 and not observer.is_address
+  is_count_right
+    and observer.was_refused == (transfer.reason is some(:no_answer | :refused))
+    and (master.stage == :ended
+      or transfer.reason is none
+      or (observer.was_refused and transfer.stage == :stop))
+    and (not observer.was_outvoted or master.stage == :ended or link.phase == :stopping)
+    and match master.stage {
+      :idle => false
+      :ended => true
+      :waiting | :clearing => observer == Observer { level: observer.level } and transfer.pulse == 0
+      :transferring => (link.phase != :high
+          or link.symbol != :listen
+          or observer.level == link.sampled)
+        and match transfer.stage {
+          :start => transfer.pulse == 0
+            and if link.symbol == :start {
+              has_started and observer.pulse == -1 and observer.is_address and observer.bytes == 0
+            } else {
+              not has_started and is_between_bytes
+            }
+          :header => has_started
+            and observer.is_address
+            and observer.pulse == transfer.pulse
+            and observer.bytes == 0
+            and (transfer.pulse < 8 or observer.is_read == is_read)
+          :body => has_started
+            and not observer.is_address
+            and observer.pulse == transfer.pulse
+            and observer.is_read == is_read
+          :stop => has_started and is_between_bytes
+          :done => false
+        }
+    }
+}
