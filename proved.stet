@@ -2,7 +2,7 @@
 // a caller could, with any levels at all on the wires, and judges it by its pins. The laws are in
 // laws/, and this file has what they share. Users can't import it.
 
-part laws/pulses, laws/traffic
+part laws/pulses, laws/spacing, laws/traffic
 
 import ./master/link { data_for }
 import ./twowire { Lines, Master, Message, Patience, Speed, TickNs, Timing, Unfinished, released }

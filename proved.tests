@@ -30,3 +30,22 @@ test "the observer sees a loss in an address, a byte or an acknowledgment" {
   expect observe([Message.writing(0x50, [1])], [Message.writing(0x50, [0])]).was_outvoted
   expect observe([Message.reading(0x50, 1)], [Message.reading(0x50, 2)]).was_outvoted
 }
+
+test "the stopwatch measures a start, a pulse and a stop" {
+  var master = Master(Timing(1000, [], Patience { quiet: 30us })), stopwatch = Stopwatch {}
+  master.begin([Message.writing(0, [])])
+  var measured = List<Gaps>()
+  while master.is_running() {
+    gaps = timed_tick(edit master, edit stopwatch, released)
+    if gaps != Gaps {} { measured.push(gaps) }
+  }
+
+  expect measured[..4] == [
+    Gaps { low: 30, high: 30 },
+    Gaps { high: 5 },
+    Gaps { low: 22, period: 41 },
+    Gaps { high: 4, period: 11 },
+  ]
+
+  expect measured.last_items(2) == [Gaps { low: 10, period: 10 }, Gaps { high: 4 }]
+}
