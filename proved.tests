@@ -41,9 +41,9 @@ test "the stopwatch measures a start, a pulse and a stop" {
   }
 
   expect measured[..4] == [
-    Gaps { low: 30, high: 30 },
+    Gaps { low: 31, high: 31 },
     Gaps { high: 5 },
-    Gaps { low: 22, period: 41 },
+    Gaps { low: 22, period: 42 },
     Gaps { high: 4, period: 11 },
   ]
 

@@ -7,16 +7,17 @@ import ./timing { Timing }
 // long enough to say more.
 pub type Verdict = moving | settling | free | data_stuck | clock_held
 
-pub type Watch { pub readonly last_seen: Lines, pub readonly ticks_left: Size }
+// A wait that begins between ticks gets one more, since the next tick may come at once.
+pub type Watch { pub readonly last_seen: Lines, pub readonly ticks_left: Int }
 
 // A master may wake in the middle of a rival's transaction, so it doesn't assume a free bus.
 pub fn Watch.new(timing: Timing) -> Watch {
-  Watch { last_seen: released, ticks_left: timing.quiet }
+  Watch { last_seen: released, ticks_left: timing.quiet + 1 }
 }
 
 // Gives a clock that's being held its whole time again, so that a retry doesn't fail at once.
 pub fn Watch.renew_patience(edit self, timing: Timing) {
-  if not @last_seen.clock { @ticks_left = timing.stretch }
+  if not @last_seen.clock { @ticks_left = timing.stretch + 1 }
 }
 
 pub fn Watch.observe(edit self, seen: Lines, timing: Timing) -> Verdict {
