@@ -2,10 +2,12 @@
 // a caller could, with any levels at all on the wires, and judges it by its pins. The laws are in
 // laws/, and this file has what they share. Users can't import it.
 
-part laws/pulses, laws/spacing, laws/traffic
+part laws/patience, laws/pulses, laws/spacing, laws/traffic
 
 import ./master/link { data_for }
-import ./twowire { Lines, Master, Message, Patience, Speed, TickNs, Timing, Unfinished, released }
+import ./twowire {
+  Lines, Master, Message, Patience, Reason, Speed, TickNs, Timing, Unfinished, released,
+}
 
 pub type Call = begin(List<Message>) | tick(Lines) | finish
 

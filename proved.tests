@@ -49,3 +49,12 @@ test "the stopwatch measures a start, a pulse and a stop" {
 
   expect measured.last_items(2) == [Gaps { low: 10, period: 10 }, Gaps { high: 4 }]
 }
+
+test "the referee objects to a start or a pulse that comes too soon" {
+  timing = Timing(1000, [], Patience { quiet: 30us })
+  (seen, move) = each((released, stuck), (stuck, Lines { clock: false, data: true }))
+  ticks = each(1, 31, 32)
+  var referee = Referee {}
+  for _ in 0..ticks { _ = referee.follow(seen) }
+  expect referee.judge_move(timing, released, move) == (ticks == 32)
+}

@@ -54,9 +54,9 @@ pub type Master {
   internal readonly link: Link,
   internal readonly transfer: Transfer,
   // How many more ticks this transaction may wait for its turn.
-  wait_left: Size = 0,
+  internal readonly wait_left: Size = 0,
   // How many more pulses it may spend on freeing the data line.
-  pulses_left: Size = 0,
+  internal readonly pulses_left: Size = 0,
 }
 
 pub fn Master.new(timing: Timing) -> Master {
