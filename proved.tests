@@ -21,7 +21,8 @@ test "the observer counts starts and acknowledged bytes" {
   observer = observe([Message.reading(0x50, 1), Message.writing(0x50, [0, 1, 2, 3, 4])], [])
   expect observer.starts == 2
     and observer.bytes == 3
-    and observer.was_refused
+    and observer.refusal == :refused
+    and observer.has_stopped
     and not observer.was_outvoted
 }
 
@@ -57,4 +58,17 @@ test "the referee objects to a start or a pulse that comes too soon" {
   var referee = Referee {}
   for _ in 0..ticks { _ = referee.follow(seen) }
   expect referee.judge_move(timing, released, move) == (ticks == 32)
+}
+
+test "a stop that waits for a slower rival's is no loss" {
+  var master = Master(Timing(1000, [])), observer = Observer {}, delay = 20
+  master.begin([Message.writing(0, [])])
+  while master.is_running() {
+    if observer.is_stopping { delay -= 1 }
+    others = if observer.starts == 1 and delay > 0 { stuck } else { released }
+    observed_tick(edit master, edit observer, master.pins().joined(others))
+  }
+
+  expect delay == 0 and observer.has_stopped and not observer.was_outvoted
+  expect master.finish() is not none
 }

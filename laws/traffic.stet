@@ -14,18 +14,26 @@ data Observer {
   // Since the latest start, the bytes that a device acknowledged, or that the master read.
   bytes: Int = 0,
   was_outvoted: Bool = false,
-  was_refused: Bool = false,
+  refusal: Reason? = none,
+  // The master has let go of the data under a high clock, and then the data has been seen high.
+  is_stopping: Bool = false,
+  has_stopped: Bool = false,
 }
 
 fn Observer.watch(edit self, before: Lines, seen: Lines, after: Lines) {
-  if not before.clock { return }
+  if @is_stopping and seen == released { @has_stopped = true }
+
+  // Data that stays low at a stop isn't a vote, since a rival may just be stopping more slowly.
+  if not before.clock or @is_stopping { return }
   if seen.clock {
     @level = seen.data
     if @is_masters_bit() and before.data and not seen.data { @was_outvoted = true }
   }
 
   if after.clock and before.data and not after.data {
-    self = Observer { starts: @starts + 1, was_outvoted: @was_outvoted, was_refused: @was_refused }
+    self = Observer { starts: @starts + 1, was_outvoted: @was_outvoted, refusal: @refusal }
+  } else if seen.clock and after.data and not before.data {
+    @is_stopping = true
   } else if @starts > 0 and not after.clock {
     @end_pulse(before.data)
   }
@@ -43,7 +51,7 @@ fn Observer.end_pulse(edit self, data_pin: Bool) {
   }
 
   if @level and (@is_address or not @is_read) {
-    @was_refused = true
+    @refusal = if @is_address { :no_answer } else { :refused }
   } else if not @is_address {
     @bytes += 1
   }
@@ -53,10 +61,12 @@ fn Observer.end_pulse(edit self, data_pin: Bool) {
 }
 
 // Whatever came before it, and whatever the wires do during it:
-// - Once the master has sent a one and seen a zero, it pulls neither line, from that very tick on.
+// - Once the master has sent a one and seen a zero, it pulls neither line, from that very tick on,
+//   and it reports that it lost. It pulls neither after it has let go for its stop, either.
 // - A failure reports the bytes that the observer counted. It only names a message that never
 //   started, with no bytes, if the one before was carried in full.
-// - A refusal is reported exactly when there was one.
+// - A refusal is reported exactly when there was one, and says whether it was of the address.
+// - It succeeds exactly when its stop was seen on the wires, and nothing was refused.
 pub fn yields_and_counts(
   timing: Timing,
   earlier: [Call],
@@ -66,33 +76,47 @@ pub fn yields_and_counts(
   claim result
 
   var master = master_after(timing, earlier), observer = Observer {}
+  is_empty = messages.is_empty()
   master.begin(messages) catch Unfinished(_) { return true }
   for seen in wires {
     invariant is_consistent(master) and agrees(observer, master)
+    invariant is_empty == master.transfer.messages.is_empty()
 
     observed_tick(edit master, edit observer, seen)
-    if observer.was_outvoted and master.pins() != released { return false }
+    if (observer.was_outvoted or observer.is_stopping) and master.pins() != released {
+      return false
+    }
   }
 
+  is_success = is_empty or (observer.has_stopped and observer.refusal is none)
   carried = copy master.transfer.messages
   received = master.finish() catch failure {
-    if (failure.reason is :no_answer | :refused) != observer.was_refused { return false }
+    if is_success or refusal_in(failure.reason) != observer.refusal { return false }
+    if observer.was_outvoted and failure.reason != :lost_arbitration { return false }
     if observer.starts == failure.message + 1 { return failure.bytes == observer.bytes }
     return observer.starts == failure.message
       and failure.bytes == 0
       and (failure.message == 0 or carried.get(failure.message - 1)?.bytes.size == observer.bytes)
   }
 
-  received is none or not observer.was_refused
+  not observer.was_outvoted and if received is none { not observer.has_stopped } else { is_success }
+}
+
+fn refusal_in(reason: Reason?) -> Reason? {
+  if reason is some(:no_answer | :refused) { reason } else { none }
 }
 
 fn observed_tick(edit master: Master, edit observer: Observer, seen: Lines) {
   proved require is_consistent(master) and agrees(observer, master)
   claim is_consistent(master)
   claim agrees(observer, master)
+  claim master.transfer.messages.size == old master.transfer.messages.size
 
-  before = master.pins()
-  observer.watch(before, seen, master.tick(seen))
+  (is_running, before) = (master.is_running(), master.pins())
+  after = master.tick(seen)
+
+  // What the wires do once the transaction is over has no bearing on its outcome.
+  if is_running { observer.watch(before, seen, after) }
 }
 
 // The observer and the master are at the same place in the transaction.
@@ -113,14 +137,22 @@ spec fn agrees(observer: Observer, master: Master) -> Bool {
     transfer.message < transfer.messages.size and transfer.messages[transfer.message].is_read
   is_between_bytes = observer.pulse == 0 and not observer.is_address
   is_count_right
-    and observer.was_refused == (transfer.reason is some(:no_answer | :refused))
+    and observer.refusal == refusal_in(transfer.reason)
     and (master.stage == :ended
       or transfer.reason is none
-      or (observer.was_refused and transfer.stage == :stop))
-    and (not observer.was_outvoted or master.stage == :ended or link.phase == :stopping)
+      or (observer.refusal is not none and transfer.stage == :stop))
+    and (not observer.was_outvoted or transfer.reason == :lost_arbitration)
+    and (master.stage == :ended
+      or (not observer.has_stopped and observer.is_stopping == (link.phase == :stopping)))
     and match master.stage {
       :idle => false
-      :ended => true
+      :ended => if transfer.messages.is_empty() {
+        transfer.reason is none and observer == Observer {}
+      } else if observer.has_stopped {
+        transfer.reason == observer.refusal
+      } else {
+        transfer.reason is not none
+      }
       :waiting | :clearing => observer == Observer { level: observer.level } and transfer.pulse == 0
       :transferring => (link.phase != :high
           or link.symbol != :listen
