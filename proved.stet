@@ -2,9 +2,10 @@
 // a caller could, with any levels at all on the wires, and judges it by its pins. The laws are in
 // laws/, and this file has what they share. Users can't import it.
 
-part laws/patience, laws/pulses, laws/spacing, laws/traffic
+part laws/messages, laws/observer, laws/patience, laws/pulses, laws/spacing, laws/traffic
 
 import ./master/link { data_for }
+import ./master/transfer { Transfer }
 import ./twowire {
   Lines, Master, Message, Patience, Reason, Speed, TickNs, Timing, Unfinished, released,
 }

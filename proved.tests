@@ -11,7 +11,7 @@ fn observe(take ours: List<Message>, take theirs: List<Message>) -> Observer {
   while bus.masters[us].is_running() {
     (before, seen) = (bus.masters[us].pins(), bus.lines)
     bus.tick()
-    observer.watch(before, seen, bus.masters[us].pins())
+    _ = observer.watch(before, seen, bus.masters[us].pins())
   }
 
   observer
@@ -66,9 +66,40 @@ test "a stop that waits for a slower rival's is no loss" {
   while master.is_running() {
     if observer.is_stopping { delay -= 1 }
     others = if observer.starts == 1 and delay > 0 { stuck } else { released }
-    observed_tick(edit master, edit observer, master.pins().joined(others))
+    _ = observed_tick(edit master, edit observer, master.pins().joined(others))
   }
 
   expect delay == 0 and observer.has_stopped and not observer.was_outvoted
   expect master.finish() is not none
+}
+
+test "what's due is what a logic analyzer decodes" {
+  messages = [Message.writing(0x50, [1]), Message.reading(0x50, 2)]
+  var bus = Bus(1000, [Device(0x50, [0, 0x12, 0x34])]), observer = Observer {}, spelling = ""
+  us = bus.add_master()
+  bus.start_recording()
+  bus.masters[us].begin(copy messages)
+  while bus.masters[us].is_running() {
+    (before, seen, due) = (bus.masters[us].pins(), bus.lines, observer.due(messages))
+    bus.tick()
+    mark = observer.watch(before, seen, bus.masters[us].pins()) else continue
+    expect mark == due
+    spelling.add(match mark {
+      :start => "S"
+      :stop => "P"
+      :bit(level) => if level { "1" } else { "0" }
+      :unclear => "?"
+    })
+  }
+
+  expect bus.trace.decode() == "S a0+ 01+ S a1+ 12+ 34- P"
+  expect spelling == "S 101000001 000000011 S 101000011 111111110 111111111 P".replace(" ", "")
+}
+
+test "a pulse is unclear if its clock was never high, or its data moved" {
+  clock_low = Lines { clock: false, data: true }
+  var observer = Observer { starts: 1, pulse: 7 }
+  expect observer.watch(released, clock_low, clock_low) == :unclear
+  expect observer.watch(released, stuck, released) is none
+  expect observer.watch(released, released, clock_low) == :unclear
 }

@@ -2,64 +2,6 @@
 
 part of proved
 
-// Follows one transaction as a person with a scope on the master's pins would. It knows nothing of
-// the messages, or of the master's state.
-data Observer {
-  starts: Int = 0,
-  // The pulse within the byte, from 0 to 8, or -1 while a start is being held.
-  pulse: Int = -1,
-  is_address: Bool = true,
-  is_read: Bool = false,
-  level: Bool = true,
-  // Since the latest start, the bytes that a device acknowledged, or that the master read.
-  bytes: Int = 0,
-  was_outvoted: Bool = false,
-  refusal: Reason? = none,
-  // The master has let go of the data under a high clock, and then the data has been seen high.
-  is_stopping: Bool = false,
-  has_stopped: Bool = false,
-}
-
-fn Observer.watch(edit self, before: Lines, seen: Lines, after: Lines) {
-  if @is_stopping and seen == released { @has_stopped = true }
-
-  // Data that stays low at a stop isn't a vote, since a rival may just be stopping more slowly.
-  if not before.clock or @is_stopping { return }
-  if seen.clock {
-    @level = seen.data
-    if @is_masters_bit() and before.data and not seen.data { @was_outvoted = true }
-  }
-
-  if after.clock and before.data and not after.data {
-    self = Observer { starts: @starts + 1, was_outvoted: @was_outvoted, refusal: @refusal }
-  } else if seen.clock and after.data and not before.data {
-    @is_stopping = true
-  } else if @starts > 0 and not after.clock {
-    @end_pulse(before.data)
-  }
-}
-
-fn Observer.is_masters_bit(self) -> Bool {
-  @pulse >= 0 and if @is_read and not @is_address { @pulse == 8 } else { @pulse < 8 }
-}
-
-fn Observer.end_pulse(edit self, data_pin: Bool) {
-  if @is_address and @pulse == 7 { @is_read = data_pin }
-  if @pulse < 8 {
-    @pulse += 1
-    return
-  }
-
-  if @level and (@is_address or not @is_read) {
-    @refusal = if @is_address { :no_answer } else { :refused }
-  } else if not @is_address {
-    @bytes += 1
-  }
-
-  @is_address = false
-  @pulse = 0
-}
-
 // Whatever came before it, and whatever the wires do during it:
 // - Once the master has sent a one and seen a zero, it pulls neither line, from that very tick on,
 //   and it reports that it lost. It pulls neither after it has let go for its stop, either.
@@ -82,7 +24,7 @@ pub fn yields_and_counts(
     invariant is_consistent(master) and agrees(observer, master)
     invariant is_empty == master.transfer.messages.is_empty()
 
-    observed_tick(edit master, edit observer, seen)
+    _ = observed_tick(edit master, edit observer, seen)
     if (observer.was_outvoted or observer.is_stopping) and master.pins() != released {
       return false
     }
@@ -106,7 +48,7 @@ fn refusal_in(reason: Reason?) -> Reason? {
   if reason is some(:no_answer | :refused) { reason } else { none }
 }
 
-fn observed_tick(edit master: Master, edit observer: Observer, seen: Lines) {
+fn observed_tick(edit master: Master, edit observer: Observer, seen: Lines) -> Mark? {
   proved require is_consistent(master) and agrees(observer, master)
   claim is_consistent(master)
   claim agrees(observer, master)
@@ -116,7 +58,7 @@ fn observed_tick(edit master: Master, edit observer: Observer, seen: Lines) {
   after = master.tick(seen)
 
   // What the wires do once the transaction is over has no bearing on its outcome.
-  if is_running { observer.watch(before, seen, after) }
+  if is_running { observer.watch(before, seen, after) } else { none }
 }
 
 // The observer and the master are at the same place in the transaction.
@@ -153,7 +95,9 @@ spec fn agrees(observer: Observer, master: Master) -> Bool {
       } else {
         transfer.reason is not none
       }
-      :waiting | :clearing => observer == Observer { level: observer.level } and transfer.pulse == 0
+      :waiting | :clearing => observer
+          == Observer { level: observer.level, reading: observer.reading }
+        and transfer.pulse == 0
       :transferring => (link.phase != :high
           or link.symbol != :listen
           or observer.level == link.sampled)
