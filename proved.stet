@@ -2,7 +2,13 @@
 // a caller could, with any levels at all on the wires, and judges it by its pins. The laws are in
 // laws/, and this file has what they share. Users can't import it.
 
-part laws/messages, laws/observer, laws/patience, laws/pulses, laws/spacing, laws/traffic
+part laws/messages
+part laws/observer
+part laws/patience
+part laws/pulses
+part laws/reads
+part laws/spacing
+part laws/traffic
 
 import ./master/link { data_for }
 import ./master/transfer { Transfer }

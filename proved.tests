@@ -94,6 +94,7 @@ test "what's due is what a logic analyzer decodes" {
 
   expect bus.trace.decode() == "S a0+ 01+ S a1+ 12+ 34- P"
   expect spelling == "S 101000001 000000011 S 101000011 111111110 111111111 P".replace(" ", "")
+  expect observer.received == [0x12, 0x34]
 }
 
 test "a pulse is unclear if its clock was never high, or its data moved" {

@@ -20,6 +20,9 @@ data Observer {
   reading: Reading = :unseen,
   // Since the latest start, the bytes that a device acknowledged, or that the master read.
   bytes: Int = 0,
+  // The levels of this byte's pulses so far, as a number, and every whole byte that was read.
+  bits: Int = 0,
+  received: List<u8> = [],
   was_outvoted: Bool = false,
   refusal: Reason? = none,
   // The master has let go of the data under a high clock, and then the data has been seen high.
@@ -34,7 +37,13 @@ fn Observer.watch(edit self, before: Lines, seen: Lines, after: Lines) -> Mark? 
   if not before.clock or @is_stopping { return none }
   if seen.clock { @sample(before.data, seen.data) }
   if after.clock and before.data and not after.data {
-    self = Observer { starts: @starts + 1, was_outvoted: @was_outvoted, refusal: @refusal }
+    self = Observer {
+      starts: @starts + 1,
+      received: @received,
+      was_outvoted: @was_outvoted,
+      refusal: @refusal,
+    }
+
     return :start
   }
 
@@ -68,6 +77,10 @@ fn Observer.is_masters_bit(self) -> Bool {
 fn Observer.end_pulse(edit self, data_pin: Bool) {
   if @is_address and @pulse == 7 { @is_read = data_pin }
   if @pulse < 8 {
+    if @pulse >= 0 {
+      @bits = 2 * @bits + if @level { 1 } else { 0 }
+    }
+
     @pulse += 1
     return
   }
@@ -76,8 +89,10 @@ fn Observer.end_pulse(edit self, data_pin: Bool) {
     @refusal = if @is_address { :no_answer } else { :refused }
   } else if not @is_address {
     @bytes += 1
+    if @is_read { @received.push(u8.wrap(@bits)) }
   }
 
   @is_address = false
   @pulse = 0
+  @bits = 0
 }

@@ -52,6 +52,7 @@ pub type Transfer {
   }
   claim if @message < @messages.size { @bytes_done <= @messages[@message].bytes.size }
   claim if @stage == :body { @bytes_done < @messages[@message].bytes.size }
+  claim if @stage is :start | :header { @bytes_done == 0 }
 
 pub fn Transfer.new(take messages: List<Message>) -> Transfer {
   stage: Stage = if messages.is_empty() { :done } else { :start }
@@ -83,6 +84,19 @@ fn sending(byte: u8, pulse: Pulse) -> Symbol {
 
 // Moves past the current symbol, during which the data line had this level.
 pub fn Transfer.advance(edit self, level: Bool) {
+  spec was = old self
+  claim if was.is_reading() and was.pulse == acknowledgment {
+    @read_so_far() == was.read_so_far() + [u8.wrap(was.bits_so_far())]
+  } else {
+    @read_so_far() == was.read_so_far()
+  }
+
+  claim if was.is_reading() and was.pulse < acknowledgment {
+    @bits_so_far() == 2 * was.bits_so_far() + if level { 1 } else { 0 }
+  } else {
+    @bits_so_far() == 0
+  }
+
   match @stage {
     :start => @stage = :header
     :header | :body => if @pulse < acknowledgment { @end_bit(level) } else { @end_byte(level) }
@@ -126,18 +140,48 @@ fn Transfer.end_byte(edit self, is_unacknowledged: Bool) {
 
 // Ends the transfer where it is. If it was already stopping for a refusal, that stays the reason.
 pub fn Transfer.abandon(edit self, reason: Reason) {
+  claim @read_so_far() == (old self).read_so_far()
+
   @reason = @reason else reason
   @stage = :done
 }
 
 // Returns the bytes of all the reads, in order.
 pub fn Transfer.outcome(self) -> List<u8> fails Failure {
+  received = @received()
+  reason = @reason else return received
+  fail Failure { reason, message: @message, bytes: @bytes_done, received }
+}
+
+fn Transfer.received(self) -> List<u8> {
+  claim result == @read_so_far()
+
   var received = List<u8>()
   for at, message in @messages {
+    invariant received == if at <= @message { read_in(@messages[..at]) } else { @read_so_far() }
+
     if not message.is_read or at > @message { continue }
     received.extend(if at < @message { message.bytes[..] } else { message.bytes[..@bytes_done] })
   }
 
-  reason = @reason else return received
-  fail Failure { reason, message: @message, bytes: @bytes_done, received }
+  received
+}
+
+pub spec fn Transfer.is_reading(self) -> Bool { @stage == :body and @messages[@message].is_read }
+
+// The bits that have come of the byte that's being read, as a number.
+pub spec fn Transfer.bits_so_far(self) -> Int {
+  opaque
+  if @is_reading() { @messages[@message].bytes[@bytes_done] % (1 << @pulse) } else { 0 }
+}
+
+// The whole bytes that have been read.
+pub spec fn Transfer.read_so_far(self) -> [u8] {
+  opaque
+  current = @messages.get(@message) else return []
+  read_in(@messages[..@message]) + if current.is_read { current.bytes[..@bytes_done] } else { [] }
+}
+
+spec fn read_in(messages: [Message]) -> [u8] {
+  messages.flat_map(message => if message.is_read { message.bytes } else { [] })
 }
