@@ -2,6 +2,7 @@
 // a caller could, with any levels at all on the wires, and judges it by its pins. The laws are in
 // laws/, and this file has what they share. Users can't import it.
 
+part laws/ending
 part laws/messages
 part laws/observer
 part laws/patience
@@ -11,7 +12,7 @@ part laws/spacing
 part laws/traffic
 
 import ./master/link { data_for }
-import ./master/transfer { Transfer }
+import ./master/transfer { Transfer, symbols_in }
 import ./twowire {
   Lines, Master, Message, Patience, Reason, Speed, TickNs, Timing, Unfinished, released,
 }
@@ -23,7 +24,7 @@ spec fn is_consistent(master: Master) -> Bool {
   link = master.link
   transfer = master.transfer
   is_yet_to_start = transfer.stage == :start and transfer.message == 0
-  match master.stage {
+  master.watch.ticks_left <= longest_verdict(master.timing) and match master.stage {
     :idle | :ended => link.phase == :idle and link.data_pin
     :waiting => link.phase == :idle and link.data_pin and is_yet_to_start
     :clearing => link.phase is :low | :rising | :high
@@ -41,6 +42,9 @@ spec fn is_consistent(master: Master) -> Bool {
       }
   }
 }
+
+// The most ticks for which still wires can keep the watch from a verdict.
+spec fn longest_verdict(timing: Timing) -> Int { max(timing.stretch, timing.quiet) + 1 }
 
 fn tick(edit master: Master, seen: Lines) -> Lines {
   proved require is_consistent(master)

@@ -85,6 +85,7 @@ fn sending(byte: u8, pulse: Pulse) -> Symbol {
 // Moves past the current symbol, during which the data line had this level.
 pub fn Transfer.advance(edit self, level: Bool) {
   spec was = old self
+  claim was.stage == :done or @symbols_left() < was.symbols_left()
   claim if was.is_reading() and was.pulse == acknowledgment {
     @read_so_far() == was.read_so_far() + [u8.wrap(was.bits_so_far())]
   } else {
@@ -165,6 +166,26 @@ fn Transfer.received(self) -> List<u8> {
   }
 
   received
+}
+
+// The most symbols that are still to be sent, counting this one.
+pub spec fn Transfer.symbols_left(self) -> Int {
+  opaque
+
+  claim result >= if @stage == :done { 0 } else { 1 }
+
+  match @stage {
+    :start => symbols_in(@messages[@message..]) + 1
+    :header => symbols_in(@messages[@message..]) - @pulse
+    :body => symbols_in(@messages[@message..]) - 9 * (1 + @bytes_done) - @pulse
+    :stop => 1
+    :done => 0
+  }
+}
+
+// Each message has a start, and nine pulses for its address and for each byte.
+pub spec fn symbols_in(messages: [Message]) -> Int {
+  messages.sum(message => 10 + 9 * message.bytes.size)
 }
 
 pub spec fn Transfer.is_reading(self) -> Bool { @stage == :body and @messages[@message].is_read }

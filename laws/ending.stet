@@ -1,0 +1,80 @@
+// That every transaction ends.
+
+part of proved
+
+// Whatever came before it, and whatever the wires do during it, a transaction has let go of both
+// lines and has an outcome within `longest_transaction` ticks.
+pub fn ends_in_time(timing: Timing, earlier: [Call], messages: [Message], wires: [Lines]) -> Bool {
+  claim if wires.size >= longest_transaction(timing, messages) { result }
+
+  var master = master_after(timing, earlier)
+  master.begin(copy messages) catch Unfinished(_) { return true }
+  for at, seen in wires {
+    invariant is_consistent(master) and master.stage != :idle
+    invariant not master.is_running()
+      or at + ticks_to_go(master) <= longest_transaction(timing, messages)
+
+    counted_tick(edit master, seen)
+  }
+
+  if master.is_running() or master.pins() != released { return false }
+  received = master.finish() catch _ { return true }
+  received is not none
+}
+
+// It waits for its turn, and for a verdict on the bus before each freeing pulse and after the last.
+// Then come the messages and the stop, which waits for the data line.
+spec fn longest_transaction(timing: Timing, messages: [Message]) -> Int {
+  timing.turn
+    + 10 * longest_verdict(timing)
+    + (9 + symbols_in(messages) + 1) * longest_symbol(timing)
+    + timing.quiet
+}
+
+// That's a repeated start whose clock is held for as long as it may be.
+spec fn longest_symbol(timing: Timing) -> Int {
+  timing.low + max(timing.stretch, 1) + max(timing.low, timing.high) + 1 + timing.high
+}
+
+fn counted_tick(edit master: Master, seen: Lines) {
+  proved require is_consistent(master) and master.stage != :idle
+  claim is_consistent(master) and master.stage != :idle
+  claim not master.is_running() or (old master).is_running()
+  claim not master.is_running() or ticks_to_go(master) < ticks_to_go(old master)
+
+  _ = tick(edit master, seen)
+}
+
+// The most ticks that a running transaction can still take.
+spec fn ticks_to_go(master: Master) -> Int {
+  timing = master.timing
+  sending = master.transfer.symbols_left() * longest_symbol(timing) + timing.quiet
+  freeing = master.pulses_left * (longest_symbol(timing) + longest_verdict(timing))
+  verdict = longest_verdict(timing)
+  match master.stage {
+    :idle | :ended => 0
+    :waiting => sending
+      + freeing
+      + master.wait_left
+      + if master.wait_left == 0 { max(master.watch.ticks_left, 1) } else { verdict }
+    :clearing => sending + freeing + master.wait_left + verdict + rest_of_symbol(master)
+    :transferring => if master.link.phase == :stopping {
+      max(master.link.ticks_left, 1)
+    } else {
+      sending - longest_symbol(timing) + rest_of_symbol(master)
+    }
+  }
+}
+
+spec fn rest_of_symbol(master: Master) -> Int {
+  (link, timing) = (master.link, master.timing)
+  left = max(link.ticks_left, 1)
+  setup = if link.symbol == :restart { max(timing.low, timing.high) } else { timing.high }
+  start = if link.symbol == :restart { 1 + timing.high } else { 0 }
+  match link.phase {
+    :low => left + max(timing.stretch, 1) + setup + start
+    :rising => (if link.symbol == :start { 1 } else { left }) + setup + start
+    :high => left + start
+    :idle | :stopping => 0
+  }
+}
