@@ -3,6 +3,7 @@
 // laws/, and this file has what they share. Users can't import it.
 
 part laws/ending
+part laws/freeing
 part laws/messages
 part laws/observer
 part laws/patience

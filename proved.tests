@@ -104,3 +104,16 @@ test "a pulse is unclear if its clock was never high, or its data moved" {
   expect observer.watch(released, stuck, released) is none
   expect observer.watch(released, released, clock_low) == :unclear
 }
+
+test "the stuck device holds the clock as long as it may, and is freed by its last zero" {
+  var master = Master(Timing(1000, [], Patience { stretch: 50us })), longest_hold = 0
+  var device = StuckDevice { zeros: each(1, 9) }
+  master.begin([Message.writing(0x50, [])])
+  while master.tick(device.lines).data {
+    expect master.is_running()
+    device.react(master.pins(), Lines { clock: false, data: true }, master.timing.stretch)
+    longest_hold = max(longest_hold, device.held_for)
+  }
+
+  expect device.pulses == device.zeros and longest_hold == 50
+}
