@@ -7,6 +7,7 @@ import ./simulator/trace
 import ./twowire { Failure, Lines, Master, Message, Patience, TickNs, Timing, Unfinished, released }
 
 pub type Device = device.Device
+pub type Holds = device.Holds
 pub type Trace = trace.Trace
 pub type Change = trace.Change
 

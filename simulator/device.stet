@@ -7,12 +7,16 @@ import ../twowire { Address, Lines, Speed, released, standard }
 
 type Role = ignoring | matching_address | selecting | storing | sending
 
+// When a device holds the clock low: after each acknowledgment, before each, or before every bit.
+pub type Holds = after_byte | before_acknowledgment | every_bit
+
 pub type Device {
   pub readonly address: Address,
   pub readonly speed: Speed,
   pub registers: List<u8>,
-  // How many ticks it holds the clock low after each byte, while it thinks.
+  // How many ticks it holds the clock low while it thinks. Its next bit is only ready in the last.
   pub stretch_ticks: Size,
+  pub holds: Holds,
   selected: Size = 0,
   role: Role = :ignoring,
   // The role that it takes on once this byte has been acknowledged.
@@ -29,8 +33,9 @@ pub fn Device.new(
   registers: [u8],
   speed: Speed = standard,
   stretch_ticks: Size = 0,
+  holds: Holds = :after_byte,
 ) -> Device {
-  Device { address, speed, registers: copy registers, stretch_ticks }
+  Device { address, speed, registers: copy registers, stretch_ticks, holds }
 }
 
 // Takes the levels on the wires, and returns what it does to them until the next tick.
@@ -46,7 +51,7 @@ pub fn Device.tick(edit self, seen: Lines) -> Lines {
   }
 
   @last_seen = seen
-  Lines { clock: @hold_left == 0, data: @data_pin }
+  Lines { clock: @hold_left == 0, data: @data_pin or @hold_left > 1 }
 }
 
 fn Device.restart(edit self, role: Role) {
@@ -66,18 +71,26 @@ fn Device.sample(edit self, level: Bool) {
 }
 
 fn Device.end_pulse(edit self) {
-  if @pulses == 9 { @begin_byte() }
+  is_after_byte = @pulses == 9
+  if is_after_byte { @begin_byte() }
   if @role == :sending {
     @data_pin = @pulses == 8 or @byte >= 0x80
   } else if @pulses == 8 {
     @next_role = @receive()
     @data_pin = @next_role == :ignoring
   }
+
+  is_due = match @holds {
+    :after_byte => is_after_byte
+    :before_acknowledgment => @pulses == 8 and (@role != :matching_address or not @data_pin)
+    :every_bit => true
+  }
+
+  if is_due and @role != :ignoring { @hold_left = @stretch_ticks }
 }
 
 fn Device.begin_byte(edit self) {
   @restart(@next_role)
-  if @role != :ignoring { @hold_left = @stretch_ticks }
   if @role == :sending {
     @byte = @registers.get(@selected) else 0xff
     @selected += 1

@@ -1,6 +1,6 @@
 // Compares the masters with a plain model that works in whole bytes, and has no wires or clock.
 
-import ../simulator { Bus, Device }
+import ../simulator { Bus, Device, Holds }
 import ../twowire { Failure, Lines, Message, Reason, fast, released, standard }
 import ./helpers { bus_with, expect_legal_timing, patience, us }
 
@@ -81,15 +81,18 @@ fn outcome(edit bus: Bus, master: Size) -> Outcome {
   Outcome { received: received else panic("the master had a transaction") }
 }
 
-fn devices(stretch_ticks: Size) -> List<Device> {
+// How the second chip holds the clock.
+data Habits { stretch_ticks: u8 = 0, holds: Holds = :after_byte }
+
+fn devices(habits: Habits) -> List<Device> {
   [
     Device(0x50, Memory {}.registers, fast),
-    Device(0x51, Memory {}.registers, standard, stretch_ticks),
+    Device(0x51, Memory {}.registers, standard, habits.stretch_ticks, habits.holds),
   ]
 }
 
-test "a lone master does what the model does" (first: Requests, second: Requests, stretch: u8) {
-  var bus = bus_with(devices(stretch)), chips = [Memory {}, Memory {}]
+test "a lone master does what the model does" (first: Requests, second: Requests, habits: Habits) {
+  var bus = bus_with(devices(habits)), chips = [Memory {}, Memory {}]
   for requests in [first, second] {
     bus.start_recording()
     bus.masters[us].begin(messages(requests))
@@ -135,8 +138,8 @@ fn compete(edit bus: Bus, contenders: [Contender]) -> List<Ending> {
 
 fn none_yet() -> Ending { Ending { outcome: Outcome {}, stops: 0 } }
 
-fn expect_one_at_a_time(contenders: [Contender], stretch: Size) {
-  var bus = Bus(1000, devices(stretch))
+fn expect_one_at_a_time(contenders: [Contender], habits: Habits) {
+  var bus = Bus(1000, devices(habits))
   for each in contenders { _ = bus.add_master(tick_ns: u32(1000 * each.period)) }
   for _ in 0..1200 { bus.tick() }
   bus.start_recording()
@@ -166,9 +169,9 @@ fn expect_one_at_a_time(contenders: [Contender], stretch: Size) {
 
 test "three masters at once act as if they had taken turns" (
   contenders: [Contender; 3],
-  stretch: u8,
+  habits: Habits,
 ) {
-  expect_one_at_a_time(contenders, stretch % 16)
+  expect_one_at_a_time(contenders, Habits { ..habits, stretch_ticks: habits.stretch_ticks % 16 })
 }
 
 // Generated rivals seldom agree as far as a stop or a repeated start, where the hard cases are.
@@ -184,7 +187,7 @@ test "every way for two masters to part after a shared byte" {
 
   ours = Contender { requests: each(partings), period: each(1..=3), delay: 0 }
   theirs = Contender { requests: each(partings), period: each(1..=3), delay: each(0, 1) }
-  expect_one_at_a_time([ours, theirs], 0)
+  expect_one_at_a_time([ours, theirs], Habits {})
 }
 
 data Burst { pull: Lines, ticks: u8 }
@@ -194,7 +197,7 @@ test "under endless noise a transaction still ends, and then the bus works" (
   first: Burst,
   rest: List<Burst>,
 ) {
-  var bus = bus_with(devices(0))
+  var bus = bus_with(devices(Habits {}))
   bus.masters[us].begin(messages(requests))
   while bus.masters[us].is_running() {
     expect bus.ticks < 1_000_000

@@ -1,5 +1,5 @@
-import ../simulator { Bus, Device }
-import ../twowire { Failure, Message, released }
+import ../simulator { Bus, Device, Holds }
+import ../twowire { Failure, Message, released, standard }
 import ./helpers {
   bus_with, clock_low, data_low, expect_legal_timing, finish_under, patience, read_from, rival,
   tick_until, us, write,
@@ -36,7 +36,9 @@ test "two masters can free the line together" {
 
 test "after a reset at any tick, the next transaction works, and nothing stray was written" {
   pattern = each(u8(0), 0x55, 0xaa, 0xfe)
-  var bus = bus_with([Device(0x50, [pattern, pattern, 1, 1], stretch_ticks: each(0, 20))])
+  (stretch_ticks, holds) =
+    each((0, Holds.after_byte), (20, :after_byte), (20, :before_acknowledgment), (9, :every_bit))
+  var bus = bus_with([Device(0x50, [pattern, pattern, 1, 1], standard, stretch_ticks, holds)])
   bus.masters[us].begin(read_from(0x50, 0, 2) + write(0x50, [2, pattern, pattern]))
   while bus.masters[us].is_running() {
     bus.tick()

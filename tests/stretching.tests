@@ -1,4 +1,4 @@
-import ../simulator { Device }
+import ../simulator { Device, Holds }
 import ../twowire { Failure, released }
 import ./helpers { bus_with, clock_low, finish_under, read_from, tick_until, us, write }
 
@@ -35,4 +35,37 @@ test "a refusal stays the reason when the stop after it fails too" {
   bus.masters[us].begin(write(0x50, [0, 7, 8]))
   tick_until(edit bus, "S a0+ 00+ 07+ 08-")
   expect finish_under(edit bus, clock_low) fails Failure { reason: :refused, bytes: 2, .. }
+}
+
+test "a device is waited for wherever it holds the clock" {
+  (holds, count) = each((Holds.after_byte, 4), (:before_acknowledgment, 5), (:every_bit, 46))
+  var bus = bus_with([Device(0x50, [0x5a, 0x81], stretch_ticks: 300, holds: holds)])
+  expect bus.run(us, read_from(0x50, 0, 2)) == [0x5a, 0x81]
+  expect bus.trace.decode() == "S a0+ 00+ S a1+ 5a+ 81- P"
+  edges = bus.trace.changes.chunks_by(change => change.lines.clock).map(pulse => pulse[0].tick)
+  lengths = List.filled_by(edges.size - 1, at => edges[at + 1] - edges[at])
+  expect lengths.count(ticks => ticks >= 300) == count
+}
+
+test "a byte whose acknowledgment comes too late isn't counted, though the device took it" {
+  var bus = bus_with([Device(0x50, [0, 0, 0], holds: :before_acknowledgment)])
+  bus.masters[us].begin(write(0x50, [0, 7, 8, 9]))
+  tick_until(edit bus, "S a0+ 00+ 07+")
+  bus.devices[0].stretch_ticks = 1010
+  expect bus.finish(us) fails Failure { reason: :clock_held, bytes: 2, .. }
+
+  // The acknowledgment is still on the data line, and has to be pulsed away.
+  bus.devices[0].stretch_ticks = 0
+  expect bus.run(us, read_from(0x50, 0, 3)) == [7, 8, 0]
+}
+
+// Letting go of the data turns the bit that the device was waiting for into a one.
+test "a byte that's given up on before its last bit is never stored" {
+  var bus = bus_with([Device(0x50, [5], holds: :every_bit)])
+  bus.masters[us].begin(write(0x50, [0, 0]))
+  tick_until(edit bus, "S a0+ 00+ ({each(1..8)})")
+  bus.devices[0].stretch_ticks = 1010
+  expect bus.finish(us) fails Failure { reason: :clock_held, bytes: 1, .. }
+  bus.devices[0].stretch_ticks = 0
+  expect bus.run(us, read_from(0x50, 0, 1)) == [5]
 }

@@ -1,4 +1,4 @@
-import ../simulator { Bus, Device }
+import ../simulator { Bus, Device, Holds }
 import ../twowire { Speed, fast, fast_plus, standard }
 import ./helpers { bus_with, data_sheet, expect_legal_timing, patience, read_from, us, write }
 
@@ -27,6 +27,7 @@ test "no pulse is too short, wherever in it a device lets go of the clock" {
   _ = bus.add_master()
   bus.start_recording()
   bus.devices[0].stretch_ticks = each(0, 1, 2, 5, 6, 7, 50)
+  bus.devices[0].holds = each(Holds.all)
   expect bus.run(us, read_from(0x50, 0, 2)) == [1, 2]
   expect_legal_timing(bus)
 }
