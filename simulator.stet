@@ -8,6 +8,7 @@ import ./twowire { Failure, Lines, Master, Message, Patience, TickNs, Timing, Un
 
 pub type Device = device.Device
 pub type Holds = device.Holds
+pub type Saves = device.Saves
 pub type Trace = trace.Trace
 pub type Change = trace.Change
 

@@ -10,6 +10,9 @@ type Role = ignoring | matching_address | selecting | storing | sending
 // When a device holds the clock low: after each acknowledgment, before each, or before every bit.
 pub type Holds = after_byte | before_acknowledgment | every_bit
 
+// A memory chip saves a write at the stop that ends it, and drops it if a start comes instead.
+pub type Saves = each_byte | at_stop
+
 pub type Device {
   pub readonly address: Address,
   pub readonly speed: Speed,
@@ -17,6 +20,9 @@ pub type Device {
   // How many ticks it holds the clock low while it thinks. Its next bit is only ready in the last.
   pub stretch_ticks: Size,
   pub holds: Holds,
+  pub saves: Saves,
+  // The registers and bytes that are waiting for a stop.
+  unsaved: List<(Size, u8)> = [],
   selected: Size = 0,
   role: Role = :ignoring,
   // The role that it takes on once this byte has been acknowledged.
@@ -34,8 +40,9 @@ pub fn Device.new(
   speed: Speed = standard,
   stretch_ticks: Size = 0,
   holds: Holds = :after_byte,
+  saves: Saves = :each_byte,
 ) -> Device {
-  Device { address, speed, registers: copy registers, stretch_ticks, holds }
+  Device { address, speed, registers: copy registers, stretch_ticks, holds, saves }
 }
 
 // Takes the levels on the wires, and returns what it does to them until the next tick.
@@ -43,8 +50,14 @@ pub fn Device.tick(edit self, seen: Lines) -> Lines {
   if @hold_left > 0 { @hold_left -= 1 }
   if seen.edge_from(@last_seen) is some(edge) {
     match edge {
-      :start => @restart(:matching_address)
-      :stop => @restart(:ignoring)
+      :start => {
+        @unsaved.clear()
+        @restart(:matching_address)
+      }
+      :stop => {
+        @save()
+        @restart(:ignoring)
+      }
       :clock_rose => if @role != :ignoring { @sample(seen.data) }
       :clock_fell => if @role != :ignoring { @end_pulse() }
     }
@@ -52,6 +65,13 @@ pub fn Device.tick(edit self, seen: Lines) -> Lines {
 
   @last_seen = seen
   Lines { clock: @hold_left == 0, data: @data_pin or @hold_left > 1 }
+}
+
+fn Device.save(edit self) {
+  for (register, byte) in replace(edit @unsaved, []) {
+    // A test may have taken registers away since.
+    if register < @registers.size { @registers[register] = byte }
+  }
 }
 
 fn Device.restart(edit self, role: Role) {
@@ -109,7 +129,11 @@ fn Device.receive(edit self) -> Role {
     @selected = @byte
   } else {
     if @selected >= @registers.size { return :ignoring }
-    @registers[@selected] = @byte
+    match @saves {
+      :each_byte => @registers[@selected] = @byte
+      :at_stop => @unsaved.push((@selected, @byte))
+    }
+
     @selected += 1
   }
 

@@ -1,6 +1,6 @@
 // Compares the masters with a plain model that works in whole bytes, and has no wires or clock.
 
-import ../simulator { Bus, Device, Holds }
+import ../simulator { Bus, Device, Holds, Saves }
 import ../twowire { Failure, Lines, Message, Reason, fast, released, standard }
 import ./helpers { bus_with, expect_legal_timing, patience, us }
 
@@ -27,7 +27,7 @@ data Outcome { reason: Reason? = none, message: Int = 0, bytes: Int = 0, receive
 data Memory { registers: List<u8> = [0x11, 0x80, 0], selected: Int = 0 }
 
 // Returns the traffic that the requests should make, and how they should end.
-fn model(edit chips: [Memory; 2], requests: [Request]) -> (Text, Outcome) {
+fn model(edit chips: [Memory; 2], saves: Saves, requests: [Request]) -> (Text, Outcome) {
   var traffic = "", received = List<u8>()
   for message, request in requests {
     (chip, direction) = match request {
@@ -42,6 +42,7 @@ fn model(edit chips: [Memory; 2], requests: [Request]) -> (Text, Outcome) {
 
     traffic.add("+ ")
     edit memory = chips[Int(chip)]
+    before = copy memory.registers
     match request {
       :put(_, bytes) => for at, byte in bytes {
         traffic.add(Int(byte.value).hex(2))
@@ -61,6 +62,8 @@ fn model(edit chips: [Memory; 2], requests: [Request]) -> (Text, Outcome) {
         traffic.add("{Int(byte).hex(2)}{if at + 1 < count { "+" } else { "-" }} ")
       }
     }
+
+    if saves == :at_stop and message + 1 < requests.size { memory.registers = before }
   }
 
   ("{traffic}P", Outcome { received })
@@ -81,13 +84,13 @@ fn outcome(edit bus: Bus, master: Size) -> Outcome {
   Outcome { received: received else panic("the master had a transaction") }
 }
 
-// How the second chip holds the clock.
-data Habits { stretch_ticks: u8 = 0, holds: Holds = :after_byte }
+// How the second chip holds the clock, and when both save a write.
+data Habits { stretch_ticks: u8 = 0, holds: Holds = :after_byte, saves: Saves = :each_byte }
 
 fn devices(habits: Habits) -> List<Device> {
   [
-    Device(0x50, Memory {}.registers, fast),
-    Device(0x51, Memory {}.registers, standard, habits.stretch_ticks, habits.holds),
+    Device(0x50, Memory {}.registers, fast, saves: habits.saves),
+    Device(0x51, Memory {}.registers, standard, habits.stretch_ticks, habits.holds, habits.saves),
   ]
 }
 
@@ -97,7 +100,7 @@ test "a lone master does what the model does" (first: Requests, second: Requests
     bus.start_recording()
     bus.masters[us].begin(messages(requests))
     ending = outcome(edit bus, us)
-    expect (bus.trace.decode(), ending) == model(edit chips, requests)
+    expect (bus.trace.decode(), ending) == model(edit chips, habits.saves, requests)
     expect_legal_timing(bus)
   }
 
@@ -153,7 +156,7 @@ fn expect_one_at_a_time(contenders: [Contender], habits: Habits) {
     for at, ending in endings {
       if ending.stops != stops { continue }
       chips = copy before
-      (spelling, expected) = model(edit chips, contenders[at].requests)
+      (spelling, expected) = model(edit chips, habits.saves, contenders[at].requests)
       expect ending.outcome == expected
       traffic.add(spelling)
     }
@@ -187,7 +190,7 @@ test "every way for two masters to part after a shared byte" {
 
   ours = Contender { requests: each(partings), period: each(1..=3), delay: 0 }
   theirs = Contender { requests: each(partings), period: each(1..=3), delay: each(0, 1) }
-  expect_one_at_a_time([ours, theirs], Habits {})
+  expect_one_at_a_time([ours, theirs], Habits { saves: each(Saves.all) })
 }
 
 data Burst { pull: Lines, ticks: u8 }

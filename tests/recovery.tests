@@ -1,4 +1,4 @@
-import ../simulator { Bus, Device, Holds }
+import ../simulator { Bus, Device, Holds, Saves }
 import ../twowire { Failure, Message, released, standard }
 import ./helpers {
   bus_with, clock_low, data_low, expect_legal_timing, finish_under, patience, read_from, rival,
@@ -38,7 +38,9 @@ test "after a reset at any tick, the next transaction works, and nothing stray w
   pattern = each(u8(0), 0x55, 0xaa, 0xfe)
   (stretch_ticks, holds) =
     each((0, Holds.after_byte), (20, :after_byte), (20, :before_acknowledgment), (9, :every_bit))
-  var bus = bus_with([Device(0x50, [pattern, pattern, 1, 1], standard, stretch_ticks, holds)])
+  var bus = bus_with([
+    Device(0x50, [pattern, pattern, 1, 1], standard, stretch_ticks, holds, each(Saves.all)),
+  ])
   bus.masters[us].begin(read_from(0x50, 0, 2) + write(0x50, [2, pattern, pattern]))
   while bus.masters[us].is_running() {
     bus.tick()
@@ -47,10 +49,32 @@ test "after a reset at any tick, the next transaction works, and nothing stray w
 
     // A device that's acknowledging the next tick has already been sent its whole byte.
     after_reset.tick()
+
+    // If the floating pins made a stop, the device sees it a tick later, and saves what it has.
+    if after_reset.devices[0].saves == :at_stop { after_reset.tick() }
     registers = copy after_reset.devices[0].registers
     expect registers.all(byte => byte == pattern or byte == 1)
     expect after_reset.run(us, read_from(0x50, 0, 4)) == registers
   }
+}
+
+test "a write that a reset cut off isn't saved by freeing the line" {
+  var bus = bus_with([Device(0x50, [1, 2], saves: :at_stop)])
+  bus.masters[us].begin(write(0x50, [0, 7, 8]))
+  tick_until(edit bus, "S a0+ 00+ 07+ (8)")
+  bus.reset_master(us)
+  expect bus.run(us, read_from(0x50, 0, 2)) == [1, 2]
+  expect bus.trace.decode() == "S a0+ 00+ 07+ 08+ S a0+ 00+ S a1+ 01+ 02- P"
+}
+
+test "a reset that lets go of a zero under a high clock is itself a stop" {
+  var bus = bus_with([Device(0x50, [1, 2], saves: :at_stop)])
+  bus.masters[us].begin(write(0x50, [0, 7, 8]))
+  tick_until(edit bus, "S a0+ 00+ 07+")
+  while not bus.lines.clock { bus.tick() }
+  bus.reset_master(us)
+  expect bus.run(us, read_from(0x50, 0, 2)) == [7, 2]
+  expect bus.trace.decode().starts_with("S a0+ 00+ 07+ P S")
 }
 
 test "a line that never comes free gets nine pulses for each transaction, and no more" {

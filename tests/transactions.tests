@@ -62,3 +62,21 @@ test "a slow device is waited for" {
   expect bus.ticks > 4 * 500
   expect bus.run(us, read_from(0x50, 0, 2)) == [0x81, 0x7e]
 }
+
+test "a chip that saves at the stop has saved by the time that the write succeeds" {
+  var bus = bus_with([Device(0x50, [0, 0], saves: :at_stop)])
+  _ = bus.run(us, write(0x50, [0, 7]))
+  expect bus.devices[0].registers == [7, 0]
+}
+
+test "a chip that saves at the stop keeps the part of a write that it acknowledged" {
+  var bus = bus_with([Device(0x50, [0, 0], saves: :at_stop)])
+  expect bus.run(us, write(0x50, [1, 7, 8])) fails Failure { reason: :refused, bytes: 2, .. }
+  expect bus.devices[0].registers == [0, 7]
+}
+
+test "a chip that saves at the stop drops a write that another message follows" {
+  var bus = bus_with([Device(0x50, [0], saves: :at_stop)])
+  expect bus.run(us, write(0x50, [0, 7]) + read_from(0x50, 0, 1)) == [0]
+  expect bus.devices[0].registers == [0]
+}
