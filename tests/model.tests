@@ -1,8 +1,9 @@
 // Compares the masters with a plain model that works in whole bytes, and has no wires or clock.
 
 import ../simulator { Bus, Device, Holds, Saves }
-import ../twowire { Failure, Lines, Message, Reason, fast, released, standard }
+import ../twowire { Failure, Lines, Master, Message, Reason, fast, released, standard }
 import ./helpers { bus_with, expect_legal_timing, patience, us }
+import ./players { LateMaster, longest_gap }
 
 // With so few choices, rivals often agree for a while, and writes often run out of room.
 table Byte | value: u8 {
@@ -77,7 +78,12 @@ fn messages(requests: [Request]) -> List<Message> {
 }
 
 fn outcome(edit bus: Bus, master: Size) -> Outcome {
-  received = bus.finish(master) catch Failure { reason, message, bytes, received: so_far } {
+  while bus.masters[master].is_running() { bus.tick() }
+  outcome_of(edit bus.masters[master])
+}
+
+fn outcome_of(edit master: Master) -> Outcome {
+  received = master.finish() catch Failure { reason, message, bytes, received: so_far } {
     return Outcome { reason, message, bytes, received: so_far }
   }
 
@@ -107,33 +113,54 @@ test "a lone master does what the model does" (first: Requests, second: Requests
   for at, chip in chips { expect bus.devices[at].registers == chip.registers }
 }
 
+test "a lone master does what the model does, however late its timer is" (
+  requests: Requests,
+  habits: Habits,
+  lateness: List<u8>,
+) {
+  var bus = Bus(1000, devices(habits)), chips = [Memory {}, Memory {}]
+  var late = LateMaster(1, lateness.map(each => Int(each)))
+  bus.start_recording()
+  late.master.begin(messages(requests))
+  while late.master.is_running() { bus.tick(late.tick(bus.lines)) }
+  expect (bus.trace.decode(), outcome_of(edit late.master))
+    == model(edit chips, habits.saves, requests)
+  expect_legal_timing(bus)
+}
+
 // `period` is its timer's, in microseconds, and `delay` is how much later than the others it's
-// ready.
-data Contender { requests: Requests, period: Count, delay: u8 }
+// ready. Its ticks are late by `lateness`, as far as the rivals' pulses allow.
+data Contender { requests: Requests, period: Count, delay: u8, lateness: List<u8> = [] }
+
+fn Contender.player(self) -> LateMaster {
+  LateMaster(@period, @lateness.map(each => each % (longest_gap - @period + 1)))
+}
 
 // How a contender's last try ended, and how many stops the wires had carried by then.
 data Ending { outcome: Outcome, stops: Int }
 
-// Runs them all at once. Those that lose try again.
+// Runs them all at once, after they've all seen the bus quiet. Those that lose try again.
 fn compete(edit bus: Bus, contenders: [Contender]) -> List<Ending> {
-  var endings = contenders.map(_ => none_yet())
-  for tick in 0..1_000_000 {
+  var players = contenders.map(each => each.player()), endings = contenders.map(_ => none_yet())
+  for tick in -4200..1_000_000 {
+    var pins = released
     for at, contender in contenders {
-      if tick == contender.delay { bus.masters[at].begin(messages(contender.requests)) }
-      if tick < contender.delay or bus.masters[at].is_running() or endings[at].stops > 0 {
-        continue
+      edit player = players[at]
+      if tick == contender.delay { player.master.begin(messages(contender.requests)) }
+      if tick >= contender.delay and not player.master.is_running() and endings[at].stops == 0 {
+        ending = outcome_of(edit player.master)
+        if ending.reason == :lost_arbitration {
+          player.master.begin(messages(contender.requests))
+        } else {
+          endings[at] = Ending { outcome: ending, stops: bus.trace.decode().count("P") }
+        }
       }
 
-      ending = outcome(edit bus, at)
-      if ending.reason == :lost_arbitration {
-        bus.masters[at].begin(messages(contender.requests))
-      } else {
-        endings[at] = Ending { outcome: ending, stops: bus.trace.decode().count("P") }
-      }
+      pins = pins.joined(player.tick(bus.lines))
     }
 
     if endings.all(each => each.stops > 0) { return endings }
-    bus.tick()
+    bus.tick(pins)
   }
 
   panic("a contender never finished")
@@ -143,8 +170,6 @@ fn none_yet() -> Ending { Ending { outcome: Outcome {}, stops: 0 } }
 
 fn expect_one_at_a_time(contenders: [Contender], habits: Habits) {
   var bus = Bus(1000, devices(habits))
-  for each in contenders { _ = bus.add_master(tick_ns: u32(1000 * each.period)) }
-  for _ in 0..1200 { bus.tick() }
   bus.start_recording()
   endings = compete(edit bus, contenders)
 
@@ -178,19 +203,39 @@ test "three masters at once act as if they had taken turns" (
 }
 
 // Generated rivals seldom agree as far as a stop or a repeated start, where the hard cases are.
-test "every way for two masters to part after a shared byte" {
+fn partings() -> List<Requests> {
   shared_write: Request = :put(:first, [:zero])
-  partings: List<Requests> = [
+  [
     [shared_write],
     [shared_write, :get(:first, 1)],
     [shared_write, :get(:first, 2)],
     [:put(:first, [:zero, :one])],
     [:put(:first, [:zero, :ones])],
   ]
+}
 
-  ours = Contender { requests: each(partings), period: each(1..=3), delay: 0 }
-  theirs = Contender { requests: each(partings), period: each(1..=3), delay: each(0, 1) }
+test "every way for two masters to part after a shared byte" {
+  ours = Contender { requests: each(partings()), period: each(1..=3), delay: 0 }
+  theirs = Contender { requests: each(partings()), period: each(1..=3), delay: each(0, 1) }
   expect_one_at_a_time([ours, theirs], Habits { saves: each(Saves.all) })
+}
+
+test "two masters part cleanly when their timers run late" {
+  ours = Contender {
+    requests: each(partings()),
+    period: 1,
+    delay: 0,
+    lateness: each([3], [0, 3], [1, 0, 3, 2]),
+  }
+
+  theirs = Contender {
+    requests: each(partings()),
+    period: each(1, 2),
+    delay: 0,
+    lateness: each([0], [2, 0, 0]),
+  }
+
+  expect_one_at_a_time([ours, theirs], Habits {})
 }
 
 data Burst { pull: Lines, ticks: u8 }
