@@ -2,6 +2,7 @@
 
 import ../simulator { Bus, Device, Holds, Saves }
 import ../twowire { Failure, Lines, Master, Message, Reason, fast, released, standard }
+import ./controller { Controller, Pace }
 import ./helpers { bus_with, expect_legal_timing, patience, us }
 import ./players { LateMaster, longest_gap }
 
@@ -147,13 +148,8 @@ fn compete(edit bus: Bus, contenders: [Contender]) -> List<Ending> {
     for at, contender in contenders {
       edit player = players[at]
       if tick == contender.delay { player.master.begin(messages(contender.requests)) }
-      if tick >= contender.delay and not player.master.is_running() and endings[at].stops == 0 {
-        ending = outcome_of(edit player.master)
-        if ending.reason == :lost_arbitration {
-          player.master.begin(messages(contender.requests))
-        } else {
-          endings[at] = Ending { outcome: ending, stops: bus.trace.decode().count("P") }
-        }
+      if tick >= contender.delay and endings[at].stops == 0 {
+        endings[at] = settle(edit player, contender, bus)
       }
 
       pins = pins.joined(player.tick(bus.lines))
@@ -165,6 +161,17 @@ fn compete(edit bus: Bus, contenders: [Contender]) -> List<Ending> {
 
   panic("a contender never finished")
 }
+
+// Returns how its transaction ended, if it has. If it lost, it tries again instead.
+fn settle(edit player: LateMaster, contender: Contender, bus: Bus) -> Ending {
+  if player.master.is_running() { return none_yet() }
+  ending = outcome_of(edit player.master)
+  if ending.reason != :lost_arbitration { return Ending { outcome: ending, stops: stops_on(bus) } }
+  player.master.begin(messages(contender.requests))
+  none_yet()
+}
+
+fn stops_on(bus: Bus) -> Int { bus.trace.decode().count("P") }
 
 fn none_yet() -> Ending { Ending { outcome: Outcome {}, stops: 0 } }
 
@@ -236,6 +243,67 @@ test "two masters part cleanly when their timers run late" {
   }
 
   expect_one_at_a_time([ours, theirs], Habits {})
+}
+
+// The first two are as quick as the standard allows. The others are far slower than the master.
+table Style  | pace: Pace {
+  short_high | Pace { low: 6, high: 4, hold: 0 }
+  short_low  | Pace { low: 5, high: 5, hold: 4 }
+  long_high  | Pace { low: 5, high: 90, hold: 0 }
+  long_low   | Pace { low: 70, high: 4, hold: 69 }
+}
+
+// Runs one master against a controller that's ready at once. Whichever loses tries again.
+fn expect_to_share(ours: Contender, theirs: Requests, style: Style, habits: Habits) {
+  var bus = Bus(1000, devices(habits)), player = ours.player(), controller = Controller(style.pace)
+  var ending = none_yet(), their_stops = 0
+  bus.start_recording()
+  for tick in -4200..1_000_000 {
+    if tick == ours.delay { player.master.begin(messages(ours.requests)) }
+    if tick == 0 or controller.has_lost { controller.begin(messages(theirs)) }
+    if tick >= ours.delay and ending.stops == 0 { ending = settle(edit player, ours, bus) }
+    if tick >= 0 and their_stops == 0 and not controller.is_running() {
+      their_stops = stops_on(bus)
+    }
+
+    if ending.stops > 0 and their_stops > 0 { break }
+    bus.tick(player.tick(bus.lines).joined(controller.tick(bus.lines)))
+  }
+
+  // If they ended at the same stop, they sent the same transaction, and the chips saw it once.
+  var chips = [Memory {}, Memory {}], transactions = List<Text>()
+  expect min(ending.stops, their_stops) == 1
+  if their_stops < ending.stops { transactions.push(model(edit chips, habits.saves, theirs).0) }
+  var chips_before = copy chips
+  (spelling, expected) = model(edit chips, habits.saves, ours.requests)
+  transactions.push(spelling)
+  if their_stops == ending.stops {
+    expect model(edit chips_before, habits.saves, theirs).0 == spelling
+  }
+
+  if their_stops > ending.stops { transactions.push(model(edit chips, habits.saves, theirs).0) }
+
+  expect ending.outcome == expected and bus.trace.decode() == transactions.join(" ")
+  for at, chip in chips { expect bus.devices[at].registers == chip.registers }
+  expect_legal_timing(bus)
+}
+
+test "a master and a controller of another make act as if they had taken turns" (
+  ours: Contender,
+  theirs: Requests,
+  style: Style,
+  habits: Habits,
+) {
+  expect_to_share(ours, theirs, style, Habits {
+    ..habits,
+    stretch_ticks: habits.stretch_ticks % 16,
+  })
+}
+
+test "every way for a master and a controller to part after a shared byte" {
+  (period, lateness) = each((1, [u8(0)]), (3, [0]), (1, [3]))
+  ours = Contender { requests: each(partings()), period, delay: 0, lateness }
+  expect_to_share(ours, each(partings()), each(Style.all), Habits { saves: :at_stop })
 }
 
 data Burst { pull: Lines, ticks: u8 }

@@ -1,5 +1,6 @@
-import ../simulator { Device }
+import ../simulator { Bus, Device }
 import ../twowire { Failure, Patience, released }
+import ./controller { Controller, Pace }
 import ./helpers {
   bus_with, clock_low, expect_legal_timing, finish_under, read_from, rival, shared_bus_with,
   tick_until, us, write,
@@ -23,6 +24,22 @@ test "a master that wakes during a rival's run of ones doesn't take it for a fre
   bus.reset_master(us)
   expect bus.run(us, read_from(0x50, 0, 2)) == [0xff, 0xff]
   expect bus.trace.decode().starts_with("S a0+ 00+ ff+ ff+ P S")
+}
+
+test "a rival whose high pulses are nearly as long as the default quiet isn't broken in on" {
+  var bus = Bus(1000, [Device(0x50, [0])])
+  var controller = Controller(Pace { low: 5, high: 999, hold: 0 })
+  _ = bus.add_master(tick_ns: each(u32(1000), 3000))
+  bus.start_recording()
+  controller.begin(write(0x50, [0, 0xf0]))
+
+  // The master is reset before the rival's start, within it, or as a one or a zero begins.
+  for _ in 0..each(0, 10, 1011, 2015) { bus.tick(controller.tick(bus.lines)) }
+  bus.reset_master(us)
+  bus.masters[us].begin(read_from(0x50, 0, 1))
+  while bus.masters[us].is_running() { bus.tick(controller.tick(bus.lines)) }
+  expect bus.finish(us) is some(bytes) and bytes == [0xf0]
+  expect bus.trace.decode() == "S a0+ 00+ f0+ P S a0+ 00+ S a1+ f0- P"
 }
 
 test "a rival that vanishes without a stop doesn't keep the bus" {
