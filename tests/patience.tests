@@ -70,6 +70,11 @@ test "each transaction waits all of stretch for a clock that's already held" {
 
 test "each transaction waits all of turn for a busy bus" {
   var master = new_master(), seen = released
+
+  // This one uses up a part of its turn, and then finds nobody there.
+  master.begin(write(0x50, []))
+  while master.is_running() { _ = master.tick(master.pins()) }
+  expect master.finish() fails Failure { reason: :no_answer, .. }
   for _ in 0..3 {
     master.begin(write(0x50, []))
     var ticks = -1

@@ -1,13 +1,15 @@
 import ../simulator { Bus, Device, Holds, Saves }
-import ../twowire { Failure, Message, released, standard }
+import ../twowire { Failure, Message, TickNs, released, standard }
 import ./helpers {
   bus_with, clock_low, data_low, expect_legal_timing, finish_under, patience, read_from, rival,
   tick_until, us, write,
 }
 
 // The worst case: the device has yet to acknowledge its address and send eight zeros.
-fn stuck_bus() -> Bus {
-  var bus = bus_with([Device(0x50, [0, 0x42])])
+fn stuck_bus(tick_ns: TickNs = 1000) -> Bus {
+  var bus = Bus(tick_ns, [Device(0x50, [0, 0x42])])
+  _ = bus.add_master(patience)
+  bus.start_recording()
   bus.masters[us].begin([Message.reading(0x50, 1)])
   tick_until(edit bus, "S (8)")
   bus.reset_master(us)
@@ -22,6 +24,24 @@ test "a device that a reset left sending zeros is pulsed free" {
   expect bus.run(us, read_from(0x50, 1, 1)) == [0x42]
   expect bus.trace.decode() == "S (8) S a0+ 01+ S a1+ 42- P"  // The trace begins with the data low.
   expect_legal_timing(bus)
+}
+
+// A coarse tick rounds a high pulse up to all that a start needs before it.
+test "the start after a freeing pulse keeps its distance, even when the tick is fine" {
+  var bus = stuck_bus(100)
+  expect bus.run(us, read_from(0x50, 1, 1)) == [0x42]
+  expect_legal_timing(bus)
+}
+
+test "a transaction has all nine pulses, even if the one before it used some" {
+  var bus = bus_with([Device(0x50, [1])])
+  bus.masters[us].begin(write(0x50, []))
+  while bus.lines.clock { bus.tick(data_low) }
+  expect bus.finish(us) is not none
+  bus.start_recording()
+  bus.masters[us].begin(write(0x50, []))
+  expect finish_under(edit bus, data_low) fails Failure { reason: :data_stuck, .. }
+  expect bus.trace.changes.count(change => not change.lines.clock) == 9
 }
 
 test "two masters can free the line together" {
