@@ -66,6 +66,8 @@ pub fn Master.new(timing: Timing) -> Master {
 // Begins a transaction, which the coming ticks carry out. Its messages are joined by repeated
 // starts, so no other master gets in between them.
 pub fn Master.begin(edit self, take messages: List<Message>) fails Unfinished {
+  claim never panics
+
   if @stage != :idle { fail Unfinished {} }
   @stage = if messages.is_empty() { :ended } else { :waiting }
   @transfer = Transfer(messages)
@@ -103,6 +105,8 @@ pub fn Master.is_running(self) -> Bool { @stage is not :idle | :ended }
 // Once a transaction has ended, returns the bytes of all its reads, in order, or fails with what
 // went wrong. It does so just once, and at other times returns none.
 pub fn Master.finish(edit self) -> List<u8>? fails Failure {
+  claim never panics
+
   if @stage != :ended { return none }
   @stage = :idle
   replace(edit @transfer, Transfer([])).outcome()

@@ -1,6 +1,42 @@
-// That every transaction ends.
+// That a transaction is accepted, and ends.
 
 part of proved
+
+// The other laws say nothing of a transaction that `begin` turns down. It only does that while the
+// one before is unfinished, and each that it accepts gives its outcome just once.
+pub fn gives_one_outcome_each(timing: Timing, calls: [Call]) -> Bool {
+  claim result
+
+  var master = Master(timing), is_open = false
+  for call in calls {
+    invariant is_open == (master.stage != :idle)
+
+    match call {
+      :begin(messages) => {
+        if accepts(edit master, messages) == is_open { return false }
+        is_open = true
+      }
+      :finish => {
+        is_due = is_open and not master.is_running()
+        if gives_outcome(edit master) != is_due { return false }
+        if is_due { is_open = false }
+      }
+      :tick(seen) => _ = master.tick(seen)
+    }
+  }
+
+  true
+}
+
+fn accepts(edit master: Master, take messages: List<Message>) -> Bool {
+  master.begin(messages) catch Unfinished(_) { return false }
+  true
+}
+
+fn gives_outcome(edit master: Master) -> Bool {
+  received = master.finish() catch _ { return true }
+  received is not none
+}
 
 // Whatever came before it, and whatever the wires do during it, a transaction has let go of both
 // lines and has an outcome within `longest_transaction` ticks.
@@ -17,9 +53,7 @@ pub fn ends_in_time(timing: Timing, earlier: [Call], messages: [Message], wires:
     counted_tick(edit master, seen)
   }
 
-  if master.is_running() or master.pins() != released { return false }
-  received = master.finish() catch _ { return true }
-  received is not none
+  not master.is_running() and master.pins() == released and gives_outcome(edit master)
 }
 
 // It waits for its turn, and for a verdict on the bus before each freeing pulse and after the last.

@@ -89,7 +89,7 @@ fn Referee.find_grounds(edit self, timing: Timing, pins: Lines, is_start_or_stop
     bus_busy: not attempt.has_started and @still == 0 and attempt.ticks >= timing.turn,
     lost_arbitration: attempt.has_started
       and ((pins.clock and not seen.clock) or (pins.data and not seen.data)),
-    glitch: attempt.has_started and is_start_or_stop,
+    glitch: attempt.has_started and pins == released and is_start_or_stop,
   }
 }
 
