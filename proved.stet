@@ -60,8 +60,6 @@ fn master_after(timing: Timing, calls: [Call]) -> Master {
 
   var master = Master(timing)
   for call in calls {
-    invariant is_consistent(master) and master.timing == timing
-
     match call {
       :begin(messages) => master.begin(messages) catch _ {}
       :finish => _ = master.finish() catch _ { none }

@@ -46,7 +46,6 @@ pub fn ends_in_time(timing: Timing, earlier: [Call], messages: [Message], wires:
   var master = master_after(timing, earlier)
   master.begin(copy messages) catch Unfinished(_) { return true }
   for at, seen in wires {
-    invariant is_consistent(master) and master.stage != :idle
     invariant not master.is_running()
       or at + ticks_to_go(master) <= longest_transaction(timing, messages)
 

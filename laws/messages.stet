@@ -52,6 +52,7 @@ pub fn carries_the_messages(
   var master = master_after(timing, earlier), observer = Observer {}
   master.begin(copy messages) catch Unfinished(_) { return true }
   for seen in wires {
+    // The observer and the master are at the same place, in the same messages.
     invariant is_consistent(master) and agrees(observer, master)
     invariant carries(master, observer, messages)
 

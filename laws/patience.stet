@@ -119,6 +119,7 @@ pub fn waits_its_turn(timing: Timing, calls: [Call]) -> Bool {
 
   var master = Master(timing), referee = Referee {}
   for call in calls {
+    // The referee keeps time between transactions too, as the master's watch does.
     invariant is_consistent(master) and keeps_time(referee, master)
 
     match call {

@@ -41,7 +41,6 @@ pub fn no_pulse_is_short(
   for call in calls {
     invariant is_consistent(master) and is_pulling == not master.pins().clock
     invariant is_on_time(master, ticks_pulled, ticks_seen_high)
-    invariant every device in devices { master.timing.suits(device, tick_ns) }
 
     match call {
       :begin(messages) => master.begin(messages) catch _ {}

@@ -15,7 +15,6 @@ pub fn returns_what_it_saw(
   var master = master_after(timing, earlier), observer = Observer {}
   master.begin(messages) catch Unfinished(_) { return true }
   for seen in wires {
-    invariant is_consistent(master) and agrees(observer, master)
     invariant has_read_alike(observer, master.transfer)
 
     listening_tick(edit master, edit observer, seen)

@@ -74,7 +74,6 @@ pub fn edges_are_spaced(
   var master = Master(Timing(tick_ns, devices, patience)), stopwatch = Stopwatch {}
   for call in calls {
     invariant is_consistent(master) and is_in_step(stopwatch, master)
-    invariant every device in devices { master.timing.suits(device, tick_ns) }
 
     match call {
       :begin(messages) => master.begin(messages) catch _ {}

@@ -21,8 +21,8 @@ pub fn yields_and_counts(
   is_empty = messages.is_empty()
   master.begin(messages) catch Unfinished(_) { return true }
   for seen in wires {
+    // Everything that's checked below follows from this.
     invariant is_consistent(master) and agrees(observer, master)
-    invariant is_empty == master.transfer.messages.is_empty()
 
     _ = observed_tick(edit master, edit observer, seen)
     if (observer.was_outvoted or observer.is_stopping) and master.pins() != released {
