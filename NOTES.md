@@ -4,6 +4,7 @@
 - SPEC.md doesn't name the bus. It's taken to be I²C, with 7-bit addresses.
 - SPEC.md doesn't say whether a master that yields tries again. It doesn't, since the writes that went before may have taken effect. It reports how far it got, and the caller decides.
 - "No clock pulse is shorter than…" can only bind this master. On shared wires a rival can always end a high pulse early, so every master has to be set up for the slowest device.
+- I²C leaves it undefined what happens when one master's repeated start or stop meets another's data bit. This master yields if it sees the conflict. The winner is only unharmed if the rival also watches the data line all through its high pulses.
 
 ## Rules that must always hold
 1. The master never makes a clock pulse, high or low, shorter than the slowest attached device allows, however long a device holds the clock.
@@ -20,8 +21,10 @@
 - With no devices listed, the clock runs at the standard 100 kHz.
 - A low pulse is at least two ticks, and a high one is a tick longer than it has to be, since it's counted from when it's first seen. So the clock is always somewhat slower than the devices allow.
 - A master that hasn't seen a stop, as after a reset, starts only once the wires have been still for `quiet` (1 ms by default). Data that's low for that long under a high clock counts as stuck.
-- `stretch` and `quiet` are never less than two clock periods. `stretch` limits each hold of the clock, and each transaction gets all of it.
-- Freeing a stuck line ends at the first pulse that finds it high, and is followed by the transaction's own start, with no stop. So a device that only saves on a stop drops a write that the reset cut off.
+- `stretch` and `quiet` are never less than two clock periods. `stretch` limits each hold of the clock, and each transaction gets all of it, and all of `turn`. A wait is never shorter than was asked for.
+- Freeing a stuck line ends at the first pulse that finds it high, and is followed by the transaction's own start, with no stop. So a device that only saves on a stop drops a write that the reset cut off. But a reset that lets go of a zero under a high clock is itself a stop, and then such a device saves the whole bytes that it has.
+- Messages are joined by repeated starts, so a write to a device that only saves on a stop has to be the last of its transaction. Otherwise it's acknowledged, and dropped.
 - A transaction whose stop doesn't reach the wires fails, with all of its last message's bytes counted. If it was stopping for a refusal, that stays the reason.
 - Masters that send the very same message at once can both succeed, and the device sees it once.
+- A simulated device that holds the clock leaves the data line alone until the last tick of the hold.
 - A simulated master is timed for the devices that are on the bus when it's added.

@@ -19,7 +19,7 @@ fn main() {
   Console.print(bus.trace.decode())  // S a0+ 01+ S a1+ 14+ 1e- P
 }
 ```
-demo/main.stet goes on to a partial write, a slow device, a rival and a reset, and draws the wires. Build it with `stet build demo/main.stet -o tmp/demo`. To add a fault or a device of your own, pass what it does to the wires to `bus.tick`.
+demo/main.stet goes on to a partial write, a slow device, a rival and a reset, and draws the wires. Build it with `stet build demo/main.stet -o tmp/demo`. A `Device` can hold the clock after each byte, before its acknowledgment or before every bit (`holds`), and can save a write only at the stop, as a memory chip does (`saves`). To add a fault or a device of your own, pass what it does to the wires to `bus.tick`.
 
 ## On your own pins
 The master touches no hardware. In `Lines`, false is low, and true is high or let go. Never drive a pin high.
@@ -46,7 +46,8 @@ fn read_temperature(edit master: Master) -> List<u8> {
 ```
 `begin` and `finish` may allocate, but `tick` never does, so it suits an interrupt handler. If there's a rival master:
 - Keep ticking between transactions, since that's how the master knows who has the bus.
-- Make a tick no longer than the rival's shortest pulse, or the master can miss one.
+- Leave no more time between two ticks than the rival's shortest pulse, even when a tick is late, or the master can miss one.
+- Keep `quiet` longer than the rival's high pulses, or the master will break in on it.
 - Set the rival up for the slowest device too. Nothing can stop it from ending a high pulse early.
 
 ## Failures
@@ -65,14 +66,34 @@ A `Failure` has a `reason`, the position of the `message` that was under way, ho
 When a write is cut off, the device may have taken the next byte without the master seeing it acknowledged. To change the limits, pass a `Patience` to `Timing`.
 
 ## What's proved
-These hold for any calls, and any levels at all on the wires (proved.stet):
-- No low pulse that the master makes, and no high pulse that it ends, is shorter than any listed device allows. That includes the pulses that free a stuck line, and assumes that ticks are never closer together than you said.
-- Once it has sent a one and seen a zero, it pulls neither line for the rest of the transaction, from that very tick.
-- A failed write's count is exactly the acknowledgments that were on the wires for that message's bytes. A refusal is reported exactly when there was one.
+These hold for any calls, whatever others do to the wires. They're about the master's pins and the levels that it sees at its ticks, and assume that ticks are never closer together than you said. The laws are in laws/, in the files named here.
+
+**Timing** (pulses, spacing)
+- No low pulse that the master makes, and no high pulse that it ends, is shorter than any listed device allows. That includes the pulses that free a stuck line.
+- Nor is the clock's period, unless someone else ends the high pulse. Both lines are high for a low pulse's time before a start, a start is held for a high pulse's, and so is the clock before a stop. A bit is in place for half a low pulse before the clock rises. These assume that a line which the master pulls reads as low.
 - With no transaction running, it pulls neither line. It never moves both pins in one tick.
-- A tick always returns, and never panics, allocates or frees.
+
+**Data** (messages, reads, traffic)
+- The starts, bits and stop on its pins are your messages, once and in order. Only a stop follows a refusal. It never ends a bit before it has seen the clock high, or goes on after a device's bit has wavered.
+- A transaction succeeds exactly when its stop is seen on the wires and nothing was refused, and by then all of it was sent.
+- It returns just the bytes that were on the data line in its reads, and so does a failure's `received`.
+- A failed write's count is exactly the acknowledgments that were on the wires for that message's bytes. `:no_answer` and `:refused` are reported exactly when they happened.
+
+**Rivals and waiting** (traffic, patience)
+- Once it has sent a one and seen a zero, it pulls neither line for the rest of the transaction, from that very tick, and reports `:lost_arbitration`.
+- It starts only after a stop, or once both lines have been high for `quiet`. It begins to free the data line only once that has been low under a high clock for `quiet`.
+- It reports `:clock_held` only after all of `stretch`, `:bus_busy` only after all of `turn`, and `:data_stuck` only after nine pulses, or all of `quiet` at the stop. Each transaction gets these afresh.
+
+**Ending** (ending, freeing)
+- `begin` is refused only while the last transaction is unfinished, and each transaction gives its outcome once.
+- Every transaction ends, within a number of ticks that depends only on its `Timing` and its length. That bound allows for the clock being held at every pulse, so it says nothing of speed.
+- A device that's stuck for up to nine pulses gets just as many as it needs, and then a start, with no stop in between. It may hold the clock at each, for less than `stretch`. This is for a bus on which nothing else moves.
+- A tick always returns, and never panics, allocates or frees. `begin` and `finish` never panic.
 
 ## What's only tested
-That the right bytes are written and read, that a failure's reason is otherwise the right one, that a winner's transaction is unharmed, and that every transaction ends: up to three masters with different timers are compared with a plain model, and one is run under noise. The clock's period and the times around starts and stops are measured on the simulated wires. Freeing a stuck line is tested with a reset at every tick of a transaction. The simulator itself is only tested, and nothing has been tried on real hardware.
+- That a transaction on a healthy bus succeeds. The proofs show that `:lost_arbitration` needs someone else to pull a line, and that `:glitch` needs the data to move under a high clock, but not that these were faults.
+- What the other parties make of the pins: that devices store the right bytes, that a winner's transaction is unharmed, and that freeing a line writes nothing. Up to three masters, on unequal timers that run late, are compared with a plain model. So is a master against a controller that shares no code with it, and one is run under noise. A reset is tried at every tick of a transaction, with every kind of `Device`.
+- That `standard`, `fast` and `fast_plus` have the I²C specification's numbers, that the default `Patience` is as above, and that pulses and waits are no longer than they need to be.
+- The simulator itself. Its edges take no time, and nothing has been tried on real hardware.
 
-test/large.stet writes and reads 1 MiB, at about 20 ns a tick for a master and a device together.
+test/large.stet writes and reads 1 MiB, at 10 to 20 ns a tick for a master and a device together.
