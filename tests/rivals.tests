@@ -48,9 +48,9 @@ test "masters that send the same write both succeed" {
   expect_legal_timing(bus)
 }
 
-test "the shorter of two reads loses when it doesn't acknowledge" {
+test "the shorter of two reads loses when it doesn't acknowledge, and keeps both its bytes" {
   var bus = race([Message.reading(0x50, 2)], [Message.reading(0x50, 3)])
-  expect bus.finish(us) fails Failure { reason: :lost_arbitration, bytes: 1, received: [1], .. }
+  expect bus.finish(us) fails Failure { reason: :lost_arbitration, bytes: 2, received: [1, 2], .. }
   expect bus.finish(rival) is some(bytes) and bytes == [1, 2, 3]
 }
 

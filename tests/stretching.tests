@@ -1,5 +1,5 @@
 import ../simulator { Device, Holds }
-import ../twowire { Failure, released }
+import ../twowire { Failure, Message, released }
 import ./helpers { bus_with, clock_low, finish_under, read_from, tick_until, us, write }
 
 test "the limit is on each hold of the clock, and not on their total" {
@@ -57,6 +57,18 @@ test "a byte whose acknowledgment comes too late isn't counted, though the devic
   // The acknowledgment is still on the data line, and has to be pulsed away.
   bus.devices[0].stretch_ticks = 0
   expect bus.run(us, read_from(0x50, 0, 3)) == [7, 8, 0]
+}
+
+test "a byte that was read is kept, though the clock is held before its acknowledgment" {
+  var bus = bus_with([Device(0x50, [10, 20, 30], holds: :before_acknowledgment)])
+  bus.masters[us].begin([Message.reading(0x50, 3)])
+  tick_until(edit bus, "S a1+ 0a+")
+  bus.devices[0].stretch_ticks = 1010
+  expect bus.finish(us) fails Failure { reason: :clock_held, bytes: 2, received: [10, 20], .. }
+
+  // The device won't give it again.
+  bus.devices[0].stretch_ticks = 0
+  expect bus.run(us, [Message.reading(0x50, 1)]) == [30]
 }
 
 // Letting go of the data turns the bit that the device was waiting for into a one.
