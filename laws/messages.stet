@@ -15,14 +15,14 @@ fn Observer.due(self, messages: [Message]) -> Mark? {
     return bit_of(2 * Int(message.address) + if message.is_read { 1 } else { 0 }, @pulse)
   }
 
+  // A reader acknowledges every byte but the last.
+  if message.is_read and @pulse == 8 { return :bit(@bytes == message.bytes.size) }
   if @bytes >= message.bytes.size {
     return if @starts < messages.size { :start } else { :stop }
   }
 
-  if not message.is_read { return bit_of(try message.bytes.get(@bytes), @pulse) }
-
-  // A reader leaves the data line to the device, and acknowledges every byte but the last.
-  :bit(@pulse < 8 or @bytes == message.bytes.size - 1)
+  // A reader leaves the data line to the device.
+  if message.is_read { :bit(true) } else { bit_of(try message.bytes.get(@bytes), @pulse) }
 }
 
 // The highest bit goes first, and in the ninth pulse the data line is left to the device.

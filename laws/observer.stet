@@ -71,8 +71,10 @@ fn Observer.sample(edit self, data_pin: Bool, level: Bool) {
 }
 
 fn Observer.is_masters_bit(self) -> Bool {
-  @pulse >= 0 and if @is_read and not @is_address { @pulse == 8 } else { @pulse < 8 }
+  @pulse >= 0 and if @is_devices_byte() { @pulse == 8 } else { @pulse < 8 }
 }
+
+fn Observer.is_devices_byte(self) -> Bool { @is_read and not @is_address }
 
 fn Observer.end_pulse(edit self, data_pin: Bool) {
   if @is_address and @pulse == 7 { @is_read = data_pin }
@@ -81,15 +83,22 @@ fn Observer.end_pulse(edit self, data_pin: Bool) {
       @bits = 2 * @bits + if @level { 1 } else { 0 }
     }
 
+    // A device has given its byte with the eighth bit, whatever becomes of the acknowledgment.
+    if @is_devices_byte() and @pulse == 7 {
+      @bytes += 1
+      @received.push(u8.wrap(@bits))
+    }
+
     @pulse += 1
     return
   }
 
-  if @level and (@is_address or not @is_read) {
-    @refusal = if @is_address { :no_answer } else { :refused }
-  } else if not @is_address {
-    @bytes += 1
-    if @is_read { @received.push(u8.wrap(@bits)) }
+  if not @is_devices_byte() {
+    if @level {
+      @refusal = if @is_address { :no_answer } else { :refused }
+    } else if not @is_address {
+      @bytes += 1
+    }
   }
 
   @is_address = false

@@ -3,7 +3,8 @@
 part of proved
 
 // Whatever came before it, and whatever the wires do during it, a transaction gives back just the
-// bytes that were on the data line in its reads, in order. So does one that fails.
+// bytes that were on the data line in its reads, in order. So does one that fails, up to the last
+// that had all eight of its bits.
 pub fn returns_what_it_saw(
   timing: Timing,
   earlier: [Call],
