@@ -63,7 +63,7 @@ A `Failure` has a `reason`, the position of the `message` that was under way, ho
 | `:data_stuck` | The data line stayed low through nine pulses, or at the stop. |
 | `:bus_busy` | Others kept the bus for longer than `turn`, which is 1 s by default. |
 
-When a write is cut off, the device may have taken the next byte without the master seeing it acknowledged. To change the limits, pass a `Patience` to `Timing`.
+When a write is cut off, the device may have taken the next byte without the master seeing it acknowledged. A byte that's read counts once its eight bits have come. `received` is what was on the data line, so a fault that pulls the line low puts zeros in it. To change the limits, pass a `Patience` to `Timing`.
 
 ## What's proved
 These hold for any calls, whatever others do to the wires. They're about the master's pins and the levels that it sees at its ticks, and assume that ticks are never closer together than you said. The laws are in laws/, in the files named here.
@@ -76,7 +76,7 @@ These hold for any calls, whatever others do to the wires. They're about the mas
 **Data** (messages, reads, traffic)
 - The starts, bits and stop on its pins are your messages, once and in order. Only a stop follows a refusal. It never ends a bit before it has seen the clock high, or goes on after a device's bit has wavered.
 - A transaction succeeds exactly when its stop is seen on the wires and nothing was refused, and by then all of it was sent.
-- It returns just the bytes that were on the data line in its reads, and so does a failure's `received`.
+- It returns just the bytes that were on the data line in its reads, and so does a failure's `received`, up to the last whole byte.
 - A failed write's count is exactly the acknowledgments that were on the wires for that message's bytes. `:no_answer` and `:refused` are reported exactly when they happened.
 
 **Rivals and waiting** (traffic, patience)

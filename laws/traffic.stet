@@ -67,10 +67,10 @@ spec fn agrees(observer: Observer, master: Master) -> Bool {
   transfer = master.transfer
   has_started = observer.starts == transfer.message + 1
   is_count_right = if has_started {
-    transfer.bytes_done == observer.bytes
+    transfer.whole_bytes() == observer.bytes
   } else {
     observer.starts == transfer.message
-      and transfer.bytes_done == 0
+      and transfer.whole_bytes() == 0
       and (transfer.message == 0
         or observer.bytes == transfer.messages[transfer.message - 1].bytes.size)
   }

@@ -86,8 +86,8 @@ fn sending(byte: u8, pulse: Pulse) -> Symbol {
 pub fn Transfer.advance(edit self, level: Bool) {
   spec was = old self
   claim was.stage == :done or @symbols_left() < was.symbols_left()
-  claim if was.is_reading() and was.pulse == acknowledgment {
-    @read_so_far() == was.read_so_far() + [u8.wrap(was.bits_so_far())]
+  claim if was.is_reading() and was.pulse == acknowledgment - 1 {
+    @read_so_far() == was.read_so_far() + [u8.wrap(@bits_so_far())]
   } else {
     @read_so_far() == was.read_so_far()
   }
@@ -109,7 +109,7 @@ fn Transfer.end_bit(edit self, level: Bool) {
   proved require @pulse < acknowledgment
 
   @pulse += 1
-  if @stage == :body and @messages[@message].is_read {
+  if @is_reading() {
     edit byte = @messages[@message].bytes[@bytes_done]
     byte = (byte <<% 1) | if level { 1 } else { 0 }
   }
@@ -143,15 +143,24 @@ fn Transfer.end_byte(edit self, is_unacknowledged: Bool) {
 pub fn Transfer.abandon(edit self, reason: Reason) {
   claim @read_so_far() == (old self).read_so_far()
 
+  @bytes_done = @whole_bytes()
   @reason = @reason else reason
   @stage = :done
 }
+
+// How many of this message's bytes have been acknowledged or read. A device has given its byte with
+// the eighth bit, whatever becomes of the acknowledgment.
+pub fn Transfer.whole_bytes(self) -> Size {
+  if @is_reading() and @pulse == acknowledgment { @bytes_done + 1 } else { @bytes_done }
+}
+
+pub fn Transfer.is_reading(self) -> Bool { @stage == :body and @messages[@message].is_read }
 
 // Returns the bytes of all the reads, in order.
 pub fn Transfer.outcome(self) -> List<u8> fails Failure {
   received = @received()
   reason = @reason else return received
-  fail Failure { reason, message: @message, bytes: @bytes_done, received }
+  fail Failure { reason, message: @message, bytes: @whole_bytes(), received }
 }
 
 fn Transfer.received(self) -> List<u8> {
@@ -162,7 +171,7 @@ fn Transfer.received(self) -> List<u8> {
     invariant received == if at <= @message { read_in(@messages[..at]) } else { @read_so_far() }
 
     if not message.is_read or at > @message { continue }
-    received.extend(if at < @message { message.bytes[..] } else { message.bytes[..@bytes_done] })
+    received.extend(if at < @message { message.bytes[..] } else { message.bytes[..@whole_bytes()] })
   }
 
   received
@@ -188,8 +197,6 @@ pub spec fn symbols_in(messages: [Message]) -> Int {
   messages.sum(message => 10 + 9 * message.bytes.size)
 }
 
-pub spec fn Transfer.is_reading(self) -> Bool { @stage == :body and @messages[@message].is_read }
-
 // The bits that have come of the byte that's being read, as a number.
 pub spec fn Transfer.bits_so_far(self) -> Int {
   opaque
@@ -200,7 +207,8 @@ pub spec fn Transfer.bits_so_far(self) -> Int {
 pub spec fn Transfer.read_so_far(self) -> [u8] {
   opaque
   current = @messages.get(@message) else return []
-  read_in(@messages[..@message]) + if current.is_read { current.bytes[..@bytes_done] } else { [] }
+  read_in(@messages[..@message])
+    + if current.is_read { current.bytes[..@whole_bytes()] } else { [] }
 }
 
 spec fn read_in(messages: [Message]) -> [u8] {

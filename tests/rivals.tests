@@ -85,7 +85,12 @@ test "a data line that sticks low can't pass for a successful read of zeros" {
   var bus = bus_with([Device(0x50, [0xff])])
   bus.masters[us].begin([Message.reading(0x50, 1)])
   tick_until(edit bus, "S a1+")
-  expect finish_under(edit bus, data_low) fails Failure { reason: :lost_arbitration, bytes: 0, .. }
+  expect finish_under(edit bus, data_low) fails Failure {
+    reason: :lost_arbitration,
+    message: 0,
+    bytes: 1,
+    received: [0],
+  }
 }
 
 test "a data line that stays low at the stop is reported as stuck" {
