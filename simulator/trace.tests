@@ -12,6 +12,13 @@ test "bytes, acknowledgments and stray pulses are decoded" {
   expect trace.decode() == "S a1+ (2) P"
 }
 
+test "pulses that follow no start make no byte, however many there are" {
+  (clock_row, data_row, before) = each(("-", "-", ""), ("---", "-_-", "S P "))
+  pulses = each(1, 8, 9, 10, 18)
+  trace = drawn(clock_row + "_-".repeat(pulses) + "_", data_row + "_".repeat(2 * pulses + 1))
+  expect trace.decode() == "{before}({pulses})"
+}
+
 test "only whole pulses are measured" {
   trace = drawn("-___--____-----_", "----------------")
   expect trace.shortest(:clock_fell, :clock_rose) == 3
