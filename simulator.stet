@@ -44,7 +44,7 @@ pub fn Bus.reset_master(edit self, master: Size) {
 
 // Starts a new trace. It takes memory for each edge, so a bus keeps none until it's asked to.
 pub fn Bus.start_recording(edit self) {
-  @trace = Trace.new()
+  @trace = Trace(@lines)
   @is_recording = true
 }
 

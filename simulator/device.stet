@@ -3,7 +3,7 @@
 // The first byte of a write selects a register, and each byte that's written or read after that
 // moves on to the next. Past the last register, writes are refused and reads give 0xff.
 
-import ../twowire { Address, Lines, Speed, released, standard }
+import ../twowire { Address, Lines, Speed, standard }
 
 type Role = ignoring | matching_address | selecting | storing | sending
 
@@ -31,7 +31,8 @@ pub type Device {
   byte: u8 = 0,
   hold_left: Size = 0,
   data_pin: Bool = true,
-  last_seen: Lines = released,
+  // It may be plugged in at any time, so it sees no edge in its first tick.
+  last_seen: Lines? = none,
 }
 
 pub fn Device.new(
@@ -48,7 +49,7 @@ pub fn Device.new(
 // Takes the levels on the wires, and returns what it does to them until the next tick.
 pub fn Device.tick(edit self, seen: Lines) -> Lines {
   if @hold_left > 0 { @hold_left -= 1 }
-  if seen.edge_from(@last_seen) is some(edge) {
+  if seen.edge_from(@last_seen else seen) is some(edge) {
     match edge {
       :start => {
         @unsaved.clear()

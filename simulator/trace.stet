@@ -4,10 +4,14 @@ import ../twowire { Edge, Lines, released }
 
 pub data Change { tick: Size, lines: Lines }
 
-// The wires count as released until the first change.
-pub type Trace { pub readonly changes: List<Change> = [], pub readonly ticks: Size = 0 }
+pub type Trace {
+  // The levels that the wires already had when it began.
+  pub readonly initial: Lines,
+  pub readonly changes: List<Change> = [],
+  pub readonly ticks: Size = 0,
+}
 
-pub fn Trace.new() -> Trace { Trace {} }
+pub fn Trace.new(initial: Lines = released) -> Trace { Trace { initial } }
 
 // Adds the levels for one more tick.
 pub fn Trace.record(edit self, lines: Lines) {
@@ -33,27 +37,30 @@ pub fn Trace.shortest(self, from: Edge, to: Edge) -> Int? {
 }
 
 // Decodes the traffic, as in "S a0+ 07- P". S is a start and P a stop. Each byte is in hex, with +
-// if it was acknowledged and - if not. Pulses that make no whole byte are counted, as in "(3)".
+// if it was acknowledged and - if not. Pulses that make no whole byte are counted, as in "(3)", and
+// so are those that follow no start, since there's no telling where their bytes begin.
 pub fn Trace.decode(self) -> Text {
-  var words = List<Text>(), bits = List<Bool>(), level: Bool? = none
+  var words = List<Text>(), bits = List<Bool>(), level: Bool? = none, is_started = false
   for at, change in @changes {
     edge = @edge_at(at) else continue
     match edge {
       :clock_rose => level = change.lines.data
       :clock_fell => if level.take() is some(bit) { bits.push(bit) }
       :start | :stop => {
-        words.append(describe_bits(bits))
-        words.push(if edge == :start { "S" } else { "P" })
+        words.append(describe_bits(bits, is_started))
+        is_started = edge == :start
+        words.push(if is_started { "S" } else { "P" })
         bits.clear()
         level = none
       }
     }
   }
 
-  (words + describe_bits(bits)).join(" ")
+  (words + describe_bits(bits, is_started)).join(" ")
 }
 
-fn describe_bits(bits: [Bool]) -> List<Text> {
+fn describe_bits(bits: [Bool], is_started: Bool) -> List<Text> {
+  if not is_started and not bits.is_empty() { return ["({bits.size})"] }
   bits.chunks(9).map(pulses => {
     if pulses.size < 9 { return "({pulses.size})" }
     var byte = 0
@@ -78,7 +85,7 @@ pub fn Trace.draw(self, from: Size, to: Size) -> Text {
 }
 
 fn Trace.lines_before(self, at: Size) -> Lines {
-  if at == 0 { released } else { @changes[at - 1].lines }
+  if at == 0 { @initial } else { @changes[at - 1].lines }
 }
 
 fn Trace.edge_at(self, at: Size) -> Edge? { @changes[at].lines.edge_from(@lines_before(at)) }

@@ -22,7 +22,7 @@ fn stuck_bus(tick_ns: TickNs = 1000) -> Bus {
 test "a device that a reset left sending zeros is pulsed free" {
   var bus = stuck_bus()
   expect bus.run(us, read_from(0x50, 1, 1)) == [0x42]
-  expect bus.trace.decode() == "S (8) S a0+ 01+ S a1+ 42- P"  // The trace begins with the data low.
+  expect bus.trace.decode() == "(8) S a0+ 01+ S a1+ 42- P"
   expect_legal_timing(bus)
 }
 
