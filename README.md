@@ -22,7 +22,7 @@ fn main() {
 demo/main.stet goes on to a partial write, a slow device, a rival and a reset, and draws the wires. Build it with `stet build demo/main.stet -o tmp/demo`. A `Device` can hold the clock after each byte, before its acknowledgment or before every bit (`holds`), and can save a write only at the stop, as a memory chip does (`saves`). To add a fault or a device of your own, pass what it does to the wires to `bus.tick`.
 
 ## On your own pins
-The master touches no hardware. In `Lines`, false is low, and true is high or let go. Never drive a pin high.
+The master touches no hardware. In `Lines`, false is low, and true is high or let go. Never drive a pin high, and read both pins at the same instant.
 ```stet
 import local/twowire { Lines, Master, Message, Timing, fast, standard }
 
@@ -46,9 +46,11 @@ fn read_temperature(edit master: Master) -> List<u8> {
 ```
 `begin` and `finish` may allocate, but `tick` never does, so it suits an interrupt handler. If there's a rival master:
 - Keep ticking between transactions, since that's how the master knows who has the bus.
-- Leave no more time between two ticks than the rival's shortest pulse, even when a tick is late, or the master can miss one.
+- Leave no more time between two ticks, even when one is late, than the rival's shortest pulse or its shortest pause before or after a start or a stop. At the standard speed, that can be 4 µs, however slow its clock is. Otherwise the master can miss something, and report a loss for a write that went through.
 - Keep `quiet` longer than the rival's high pulses, or the master will break in on it.
 - Set the rival up for the slowest device too. Nothing can stop it from ending a high pulse early.
+- Avoid transactions that are the same as the rival's up to where one has a repeated start and the other has more data. I²C leaves that undefined, and it can spoil both.
+- A rival that's reset while both are sending the same bits can make a pulse too short for the master to see. That can shift the bits of a write, or of a read that still succeeds.
 
 ## Failures
 A `Failure` has a `reason`, the position of the `message` that was under way, how many of its `bytes` were acknowledged or read, and all that was `received` up to then. Nothing is retried.
@@ -65,12 +67,16 @@ A `Failure` has a `reason`, the position of the `message` that was under way, ho
 
 When a write is cut off, the device may have taken the next byte without the master seeing it acknowledged. A byte that's read counts once its eight bits have come. `received` is what was on the data line, so a fault that pulls the line low puts zeros in it. To change the limits, pass a `Patience` to `Timing`.
 
+Two things can lose a device's data:
+- **Retrying while a fault holds the data line low.** A device that was being written to takes each retry's nine freeing pulses as a byte of zeros. After a write fails, don't keep retrying on `:data_stuck`.
+- **Putting a message after a write to a chip that saves at the stop.** The chip acknowledges the write and drops it, and the transaction succeeds.
+
 ## What's proved
 These hold for any calls, whatever others do to the wires. They're about the master's pins and the levels that it sees at its ticks, and assume that ticks are never closer together than you said. The laws are in laws/, in the files named here.
 
 **Timing** (pulses, spacing)
 - No low pulse that the master makes, and no high pulse that it ends, is shorter than any listed device allows. That includes the pulses that free a stuck line.
-- Nor is the clock's period, unless someone else ends the high pulse. Both lines are high for a low pulse's time before a start, a start is held for a high pulse's, and so is the clock before a stop. A bit is in place for half a low pulse before the clock rises. These assume that a line which the master pulls reads as low.
+- Nor is the clock's period, unless someone else ends the high pulse. Both lines are high for a low pulse's time before a start, a start is held for a high pulse's, and so is the clock before a stop. A bit is in place for half a low pulse before the master lets go of the clock. These assume that a line which the master pulls reads as low.
 - With no transaction running, it pulls neither line. It never moves both pins in one tick.
 
 **Data** (messages, reads, traffic)
@@ -92,8 +98,9 @@ These hold for any calls, whatever others do to the wires. They're about the mas
 
 ## What's only tested
 - That a transaction on a healthy bus succeeds. The proofs show that `:lost_arbitration` needs someone else to pull a line, and that `:glitch` needs the data to move under a high clock, but not that these were faults.
-- What the other parties make of the pins: that devices store the right bytes, that a winner's transaction is unharmed, and that freeing a line writes nothing. Up to three masters, on unequal timers that run late, are compared with a plain model. So is a master against a controller that shares no code with it, and one is run under noise. A reset is tried at every tick of a transaction, with every kind of `Device`.
+- What the other parties make of the pins: that devices store the right bytes, that a winner's transaction is unharmed, and that freeing a line that a reset left stuck writes nothing. Up to three masters, on unequal timers that run late, are compared with a plain model. So is a master against a controller that shares no code with it, and one is run under noise. A reset is tried at every tick of a transaction, with every kind of `Device`.
 - That `standard`, `fast` and `fast_plus` have the I²C specification's numbers, that the default `Patience` is as above, and that pulses and waits are no longer than they need to be.
+- The harm that's warned of above, most of which tests/limits.tests shows.
 - The simulator itself. Its edges take no time, and nothing has been tried on real hardware.
 
 test/large.stet writes and reads 1 MiB, at 10 to 20 ns a tick for a master and a device together.
