@@ -32,6 +32,11 @@ test "the observer sees a loss in an address, a byte or an acknowledgment" {
   expect observe([Message.reading(0x50, 1)], [Message.reading(0x50, 2)]).was_outvoted
 }
 
+test "the observer sees a loss at a repeated start, after a write or a read" {
+  shared = each(Message.writing(0x50, [0]), Message.reading(0x50, 1))
+  expect observe([shared, Message.reading(0x50, 1)], [shared]).was_outvoted
+}
+
 test "the stopwatch measures a start, a pulse and a stop" {
   var master = Master(Timing(1000, [], Patience { quiet: 30us })), stopwatch = Stopwatch {}
   master.begin([Message.writing(0, [])])

@@ -101,6 +101,8 @@ fn Observer.end_pulse(edit self, data_pin: Bool) {
     }
   }
 
+  // A read ends with the byte that the master leaves unacknowledged, and the next pulse is its own.
+  if @is_devices_byte() and data_pin { @is_read = false }
   @is_address = false
   @pulse = 0
   @bits = 0

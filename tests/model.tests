@@ -216,6 +216,7 @@ fn partings() -> List<Requests> {
     [shared_write],
     [shared_write, :get(:first, 1)],
     [shared_write, :get(:first, 2)],
+    [shared_write, :get(:first, 1), :get(:first, 1)],
     [:put(:first, [:zero, :one])],
     [:put(:first, [:zero, :ones])],
   ]
