@@ -18,10 +18,14 @@ pub type Message {
 
 // A write of no bytes just asks whether the device is there.
 pub fn Message.writing(address: Address, bytes: [u8]) -> Message {
+  claim result.address == address and not result.is_read and result.bytes == bytes
+
   Message { address, is_read: false, bytes: copy bytes }
 }
 
 pub fn Message.reading(address: Address, size: ReadSize) -> Message {
+  claim result.address == address and result.is_read and result.bytes.size == size
+
   Message { address, is_read: true, bytes: List.filled(size, u8(0)) }
 }
 
