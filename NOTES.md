@@ -4,7 +4,7 @@
 - SPEC.md doesn't name the bus. It's taken to be I²C, with 7-bit addresses.
 - SPEC.md doesn't say whether a master that yields tries again. It doesn't, since the writes that went before may have taken effect. It reports how far it got, and the caller decides.
 - "No clock pulse is shorter than…" can only bind this master. On shared wires a rival can always end a high pulse early, so every master has to be set up for the slowest device.
-- I²C leaves it undefined what happens when one master's repeated start or stop meets another's data bit. This master yields if it sees the conflict. The winner is only unharmed if the rival also watches the data line all through its high pulses. One that looks just once spoils both transactions.
+- I²C leaves it undefined what happens when one master's repeated start or stop meets another's data bit. This master yields if it sees the conflict. The winner is only unharmed if the rival also watches the data line all through its high pulses. One that looks just once can spoil both transactions.
 - Should a master hold back its freeing pulses after one of its own writes was cut off? It doesn't, so while a fault holds the data low, each retry writes a zero to the device's next register. It could stop after the one pulse that an acknowledgment needs, but then it couldn't free any other device that's holding the line.
 - Should a caller be able to ask for a stop between two messages? There's none, so a chip that saves at the stop drops a write that another message follows, though the transaction succeeds. A stop there would let a rival in.
 - Should a failure leave out bytes that were read if it ends in `:lost_arbitration`? It doesn't, since a rival's longer read leaves them good. But a data line that sticks low gives the same reason, and bytes of zeros.

@@ -86,7 +86,7 @@ These hold for any calls, whatever others do to the wires. They're about the mas
 - A failed write's count is exactly the acknowledgments that were on the wires for that message's bytes. `:no_answer` and `:refused` are reported exactly when they happened.
 
 **Rivals and waiting** (traffic, patience)
-- Once it has sent a one and seen a zero, it pulls neither line for the rest of the transaction, from that very tick, and reports `:lost_arbitration`.
+- Once it has sent a one and seen a zero, it pulls neither line for the rest of the transaction, from that very tick, and reports `:lost_arbitration`. The only other cause of that is someone else ending a high pulse, so a device that holds the clock, acknowledges or sends a zero is never taken for a rival.
 - It starts only after a stop, or once both lines have been high for `quiet`. It begins to free the data line only once that has been low under a high clock for `quiet`.
 - It reports `:clock_held` only after all of `stretch`, `:bus_busy` only after all of `turn`, and `:data_stuck` only after nine pulses, or all of `quiet` at the stop. Each transaction gets these afresh.
 
@@ -97,7 +97,7 @@ These hold for any calls, whatever others do to the wires. They're about the mas
 - A tick always returns, and never panics, allocates or frees. `begin` and `finish` never panic.
 
 ## What's only tested
-- That a transaction on a healthy bus succeeds. The proofs show that `:lost_arbitration` needs someone else to pull a line, and that `:glitch` needs the data to move under a high clock, but not that these were faults.
+- That a transaction on a healthy bus succeeds. The proofs show what each failure needs, such as data that moves under a high clock for `:glitch`, but not that working devices never do it.
 - What the other parties make of the pins: that devices store the right bytes, that a winner's transaction is unharmed, and that freeing a line that a reset left stuck writes nothing. Up to three masters, on unequal timers that run late, are compared with a plain model. So is a master against a controller that shares no code with it, and one is run under noise. A reset is tried at every tick of a transaction, with every kind of `Device`.
 - That `standard`, `fast` and `fast_plus` have the I²C specification's numbers, that the default `Patience` is as above, and that pulses and waits are no longer than they need to be.
 - The harm that's warned of above, most of which tests/limits.tests shows.

@@ -37,6 +37,15 @@ test "the observer sees a loss at a repeated start, after a write or a read" {
   expect observe([shared, Message.reading(0x50, 1)], [shared]).was_outvoted
 }
 
+test "the observer tells a pulse that's cut short from a clock that's held" {
+  clock_low = Lines { clock: false, data: true }
+  var observer = Observer { starts: 1, pulse: 3 }
+  for seen in [clock_low, clock_low, released] { _ = observer.watch(released, seen, released) }
+  expect not observer.saw_a_rival()
+  _ = observer.watch(released, clock_low, clock_low)
+  expect observer.saw_a_rival()
+}
+
 test "the stopwatch measures a start, a pulse and a stop" {
   var master = Master(Timing(1000, [], Patience { quiet: 30us })), stopwatch = Stopwatch {}
   master.begin([Message.writing(0, [])])

@@ -5,6 +5,8 @@ part of proved
 // Whatever came before it, and whatever the wires do during it:
 // - Once the master has sent a one and seen a zero, it pulls neither line, from that very tick on,
 //   and it reports that it lost. It pulls neither after it has let go for its stop, either.
+// - It only reports a loss for that, or as someone else ends a high pulse. So a device that holds
+//   the clock, acknowledges or sends a zero is never taken for a rival.
 // - A failure reports the bytes that the observer counted. It only names a message that never
 //   started, with no bytes, if the one before was carried in full.
 // - A refusal is reported exactly when there was one, and says whether it was of the address.
@@ -35,6 +37,7 @@ pub fn yields_and_counts(
   received = master.finish() catch failure {
     if is_success or refusal_in(failure.reason) != observer.refusal { return false }
     if observer.was_outvoted and failure.reason != :lost_arbitration { return false }
+    if failure.reason == :lost_arbitration and not observer.saw_a_rival() { return false }
     if observer.starts == failure.message + 1 { return failure.bytes == observer.bytes }
     return observer.starts == failure.message
       and failure.bytes == 0
@@ -43,6 +46,8 @@ pub fn yields_and_counts(
 
   not observer.was_outvoted and if received is none { not observer.has_stopped } else { is_success }
 }
+
+fn Observer.saw_a_rival(self) -> Bool { @was_outvoted or @was_cut_short }
 
 fn refusal_in(reason: Reason?) -> Reason? {
   if reason is some(:no_answer | :refused) { reason } else { none }
@@ -84,6 +89,7 @@ spec fn agrees(observer: Observer, master: Master) -> Bool {
       or transfer.reason is none
       or (observer.refusal is not none and transfer.stage == :stop))
     and (not observer.was_outvoted or transfer.reason == :lost_arbitration)
+    and (transfer.reason != :lost_arbitration or observer.saw_a_rival())
     and (master.stage == :ended
       or (not observer.has_stopped and observer.is_stopping == (link.phase == :stopping)))
     and match master.stage {
@@ -101,12 +107,13 @@ spec fn agrees(observer: Observer, master: Master) -> Bool {
       :transferring => (link.phase != :high
           or link.symbol != :listen
           or observer.level == link.sampled)
+        and (link.phase is not :high | :stopping or observer.reading != :unseen)
         and match transfer.stage {
           :start => transfer.pulse == 0
             and if link.symbol == :start {
               has_started and observer.pulse == -1 and observer.is_address and observer.bytes == 0
             } else {
-              not has_started and is_between_bytes
+              not has_started and is_between_bytes and not observer.is_read
             }
           :header => has_started
             and observer.is_address

@@ -1,10 +1,16 @@
-import ../simulator { Device, Holds }
+import ../simulator { Bus, Device, Holds }
 import ../twowire { Failure, Message, released }
 import ./helpers { bus_with, clock_low, finish_under, read_from, tick_until, us, write }
 
 test "the limit is on each hold of the clock, and not on their total" {
   var bus = bus_with([Device(0x50, [1, 2, 3], stretch_ticks: 1000)])
   expect bus.run(us, read_from(0x50, 0, 3)) == [1, 2, 3]
+}
+
+test "by default, a device may hold the clock for 100 ms at a time" {
+  var bus = Bus(10_000, [Device(0x50, [1], stretch_ticks: 10_000, holds: each(Holds.all))])
+  _ = bus.add_master()
+  expect bus.run(us, read_from(0x50, 0, 1)) == [1]
 }
 
 test "a device that holds the clock too long is given up on, and the next transaction works" {
