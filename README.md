@@ -86,7 +86,7 @@ These hold for any calls, whatever others do to the wires. They're about the mas
 - A failed write's count is exactly the acknowledgments that were on the wires for that message's bytes. `:no_answer` and `:refused` are reported exactly when they happened.
 
 **Rivals and waiting** (traffic, patience)
-- Once it has sent a one and seen a zero, it pulls neither line for the rest of the transaction, from that very tick, and reports `:lost_arbitration`. The only other cause of that is someone else ending a high pulse, so a device that holds the clock, acknowledges or sends a zero is never taken for a rival.
+- Once it has sent a one and seen a zero, it pulls neither line for the rest of the transaction, from that very tick, and reports `:lost_arbitration`. Otherwise it can only report that when someone else ends a high pulse, so a device that holds the clock, acknowledges or sends a zero is never taken for a rival.
 - It starts only after a stop, or once both lines have been high for `quiet`. It begins to free the data line only once that has been low under a high clock for `quiet`.
 - It reports `:clock_held` only after all of `stretch`, `:bus_busy` only after all of `turn`, and `:data_stuck` only after nine pulses, or all of `quiet` at the stop. Each transaction gets these afresh.
 

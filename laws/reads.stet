@@ -16,6 +16,7 @@ pub fn returns_what_it_saw(
   var master = master_after(timing, earlier), observer = Observer {}
   master.begin(messages) catch Unfinished(_) { return true }
   for seen in wires {
+    // The master has every byte that the observer has, so it can fail at any tick and lose none.
     invariant has_read_alike(observer, master.transfer)
 
     listening_tick(edit master, edit observer, seen)
