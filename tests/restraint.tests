@@ -1,0 +1,115 @@
+// The freeing pulses that follow a transaction that was cut off.
+
+import ../simulator { Bus, Device, Saves }
+import ../twowire { Failure, Lines, Message, released }
+import ./helpers { bus_with, data_low, finish_under, read_from, tick_until, us, write }
+
+const contents: List<u8> = [0x11, 0x22, 0x33, 0x44, 0x55, 0x66, 0x77, 0x88]
+
+// Returns a bus on which our transaction has got this far, and the clock has just fallen.
+fn bus_at(traffic: Str, take messages: List<Message>, saves: Saves = :each_byte) -> Bus {
+  var bus = bus_with([Device(0x50, contents, saves: saves)])
+  bus.masters[us].begin(messages)
+  tick_until(edit bus, traffic)
+  bus
+}
+
+// Ticks until our transaction starts or ends, and returns how many pulses it made.
+fn freeing_pulses(edit bus: Bus, fault: Lines = released) -> Int {
+  var pulses = 0
+  while bus.masters[us].is_running() and bus.masters[us].pins().data {
+    before = bus.masters[us].pins()
+    bus.tick(fault)
+    if before.clock and not bus.masters[us].pins().clock { pulses += 1 }
+  }
+
+  pulses
+}
+
+// Tries three more times while the data is held low, and returns the pulses that each try made.
+fn retries(edit bus: Bus) -> List<Int> {
+  var pulses = List<Int>()
+  for _ in 0..3 {
+    bus.masters[us].begin(write(0x50, [0, 7]))
+    pulses.push(freeing_pulses(edit bus, data_low))
+    expect bus.masters[us].finish() fails Failure { reason: :data_stuck, message: 0, bytes: 0, .. }
+  }
+
+  pulses
+}
+
+fn read_back(edit bus: Bus) -> List<u8> { bus.run(us, read_from(0x50, 0, 8)) }
+
+test "retries after a fault at the stop store nothing" {
+  var bus = bus_at("S a0+ 00+ 07+", write(0x50, [0, 7]), each(Saves.all))
+  expect finish_under(edit bus, data_low) fails Failure { reason: :data_stuck, bytes: 2, .. }
+  pulses = retries(edit bus)
+  expect read_back(edit bus) == [7] + contents[1..]
+  expect pulses == [1, 0, 0]
+}
+
+test "retries after a fault at a read's repeated start store nothing" {
+  var bus = bus_at("S a0+ 02+", read_from(0x50, 2, 2))
+  expect finish_under(edit bus, data_low) fails Failure {
+    reason: :lost_arbitration,
+    message: 1,
+    bytes: 0,
+    ..,
+  }
+
+  pulses = retries(edit bus)
+  expect read_back(edit bus) == contents
+  expect pulses == [1, 0, 0]
+}
+
+test "retries after a fault in a byte's seventh bit don't complete the byte" {
+  var bus = bus_at("S a0+ 00+ (6)", write(0x50, [0, 7]))
+  expect finish_under(edit bus, data_low) fails Failure { reason: :lost_arbitration, bytes: 1, .. }
+  expect retries(edit bus) == [1, 0, 0]
+  expect read_back(edit bus) == contents
+}
+
+test "retries after a fault in a byte's eighth bit store just that byte, as the wires had it" {
+  var bus = bus_at("S a0+ 00+ (7)", write(0x50, [0, 7]))
+  expect finish_under(edit bus, data_low) fails Failure { reason: :lost_arbitration, bytes: 1, .. }
+  expect retries(edit bus) == [2, 0, 0]
+  expect read_back(edit bus) == [6] + contents[1..]
+}
+
+test "retries after a fault that turns a read's address into a write's store nothing" {
+  var bus = bus_at("S (7)", [Message.reading(0x50, 2)])
+  expect finish_under(edit bus, data_low) fails Failure { reason: :lost_arbitration, bytes: 0, .. }
+  expect retries(edit bus) == [2, 0, 0]
+  expect read_back(edit bus) == contents
+}
+
+test "a read that times out before its address is acknowledged is freed by nine pulses" {
+  var bus = bus_with([Device(0x50, [0, 0x22], stretch_ticks: 1010, holds: :before_acknowledgment)])
+  expect bus.run(us, [Message.reading(0x50, 1)]) fails Failure { reason: :clock_held, .. }
+  bus.devices[0].stretch_ticks = 0
+  bus.masters[us].begin(read_from(0x50, 0, 2))
+  expect freeing_pulses(edit bus) == 9
+  expect bus.finish(us) is some(bytes) and bytes == [0, 0x22]
+}
+
+test "a write that times out before a byte is acknowledged is freed by one pulse" {
+  var bus = bus_with([Device(0x50, [0, 0x22], holds: :before_acknowledgment)])
+  bus.masters[us].begin(write(0x50, [1, 7]))
+  tick_until(edit bus, "S a0+ 01+")
+  bus.devices[0].stretch_ticks = 1010
+  expect bus.finish(us) fails Failure { reason: :clock_held, bytes: 1, .. }
+  bus.devices[0].stretch_ticks = 0
+  bus.masters[us].begin(read_from(0x50, 0, 2))
+  expect freeing_pulses(edit bus) == 1
+  expect bus.finish(us) is some(bytes) and bytes == [0, 7]
+}
+
+test "one idle tick with both lines high ends the restraint" {
+  var bus = bus_at("S a0+ 00+ 07+", write(0x50, [0, 7]))
+  expect finish_under(edit bus, data_low) fails Failure { reason: :data_stuck, bytes: 2, .. }
+  expect retries(edit bus) == [1, 0, 0]
+  bus.tick()
+  expect bus.lines == released
+  bus.tick(data_low)
+  expect retries(edit bus) == [9, 9, 9]
+}
