@@ -9,6 +9,7 @@ part laws/observer
 part laws/patience
 part laws/pulses
 part laws/reads
+part laws/restraint
 part laws/spacing
 part laws/traffic
 

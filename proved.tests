@@ -131,3 +131,22 @@ test "the stuck device holds the clock as long as it may, and is freed by its la
 
   expect device.pulses == device.zeros and longest_hold == 50
 }
+
+test "the receiver sees where a write was cut off, and counts the pulses of its retries" {
+  timing = Timing(1000, [], Patience { quiet: 30us })
+  (message, pulse, pulses_since) =
+    each((Message.writing(0, [2]), 6, 1), (Message.writing(0, [1]), 7, 2))
+  var master = Master(timing), receiver = Receiver {}, fault = released
+  for _ in 0..3 {
+    master.begin([message])
+    receiver = Receiver { cut: receiver.cut }
+    while master.is_running() {
+      if not master.pins().data { fault = stuck }
+      received_tick(edit master, edit receiver, master.pins().joined(fault))
+    }
+
+    expect master.finish() fails _
+  }
+
+  expect receiver.cut == Cut { pulse, pulses_since }
+}

@@ -1,8 +1,8 @@
 // The freeing pulses that follow a transaction that was cut off.
 
-import ../simulator { Bus, Device, Saves }
-import ../twowire { Failure, Lines, Message, released }
-import ./helpers { bus_with, data_low, finish_under, read_from, tick_until, us, write }
+import ../simulator { Bus, Device, Holds, Saves }
+import ../twowire { Failure, Lines, Message, released, standard }
+import ./helpers { bus_with, clock_low, data_low, finish_under, read_from, tick_until, us, write }
 
 const contents: List<u8> = [0x11, 0x22, 0x33, 0x44, 0x55, 0x66, 0x77, 0x88]
 
@@ -112,4 +112,83 @@ test "one idle tick with both lines high ends the restraint" {
   expect bus.lines == released
   bus.tick(data_low)
   expect retries(edit bus) == [9, 9, 9]
+}
+
+// Returns a bus with each kind of device, and a transaction that has every kind of pulse. Its first
+// write stores two bytes, from register 1 on.
+fn each_busy_bus() -> Bus {
+  pattern = each(u8(0), 0x55, 0xfe)
+  (stretch_ticks, holds) =
+    each((0, Holds.after_byte), (20, :after_byte), (20, :before_acknowledgment), (9, :every_bit))
+  registers = contents[..3] + [pattern, pattern] + contents[5..]
+  var bus = bus_with([Device(0x50, registers, standard, stretch_ticks, holds, each(Saves.all))])
+  last = each(Message.writing(0x50, [0]), Message.reading(0x50, 1))
+  bus.masters[us].begin(write(0x50, [1, pattern, pattern]) + [Message.reading(0x50, 2), last])
+  bus
+}
+
+// Runs our transaction under a fault, and returns its failure, unless the fault came too late.
+fn failure_under(edit bus: Bus, fault: Lines) -> Failure? {
+  _ = finish_under(edit bus, fault) catch failure { return failure }
+  none
+}
+
+test "whenever the data sticks low, retries store only the byte under way, and then the bus works" {
+  var healthy = each_busy_bus()
+  while healthy.masters[us].pins().data { healthy.tick() }
+  while healthy.masters[us].is_running() {
+    var bus = copy healthy
+    healthy.tick()
+    failure = failure_under(edit bus, data_low) else continue
+    before = copy bus.devices[0].registers
+    under_way = if failure.message == 0 and failure.bytes is 1..=2 { failure.bytes } else { -1 }
+    for _ in 0..3 {
+      var mended = copy bus
+      expect read_back(edit mended) == mended.devices[0].registers
+      for at, byte in mended.devices[0].registers {
+        // The fault's end is a stop, at which a memory chip saves the bytes that it acknowledged.
+        is_sent = at is 1..=2 and (failure.message > 0 or at < failure.bytes) and byte == before[3]
+        expect byte == before[at] or is_sent or at == under_way
+      }
+
+      bus.masters[us].begin(write(0x50, [0, 7]))
+      expect finish_under(edit bus, data_low) fails Failure {
+        reason: :data_stuck,
+        message: 0,
+        bytes: 0,
+        ..,
+      }
+    }
+  }
+}
+
+test "at whichever tick of a retry the fault goes, the next transaction works" {
+  traffic = each("S (7)", "S a0+ 00+ (6)", "S a0+ 00+ (7)", "S a0+ 00+ 07+", "S a0+ 00+ 07+ S (7)")
+  var bus = bus_at(traffic, write(0x50, [0, 7]) + [Message.reading(0x50, 1)])
+  expect failure_under(edit bus, data_low) is not none
+  for _ in 0..2 {
+    bus.masters[us].begin(write(0x50, []))
+    while bus.masters[us].is_running() {
+      bus.tick(data_low)
+      var mended = copy bus
+      _ = failure_under(edit mended, released)
+      expect read_back(edit mended)[1..] == contents[1..]
+    }
+
+    expect bus.masters[us].finish() fails Failure { reason: :data_stuck, .. }
+  }
+}
+
+test "whenever the clock is held for too long, the next transaction frees the line" {
+  var healthy = each_busy_bus()
+  while healthy.masters[us].is_running() {
+    var bus = copy healthy
+    healthy.tick()
+    _ = failure_under(edit bus, clock_low)
+
+    // A device sees the last of that transaction a tick later.
+    bus.tick(clock_low)
+    before = copy bus.devices[0].registers
+    expect read_back(edit bus) == before
+  }
 }
