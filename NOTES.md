@@ -5,7 +5,6 @@
 - SPEC.md doesn't say whether a master that yields tries again. It doesn't, since the writes that went before may have taken effect. It reports how far it got, and the caller decides.
 - "No clock pulse is shorter than…" can only bind this master. On shared wires a rival can always end a high pulse early, so every master has to be set up for the slowest device.
 - I²C leaves it undefined what happens when one master's repeated start or stop meets another's data bit. This master yields if it sees the conflict. The winner is only unharmed if the rival also watches the data line all through its high pulses. One that looks just once can spoil both transactions.
-- Should a master hold back its freeing pulses after one of its own writes was cut off? It doesn't, so while a fault holds the data low, each retry writes a zero to the device's next register. It could stop after the one pulse that an acknowledgment needs, but then it couldn't free any other device that's holding the line.
 - Should a caller be able to ask for a stop between two messages? There's none, so a chip that saves at the stop drops a write that another message follows, though the transaction succeeds. A stop there would let a rival in.
 - Should a failure leave out bytes that were read if it ends in `:lost_arbitration`? It doesn't, since a rival's longer read leaves them good. But a data line that sticks low gives the same reason, and bytes of zeros.
 - Is a rival's reset within what the master has to survive? If the two are in step, it can make a pulse that falls between two ticks, and a read can then succeed with wrong bytes. No master that only looks at ticks can see that. It takes a checksum, or a pin that latches edges.
@@ -15,9 +14,11 @@
 2. A master that sends a one and sees a zero lets go of both lines before the next bit, and the winner's transaction is unharmed.
 3. A partly accepted write reports exactly how many bytes were acknowledged, and a failed transaction gives back every whole byte that it read.
 4. A transaction that succeeds wrote its bytes once and in order, and returns the bytes that the device sent.
-5. A data line that a reset left stuck is freed, and freeing it writes nothing to any device.
+5. A data line that a reset or a timed-out clock left stuck is freed by the next transaction, and freeing it writes nothing to any device.
 6. Every transaction ends, with its data or a failure, and leaves both lines released.
 7. A tick is one short step. It never waits, allocates or panics, whatever the wires do.
+8. While a fault that cut off a write holds the data low, no number of that master's retries stores anything beyond the one byte that was under way.
+9. Once that fault has gone, the next transaction works, at whichever pulse the fault began.
 
 ## Other rules
 - A read is of at least one byte. A write may be empty, which asks whether the device is there. An empty list succeeds without touching the wires.
@@ -28,6 +29,9 @@
 - `stretch` and `quiet` are never less than two clock periods. `stretch` limits each hold of the clock, and each transaction gets all of it, and all of `turn`. A wait is never shorter than was asked for.
 - `turn` counts all the time before the start, other than the freeing pulses. So a device that holds the clock for longer than `turn` gives `:bus_busy`, even with no rival.
 - Freeing a stuck line ends at the first pulse that finds it high, and is followed by the transaction's own start, with no stop. So a device that only saves on a stop drops a write that the reset cut off. But a reset that lets go of a zero under a high clock is itself a stop, and then such a device saves the whole bytes that it has.
+- A transaction never has more than nine freeing pulses. If a restraint ends during it, those that it has made count among them.
+- For the restraint, a start or a repeated start counts from when the master pulls the data, even if it's lost to a falling clock. A failure whose own tick sees both lines high leaves no restraint.
+- A transaction with no pulses left looks at the data line for at least two ticks before it fails, since the levels of its first may be from before it was begun.
 - A transaction whose stop doesn't reach the wires fails, with all of its last message's bytes counted. If it was stopping for a refusal, that stays the reason.
 - Masters that send the very same message at once can both succeed, and the device sees it once.
 - A simulated device that holds the clock leaves the data line alone until the last tick of the hold.

@@ -62,13 +62,21 @@ A `Failure` has a `reason`, the position of the `message` that was under way, ho
 | `:lost_arbitration` | A rival won the bus, or something else pulled the data low as a rival would. |
 | `:glitch` | The data line moved in the middle of a device's bit. |
 | `:clock_held` | The clock was held low for longer than `stretch`, which is 100 ms by default. |
-| `:data_stuck` | The data line stayed low through nine pulses, or at the stop. |
+| `:data_stuck` | The data line stayed low through all the freeing pulses that were allowed, or at the stop. |
 | `:bus_busy` | Others kept the bus for longer than `turn`, which is 1 s by default. |
 
 When a write is cut off, the device may have taken the next byte without the master seeing it acknowledged. A byte that's read counts once its eight bits have come. `received` is what was on the data line, so a fault that pulls the line low puts zeros in it. To change the limits, pass a `Patience` to `Timing`.
 
-Two things can lose a device's data:
-- **Retrying while a fault holds the data line low.** A device that was being written to takes each retry's nine freeing pulses as a byte of zeros. After a write fails, don't keep retrying on `:data_stuck`.
+### Retrying on a stuck data line
+A transaction has nine pulses to free the data line. But if it's a fault that holds the line low, a device that was being written to would take those as a byte of zeros. So the master holds back after a transaction is *cut off*, which means that it failed after its start, and its stop didn't reach the wires.
+- All later transactions together get one freeing pulse, which ends an acknowledgment. They get two if it was cut off in the eighth bit of a byte or an address, and the device may then store that byte as the wires carried it.
+- Once those are spent, a transaction that finds the data stuck fails with `:data_stuck`, at message 0 after 0 bytes, and moves neither pin.
+- This restraint ends at the first tick that sees both lines high, in a transaction or between two.
+- There's none if it was cut off in a read, from when all eight bits of the address have gone out up to the next start, since the device may be sending.
+- A new or reset master has no restraint. **To force nine pulses,** make a new `Master`, or call `bus.reset_master` in the simulator. Any other device that's stuck during a restraint may have to wait for those.
+
+### What can lose a device's data
+- **Nine pulses while a fault that cut off a write holds the data low.** Those that you force, or another master's, can still write zeros.
 - **Putting a message after a write to a chip that saves at the stop.** The chip acknowledges the write and drops it, and the transaction succeeds.
 
 ## What's proved
@@ -88,17 +96,22 @@ These hold for any calls, whatever others do to the wires. They're about the mas
 **Rivals and waiting** (traffic, patience)
 - Once it has sent a one and seen a zero, it pulls neither line for the rest of the transaction, from that very tick, and reports `:lost_arbitration`. Otherwise it can only report that when someone else ends a high pulse, so a device that holds the clock, acknowledges or sends a zero is never taken for a rival.
 - It starts only after a stop, or once both lines have been high for `quiet`. It begins to free the data line only once that has been low under a high clock for `quiet`.
-- It reports `:clock_held` only after all of `stretch`, `:bus_busy` only after all of `turn`, and `:data_stuck` only after nine pulses, or all of `quiet` at the stop. Each transaction gets these afresh.
+- It reports `:clock_held` only after all of `stretch`, `:bus_busy` only after all of `turn`, and `:data_stuck` only after nine pulses, or all of `quiet` at the stop. Each transaction gets these afresh, except that stuck data is also reported once a restraint's pulses are spent.
+
+**Retries** (restraint)
+- From when a transaction is cut off, other than in a read, until a tick sees both lines high, it never pulls the data, and makes one pulse at most, or two after an eighth bit. So it clocks at most one bit beyond the byte that was under way, and its last allowed pulse is never that byte's acknowledgment.
+- There's a restraint at just those times, and it's only spent by making those pulses.
 
 **Ending** (ending, freeing)
 - `begin` is refused only while the last transaction is unfinished, and each transaction gives its outcome once.
 - Every transaction ends, within a number of ticks that depends only on its `Timing` and its length. That bound allows for the clock being held at every pulse, so it says nothing of speed.
-- A device that's stuck for up to nine pulses gets just as many as it needs, and then a start, with no stop in between. It may hold the clock at each, for less than `stretch`. This is for a bus on which nothing else moves.
+- A device that's stuck for up to nine pulses gets just as many as it needs, and then a start, with no stop in between. It may hold the clock at each, for less than `stretch`. This is for a bus on which nothing else moves, and during a restraint, for a device that needs no more pulses than are left.
 - A tick always returns, and never panics, allocates or frees. `begin` and `finish` never panic.
 
 ## What's only tested
 - That a transaction on a healthy bus succeeds. The proofs show what each failure needs, such as data that moves under a high clock for `:glitch`, but not that working devices never do it.
 - What the other parties make of the pins: that devices store the right bytes, that a winner's transaction is unharmed, and that freeing a line that a reset left stuck writes nothing. Up to three masters, on unequal timers that run late, are compared with a plain model. So is a master against a controller that shares no code with it, and one is run under noise. A reset is tried at every tick of a transaction, with every kind of `Device`.
+- That retries under a fault store nothing beyond the byte that was under way, and that the next transaction works once the fault has gone, or after a clock has timed out. Each line is pulled low from every tick of a transaction, with every kind of `Device`.
 - That `standard`, `fast` and `fast_plus` have the I²C specification's numbers, that the default `Patience` is as above, and that pulses and waits are no longer than they need to be.
 - The harm that's warned of above, most of which tests/limits.tests shows.
 - The simulator itself. Its edges take no time, and nothing has been tried on real hardware.

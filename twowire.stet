@@ -57,6 +57,8 @@ pub type Master {
   internal readonly wait_left: Size = 0,
   // How many more pulses it may spend on freeing the data line.
   internal readonly pulses_left: Size = 0,
+  // After a transaction is cut off, how many more such pulses all later ones get together.
+  internal readonly restraint: Size? = none,
 }
 
 pub fn Master.new(timing: Timing) -> Master {
@@ -74,6 +76,10 @@ pub fn Master.begin(edit self, take messages: List<Message>) fails Unfinished {
   @wait_left = @timing.turn
   @pulses_left = clearing_pulses
   @watch.renew_patience(@timing)
+
+  // With no pulse to try, it would fail at its first tick, whose levels may be from before the
+  // fault went.
+  if @restraint == 0 { @watch.look_twice() }
 }
 
 // Takes the levels on the wires, and returns what to do with the pins until the next tick. Call
@@ -93,6 +99,7 @@ pub fn Master.tick(edit self, seen: Lines) -> Lines {
     :transferring => @step_transfer(seen)
   }
 
+  if @restraint is not none and seen == released { @restraint = none }
   @pins()
 }
 
@@ -126,9 +133,11 @@ fn Master.wait_for_bus(edit self, verdict: Verdict) {
 }
 
 // A device whose master was reset in the middle of a byte is still waiting for its next pulse.
+// But if a fault holds the line, one that was being written to takes each pulse as a zero.
 fn Master.pulse_stuck_device(edit self) {
-  if @pulses_left == 0 { return @give_up(:data_stuck) }
+  if @pulses_left == 0 or @restraint == 0 { return @give_up(:data_stuck) }
   @pulses_left -= 1
+  if @restraint is some(pulses) { @restraint = pulses - 1 }
   @link.begin(:listen, @timing)
   @stage = :clearing
 }
@@ -152,7 +161,10 @@ fn Master.step_transfer(edit self, seen: Lines) {
       @transfer.advance(level)
       @send_next()
     }
-    :failed(reason) => @give_up(reason)
+    :failed(reason) => {
+      @restraint = @transfer.restraint_if_cut_off(@link.symbol)
+      @give_up(reason)
+    }
   }
 }
 

@@ -20,7 +20,8 @@ fn StuckDevice.react(edit self, pins: Lines, wish: Lines, stretch: Size) {
 // Whatever came before it, a transaction that finds such a device doesn't give up. It makes just
 // the pulses that are needed, and the first time that it pulls the data is its start, on a free
 // bus. So the device sees neither a further bit nor a stop. `ends_in_time` shows that it gets
-// there.
+// there. The exception is a device that needs more than a restraint has left, and `holds_back`
+// shows just when there is one.
 pub fn frees_a_stuck_line(
   timing: Timing,
   earlier: [Call],
@@ -32,6 +33,7 @@ pub fn frees_a_stuck_line(
 
   if messages.is_empty() { return true }
   var master = master_after(timing, earlier), device = StuckDevice { zeros }
+  if master.restraint is some(pulses) and pulses < zeros { return true }
   master.begin(messages) catch Unfinished(_) { return true }
   for wish in wishes {
     invariant is_consistent(master) and master.timing == timing
@@ -55,6 +57,7 @@ spec fn is_being_freed(device: StuckDevice, master: Master) -> Bool {
   is_noticed = master.watch.last_seen == lines
   0 <= device.pulses <= device.zeros
     and device.pulses + master.pulses_left == longest_stuck
+    and (master.restraint is not some(left) or device.pulses + left >= device.zeros)
     and (not lines.clock or lines.data == (device.pulses == device.zeros))
     and master.stage is :waiting | :clearing
     and match link.phase {

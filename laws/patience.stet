@@ -65,7 +65,13 @@ fn Referee.follow(edit self, seen: Lines) -> Bool {
 }
 
 // Counts a tick of a transaction, and notes the reasons that it would be right to give up for.
-fn Referee.find_grounds(edit self, timing: Timing, pins: Lines, is_start_or_stop: Bool) {
+fn Referee.find_grounds(
+  edit self,
+  timing: Timing,
+  pins: Lines,
+  is_start_or_stop: Bool,
+  is_restraint_spent: Bool,
+) {
   seen = @last_seen
   edit attempt = @attempt
   attempt.ticks += 1
@@ -84,7 +90,8 @@ fn Referee.find_grounds(edit self, timing: Timing, pins: Lines, is_start_or_stop
     data_stuck: if attempt.has_started {
       attempt.stuck_for >= timing.quiet
     } else {
-      attempt.freeing_pulses == longest_stuck and (attempt.is_freeing or seen == stuck)
+      (attempt.freeing_pulses == longest_stuck or is_restraint_spent)
+        and (attempt.is_freeing or seen == stuck)
     },
     bus_busy: not attempt.has_started and @still == 0 and attempt.ticks >= timing.turn,
     lost_arbitration: attempt.has_started
@@ -145,10 +152,13 @@ fn refereed_tick(edit master: Master, edit referee: Referee, seen: Lines) -> Boo
   claim keeps_time(referee, master)
 
   (is_running, before) = (master.is_running(), master.pins())
+
+  // `holds_back` shows that this is what the pins and the wires make it.
+  is_restraint_spent = master.restraint == 0
   after = tick(edit master, seen)
   is_start_or_stop = referee.follow(seen)
   if not is_running { return true }
-  referee.find_grounds(master.timing, before, is_start_or_stop)
+  referee.find_grounds(master.timing, before, is_start_or_stop, is_restraint_spent)
   referee.judge_move(master.timing, before, after)
 }
 

@@ -26,25 +26,25 @@ fn Cut.is_harmless(self) -> Bool {
   reached <= 9 and (reached != 8 or @pulses_left() > 0)
 }
 
-// Follows a tick of a transaction.
-fn Receiver.watch(edit self, before: Lines, seen: Lines, after: Lines, is_last: Bool) {
-  if edit @cut is some(cut) and before.clock and not after.clock { cut.pulses_since += 1 }
-  if @observer.watch(before, seen, after) == :start { @is_in_read = false }
-  if @observer.is_read { @is_in_read = true }
+// Takes in what the observer has made of a transaction's latest tick.
+fn Receiver.note(edit self, mark: Mark?, is_last: Bool) {
+  @is_in_read = @observer.is_read or (@is_in_read and mark != :start)
   if is_last and @observer.starts > 0 and not @observer.has_stopped and not @is_in_read {
     @cut = Cut { pulse: max(@observer.pulse, 0) }
   }
 }
 
-// For any calls, and any levels on the wires: from when a transaction is cut off, other than in a
-// read, until both lines are seen high, the master leaves the data line alone and makes one pulse
-// at most, or two if it was cut off in an eighth bit.
+// For any calls, and any levels on the wires:
+// - From when a transaction is cut off, other than in a read, until both lines are seen high, the
+//   master leaves the data line alone and makes one pulse at most, or two after an eighth bit.
+// - It has a restraint at just those times, of just the pulses that are left. The laws that excuse
+//   it from nine pulses go by that.
 pub fn holds_back(timing: Timing, calls: [Call]) -> Bool {
   claim result
 
   var master = Master(timing), receiver = Receiver {}
   for call in calls {
-    invariant is_consistent(master)
+    invariant is_consistent(master) and keeps_track(receiver, master)
 
     match call {
       :begin(messages) => {
@@ -55,6 +55,7 @@ pub fn holds_back(timing: Timing, calls: [Call]) -> Bool {
       :tick(seen) => received_tick(edit master, edit receiver, seen)
     }
 
+    if master.restraint != receiver.restraint() { return false }
     cut = receiver.cut else continue
     if cut.pulses_left() < 0 or not cut.is_harmless() or not master.pins().data { return false }
   }
@@ -62,12 +63,43 @@ pub fn holds_back(timing: Timing, calls: [Call]) -> Bool {
   true
 }
 
+fn Receiver.restraint(self) -> Int? { (try @cut).pulses_left() }
+
 fn received_tick(edit master: Master, edit receiver: Receiver, seen: Lines) {
-  proved require is_consistent(master)
+  proved require is_consistent(master) and keeps_track(receiver, master)
   claim is_consistent(master)
+  claim keeps_track(receiver, master)
 
   (is_running, before) = (master.is_running(), master.pins())
-  after = tick(edit master, seen)
-  if is_running { receiver.watch(before, seen, after, not master.is_running()) }
+  if is_running {
+    mark = observed_tick(edit master, edit receiver.observer, seen)
+    receiver.note(mark, not master.is_running())
+  } else {
+    _ = tick(edit master, seen)
+  }
+
+  is_pulse = before.clock and not master.pins().clock
+  if is_pulse and edit receiver.cut is some(cut) { cut.pulses_since += 1 }
   if seen == released { receiver.cut = none }
+}
+
+// The receiver and the master agree on the restraint, and on what a cut would make it now.
+spec fn keeps_track(receiver: Receiver, master: Master) -> Bool {
+  transfer = master.transfer
+  is_restraint_right = match receiver.cut {
+    none => master.restraint is none
+    some(cut) => 0 <= cut.pulse <= 8
+      and 0 <= cut.pulses_since <= 2
+      and master.restraint == cut.pulses_left()
+      and master.stage != :transferring
+  }
+
+  is_restraint_right and match master.stage {
+    :idle | :ended => true
+    :waiting | :clearing => agrees(receiver.observer, master)
+    :transferring => agrees(receiver.observer, master)
+      and (transfer.stage != :stop or transfer.pulse == 0)
+      and (receiver.is_in_read or not receiver.observer.is_read)
+      and receiver.is_in_read == (transfer.restraint_if_cut_off(master.link.symbol) is none)
+  }
 }

@@ -20,6 +20,9 @@ pub fn Watch.renew_patience(edit self, timing: Timing) {
   if not @last_seen.clock { @ticks_left = timing.stretch + 1 }
 }
 
+// Keeps the next tick from giving a verdict by itself.
+pub fn Watch.look_twice(edit self) { @ticks_left = max(@ticks_left, 2) }
+
 pub fn Watch.observe(edit self, seen: Lines, timing: Timing) -> Verdict {
   before = replace(edit @last_seen, seen)
   if seen.edge_from(before) is some(edge) {

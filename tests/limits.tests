@@ -3,19 +3,42 @@
 import ../simulator { Bus, Device }
 import ../twowire { Failure, Message, Patience }
 import ./controller { Controller, Pace }
-import ./helpers { bus_with, data_low, finish_under, patience, rival, tick_until, us, write }
+import ./helpers {
+  bus_with, data_low, finish_under, patience, rival, shared_bus_with, tick_until, us, write,
+}
 
-test "if a fault holds the data low in a write, each retry's freeing pulses write a zero" {
-  var bus = bus_with([Device(0x50, [1, 2, 3, 4])])
+test "if a fault holds the data low in a write, a reset master's or a rival's pulses write zeros" {
+  var bus = shared_bus_with([Device(0x50, [1, 2, 3, 4])])
+  master = each(us, rival)
   bus.masters[us].begin(write(0x50, [0, 7]))
   tick_until(edit bus, "S a0+ 00+ 07+")
   expect finish_under(edit bus, data_low) fails Failure { reason: :data_stuck, bytes: 2, .. }
   for _ in 0..2 {
-    bus.masters[us].begin(write(0x50, [0, 7]))
-    expect finish_under(edit bus, data_low) fails Failure { reason: :data_stuck, bytes: 0, .. }
+    if master == us { bus.reset_master(us) }
+    bus.masters[master].begin(write(0x50, [0, 7]))
+    while bus.masters[master].is_running() { bus.tick(data_low) }
+    expect bus.finish(master) fails Failure { reason: :data_stuck, bytes: 0, .. }
   }
 
   expect bus.devices[0].registers == [7, 0, 0, 4]
+}
+
+test "another device that sticks during the restraint has to wait for a reset" {
+  var bus = bus_with([Device(0x50, [1])]), elsewhere = bus_with([Device(0x51, [0])])
+  elsewhere.masters[us].begin([Message.reading(0x51, 1)])
+  tick_until(edit elsewhere, "S a3+ (1)")
+  bus.masters[us].begin(write(0x50, [0]))
+  tick_until(edit bus, "S a0+ 00+")
+
+  // It's plugged in while it still has zeros to send.
+  bus.devices.push(elsewhere.devices[0])
+  expect bus.finish(us) fails Failure { reason: :data_stuck, bytes: 1, .. }
+  for _ in 0..9 {
+    expect bus.run(us, write(0x50, [])) fails Failure { reason: :data_stuck, .. }
+  }
+
+  bus.reset_master(us)
+  expect bus.run(us, [Message.reading(0x50, 1)]) == [1]
 }
 
 test "a rival in step that's reset between two ticks can make a pulse that spoils a read" {

@@ -114,6 +114,51 @@ test "one idle tick with both lines high ends the restraint" {
   expect retries(edit bus) == [9, 9, 9]
 }
 
+test "a transaction that sees the restraint end has nine pulses, counting those that it made" {
+  var bus = bus_at("S a0+ 00+ 07+", write(0x50, [0, 7]))
+  expect finish_under(edit bus, data_low) fails Failure { reason: :data_stuck, bytes: 2, .. }
+  bus.masters[us].begin(write(0x50, []))
+  while bus.lines.clock { bus.tick(data_low) }
+  while bus.lines != released { bus.tick() }
+  expect freeing_pulses(edit bus, data_low) == 8
+}
+
+test "data that's high under a low clock doesn't end the restraint" {
+  var bus = bus_at("S a0+ 00+ 07+", write(0x50, [0, 7]))
+  expect finish_under(edit bus, clock_low) fails Failure { reason: :clock_held, .. }
+  for _ in 0..3 { bus.tick(clock_low) }
+  expect retries(edit bus) == [1, 0, 0]
+}
+
+test "a read has no restraint from its address's eighth bit up to the next start" {
+  (traffic, pulses) = each(
+    ("S (7)", [2, 0, 0]),
+    ("S (8)", [9, 9, 9]),
+    ("S a1+ (7)", [9, 9, 9]),
+    ("S a1+ 11-", [9, 9, 9]),
+    ("S a1+ 11- S", [1, 0, 0]),
+    ("S a1+ 11- S a1+ 22-", [9, 9, 9]),
+  )
+
+  var bus = bus_at(traffic, [Message.reading(0x50, 1), Message.reading(0x50, 1)])
+  expect finish_under(edit bus, data_low) fails Failure { .. }
+  expect retries(edit bus) == pulses
+}
+
+test "a refused write whose stop fails is cut off too" {
+  var bus = bus_at("S a0+ 08-", write(0x50, [8]))
+  expect finish_under(edit bus, data_low) fails Failure { reason: :refused, .. }
+  expect retries(edit bus) == [1, 0, 0]
+}
+
+test "a start counts from when the master pulls the data, even if it meets a falling clock" {
+  var bus = bus_at(each("", "S a1+ 11-"), [Message.reading(0x50, 1), Message.reading(0x50, 1)])
+  while bus.masters[us].pins().data { bus.tick() }
+  _ = bus.masters[us].tick(clock_low.joined(data_low))
+  expect bus.masters[us].finish() fails Failure { reason: :lost_arbitration, .. }
+  expect retries(edit bus) == [1, 0, 0]
+}
+
 // Returns a bus with each kind of device, and a transaction that has every kind of pulse. Its first
 // write stores two bytes, from register 1 on.
 fn each_busy_bus() -> Bus {
