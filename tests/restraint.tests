@@ -2,7 +2,10 @@
 
 import ../simulator { Bus, Device, Holds, Saves }
 import ../twowire { Failure, Lines, Message, released, standard }
-import ./helpers { bus_with, clock_low, data_low, finish_under, read_from, tick_until, us, write }
+import ./helpers {
+  bus_with, clock_low, data_low, finish_under, read_from, rival, shared_bus_with, tick_until, us,
+  write,
+}
 
 const contents: List<u8> = [0x11, 0x22, 0x33, 0x44, 0x55, 0x66, 0x77, 0x88]
 
@@ -235,5 +238,18 @@ test "whenever the clock is held for too long, the next transaction frees the li
     bus.tick(clock_low)
     before = copy bus.devices[0].registers
     expect read_back(edit bus) == before
+  }
+}
+
+test "after a loss, whenever the winner is reset, the next transaction frees the line" {
+  var bus = shared_bus_with([Device(0x50, [0, 0, 0x33])])
+  bus.masters[us].begin(each(write(0x51, []), write(0x50, [1]), write(0x50, [0, 0x80])))
+  bus.masters[rival].begin(write(0x50, [0, 0]) + [Message.reading(0x50, 1)])
+  expect bus.finish(us) fails Failure { reason: :lost_arbitration, .. }
+  while bus.masters[rival].is_running() {
+    var after_reset = copy bus
+    after_reset.reset_master(rival)
+    expect after_reset.run(us, read_from(0x50, 0, 3)) == [0, 0, 0x33]
+    bus.tick()
   }
 }
