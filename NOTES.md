@@ -1,26 +1,27 @@
 # Notes
 
 ## Open questions
-- SPEC.md doesn't name the bus. It's taken to be I²C, with 7-bit addresses.
-- SPEC.md doesn't say whether a master that yields tries again. It doesn't, since the writes that went before may have taken effect. It reports how far it got, and the caller decides.
-- "No clock pulse is shorter than…" can only bind this master. On shared wires a rival can always end a high pulse early, so every master has to be set up for the slowest device.
-- I²C leaves it undefined what happens when one master's repeated start or stop meets another's data bit. This master yields if it sees the conflict. The winner is only unharmed if the rival also watches the data line all through its high pulses. One that looks just once can spoil both transactions.
-- Should a caller be able to ask for a stop between two messages? There's none, so a chip that saves at the stop drops a write that another message follows, though the transaction succeeds. A stop there would let a rival in.
-- Should a failure leave out bytes that were read if it ends in `:lost_arbitration`? It doesn't, since a rival's longer read leaves them good. But a data line that sticks low gives the same reason, and bytes of zeros.
-- Is a rival's reset within what the master has to survive? If the two are in step, it can make a pulse that falls between two ticks, and a read can then succeed with wrong bytes. No master that only looks at ticks can see that. It takes a checksum, or a pin that latches edges.
+None.
 
 ## Rules that must always hold
 1. The master never makes a clock pulse, high or low, shorter than the slowest attached device allows, however long a device holds the clock.
 2. A master that sends a one and sees a zero lets go of both lines before the next bit, and the winner's transaction is unharmed.
 3. A partly accepted write reports exactly how many bytes were acknowledged, and a failed transaction gives back every whole byte that it read.
 4. A transaction that succeeds wrote its bytes once and in order, and returns the bytes that the device sent.
-5. A data line that a reset or a timed-out clock left stuck is freed by the next transaction, and freeing it writes nothing to any device.
+5. A data line that a reset or a timed-out clock left stuck is freed by the next transaction, and freeing it writes nothing to any device. During a restraint (see README.md), any other stuck device may have to wait for a new or reset master.
 6. Every transaction ends, with its data or a failure, and leaves both lines released.
 7. A tick is one short step. It never waits, allocates or panics, whatever the wires do.
 8. While a fault that cut off a write holds the data low, no number of that master's retries stores anything beyond the one byte that was under way.
 9. Once that fault has gone, the next transaction works, at whichever pulse the fault began.
 
 ## Other rules
+- The bus is I²C, with 7-bit addresses.
+- A master that yields doesn't try again unless its caller asks, since the writes that went before may have taken effect.
+- The rule on short pulses binds only this master. A rival can always end a high pulse early.
+- Where a repeated start or a stop meets a rival's data bit, which I²C leaves undefined, yielding on seeing the conflict is enough.
+- A transaction has one stop. A caller who needs another uses two transactions.
+- A failure keeps every whole byte that was read. A data line that sticks low under a one is `:lost_arbitration`.
+- A pulse that falls between two ticks, as a rival's reset can make, is beyond what the master has to see.
 - A read is of at least one byte. A write may be empty, which asks whether the device is there. An empty list succeeds without touching the wires.
 - The reserved addresses aren't refused, so a caller can send a general call.
 - With no devices listed, the clock runs at the standard 100 kHz.
