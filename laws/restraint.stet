@@ -44,6 +44,7 @@ pub fn holds_back(timing: Timing, calls: [Call]) -> Bool {
 
   var master = Master(timing), receiver = Receiver {}
   for call in calls {
+    // A cut outlasts its transaction, so this has to hold between transactions too.
     invariant is_consistent(master) and keeps_track(receiver, master)
 
     match call {
