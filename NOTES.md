@@ -1,7 +1,8 @@
 # Notes
 
 ## Open questions
-None.
+1. Should the write time count while a fault that cut off an earlier write still holds the data low? The ticket counts it from when the request was begun. But the fault's end is a stop, at which the chip begins to save, so a chip that keeps to its write time could be reported as not answering, against rule 11. For now, a request that's begun during a restraint counts from when that ends.
+2. Is an empty request beyond the chip's end refused, or does it succeed? For now it's refused. One exactly at the end succeeds.
 
 ## Rules that must always hold
 1. The master never makes a clock pulse, high or low, shorter than the slowest attached device allows, however long a device holds the clock.
@@ -13,10 +14,13 @@ None.
 7. A tick is one short step. It never waits, allocates or panics, whatever the wires do.
 8. While a fault that cut off a write holds the data low, no number of that master's retries stores anything beyond the one byte that was under way.
 9. Once that fault has gone, the next transaction works, at whichever pulse the fault began.
+10. Every byte that a request reports as saved is in the chip, and with no fault on the wires, a write changes nothing outside its range.
+11. A chip that keeps to its write time is never reported as not answering, however long a rival keeps the bus, unless that rival writes to it.
+12. Every request ends, with one outcome, and the rules on pulses, yielding, freeing and short ticks hold throughout it.
 
 ## Other rules
 - The bus is I²C, with 7-bit addresses.
-- A master that yields doesn't try again unless its caller asks, since the writes that went before may have taken effect.
+- A master that yields doesn't try again unless its caller asks, since the writes that went before may have taken effect. The exception is a request that loses before the chip has answered.
 - The rule on short pulses binds only this master. A rival can always end a high pulse early.
 - Where a repeated start or a stop meets a rival's data bit, which I²C leaves undefined, yielding on seeing the conflict is enough.
 - A transaction has one stop. A caller who needs another uses two transactions.
@@ -35,6 +39,12 @@ None.
 - A transaction with no pulses left looks at the data line for at least two ticks before it fails, since the levels of its first may be from before it was begun.
 - A transaction whose stop doesn't reach the wires fails, with all of its last message's bytes counted. If it was stopping for a refusal, that stays the reason.
 - Masters that send the very same message at once can both succeed, and the device sees it once.
+- A request's try starts when the master pulls the data for its start, and not when it begins to wait for its turn. An address is answered once its acknowledgment's pulse has ended.
+- A try that isn't answered is made again even if its stop fails. A read's second address isn't waited for.
+- A write can fail with all of its bytes saved, if its closing empty write is answered and then loses its stop.
+- The pause between a request's transactions always outlasts the wait before a start, so that a rival with the same timing gets in even on a very slow bus. There's none before a request's first try or after its last, and it doesn't use up `turn`.
+- A simulated chip's bytes change at the stop, and a stop after a refusal or in the middle of a byte saves the whole bytes that it took. It takes a repeated start as a new transaction, so it answers one that comes after it has saved.
+- If a simulated chip's last block is short, offsets and reads wrap within the bytes that it has.
 - A simulated device that holds the clock leaves the data line alone until the last tick of the hold.
 - A simulated device that's plugged in during a transaction ignores the wires until the next start.
 - A simulated master is timed for the devices that are on the bus when it's added.
