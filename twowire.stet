@@ -5,6 +5,7 @@
 
 pub module
 
+import ./master/chip
 import ./master/failure
 import ./master/link { Link }
 import ./master/timing
@@ -31,6 +32,10 @@ pub const fast_plus: Speed = timing.fast_plus
 pub type Address = transfer.Address
 pub type ReadSize = transfer.ReadSize
 pub type Message = transfer.Message
+
+pub type Chip = chip.Chip
+pub type OffsetWidth = chip.OffsetWidth
+pub type BadChip = chip.BadChip
 
 pub type Failure = failure.Failure
 pub type Reason = failure.Reason
