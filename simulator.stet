@@ -56,7 +56,7 @@ pub fn Bus.tick(edit self, outside: Lines = released) {
     next = next.joined(if is_due { master.tick(@lines) } else { master.pins() })
   }
 
-  for edit each in @devices { next = next.joined(each.tick(@lines)) }
+  for edit each in @devices { next = next.joined(each.tick(@lines, @tick_ns)) }
   @lines = next
   @ticks += 1
   if @is_recording { @trace.record(next) }

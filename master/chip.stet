@@ -1,4 +1,4 @@
-// Describes a memory chip, and says where on the bus each of its bytes is found.
+// Describes a memory chip, as its data sheet does.
 
 import ./timing { Wait }
 import ./transfer { Address }
@@ -43,3 +43,5 @@ pub fn Chip.new(
   if Int(address) + size.ceil_div(block_size) > 0x80 { fail :address }
   Chip { address, size, page_size, offset_width, write_time }
 }
+
+pub fn Chip.block_size(self) -> Size { @offset_width.block_size }

@@ -1,6 +1,6 @@
 import ../simulator { Bus, Device }
 import ../twowire {
-  Address, Edge, Lines, Message, Patience, ReadSize, Speed, fast, fast_plus, standard,
+  Address, Chip, Edge, Lines, Message, Patience, ReadSize, Speed, fast, fast_plus, standard,
 }
 
 // The masters' positions on a bus.
@@ -12,6 +12,14 @@ pub const data_low = Lines { clock: true, data: false }
 
 // Short waits keep the tests quick.
 pub const patience = Patience { stretch: 1ms, quiet: 100us, turn: 20ms }
+
+pub const small_chip = Chip(0x50, 256, 8, :one_byte, 5ms)
+pub const blocked_chip = Chip(0x50, 2048, 16, :one_byte, 5ms)
+pub const wide_chip = Chip(0x50, 32_768, 64, :two_bytes, 5ms)
+
+pub const twelve: List<u8> = [1, 2, 3, 4, 5, 6, 7, 8, 9, 10, 11, 12]
+
+pub fn blank(size: Size) -> List<u8> { List.filled(size, u8(0xff)) }
 
 // A bus that ticks each microsecond, with one master, and is being recorded.
 pub fn bus_with(take devices: List<Device>) -> Bus {
