@@ -21,28 +21,31 @@ import ./twowire {
 
 pub type Call = begin(List<Message>) | tick(Lines) | finish
 
-// The master's parts agree on what it's doing.
+// The master's parts agree on what it's doing, which is a plain transaction or nothing.
 spec fn is_consistent(master: Master) -> Bool {
   link = master.link
   transfer = master.transfer
   is_yet_to_start = transfer.stage == :start and transfer.message == 0
-  master.watch.ticks_left <= longest_verdict(master.timing) and match master.stage {
-    :idle | :ended => link.phase == :idle and link.data_pin
-    :waiting => link.phase == :idle and link.data_pin and is_yet_to_start
-    :clearing => link.phase is :low | :rising | :high
-      and link.symbol == :listen
-      and link.data_pin
-      and is_yet_to_start
-    :transferring => (transfer.symbol() == link.symbol
-        or (transfer.stage == :start and link.symbol == :start))
-      and match link.phase {
-        :idle => false
-        :low =>
-          link.symbol != :start and (link.ticks_left >= 2 or link.data_pin == data_for(link.symbol))
-        :rising | :high => link.data_pin == data_for(link.symbol)
-        :stopping => link.symbol == :stop and link.data_pin
-      }
-  }
+  master.request is none
+    and master.watch.ticks_left <= longest_verdict(master.timing)
+    and match master.stage {
+      :idle | :ended => link.phase == :idle and link.data_pin
+      :pausing => false
+      :waiting => link.phase == :idle and link.data_pin and is_yet_to_start
+      :clearing => link.phase is :low | :rising | :high
+        and link.symbol == :listen
+        and link.data_pin
+        and is_yet_to_start
+      :transferring => (transfer.symbol() == link.symbol
+          or (transfer.stage == :start and link.symbol == :start))
+        and match link.phase {
+          :idle => false
+          :low => link.symbol != :start
+            and (link.ticks_left >= 2 or link.data_pin == data_for(link.symbol))
+          :rising | :high => link.data_pin == data_for(link.symbol)
+          :stopping => link.symbol == :stop and link.data_pin
+        }
+    }
 }
 
 // The most ticks for which still wires can keep the watch from a verdict.

@@ -4,7 +4,10 @@ pub module
 
 import ./simulator/device
 import ./simulator/trace
-import ./twowire { Failure, Lines, Master, Message, Patience, TickNs, Timing, Unfinished, released }
+import ./twowire {
+  Chip, Failure, Lines, Master, Message, PastTheEnd, Patience, RequestFailure, TickNs, Timing,
+  Unfinished, released,
+}
 
 pub type Device = device.Device
 pub type Holds = device.Holds
@@ -73,4 +76,17 @@ pub fn Bus.run(edit self, master: Size, take messages: List<Message>) -> List<u8
 pub fn Bus.finish(edit self, master: Size) -> List<u8>? fails Failure {
   while @masters[master].is_running() { @tick() }
   @masters[master].finish()
+}
+
+// Has a master carry out a request to write to a memory chip.
+pub fn Bus.write_chip(edit self, master: Size, chip: Chip, offset: Size, bytes: [u8])
+    fails RequestFailure | PastTheEnd | Unfinished {
+  @masters[master].begin_write(chip, offset, bytes)
+  _ = @finish_request(master)
+}
+
+// Ticks until a master's request ends, and returns its outcome, or none if it had none.
+pub fn Bus.finish_request(edit self, master: Size) -> List<u8>? fails RequestFailure {
+  while @masters[master].is_running() { @tick() }
+  @masters[master].finish_request()
 }

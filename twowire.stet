@@ -5,9 +5,10 @@
 
 pub module
 
-import ./master/chip
+import ./master/chip as chips
 import ./master/failure
 import ./master/link { Link }
+import ./master/request as requests { Request }
 import ./master/timing
 import ./master/transfer { Transfer }
 import ./master/watch { Verdict, Watch }
@@ -33,14 +34,16 @@ pub type Address = transfer.Address
 pub type ReadSize = transfer.ReadSize
 pub type Message = transfer.Message
 
-pub type Chip = chip.Chip
-pub type OffsetWidth = chip.OffsetWidth
-pub type BadChip = chip.BadChip
+pub type Chip = chips.Chip
+pub type OffsetWidth = chips.OffsetWidth
+pub type BadChip = chips.BadChip
 
 pub type Failure = failure.Failure
+pub type RequestFailure = failure.RequestFailure
 pub type Reason = failure.Reason
+pub type PastTheEnd = requests.PastTheEnd
 
-// A transaction was begun before `finish` had given the outcome of the one before it.
+// A transaction or a request was begun before the outcome of the one before it had been taken.
 pub data Unfinished {}
 
 Unfinished is Shown {
@@ -50,7 +53,7 @@ Unfinished is Shown {
 // The most that a device can have left to pull low: an acknowledgment, and then eight zeros.
 const clearing_pulses = 9
 
-internal type Stage = idle | waiting | clearing | transferring | ended
+internal type Stage = idle | pausing | waiting | clearing | transferring | ended
 
 pub type Master {
   pub readonly timing: Timing,
@@ -58,7 +61,9 @@ pub type Master {
   internal readonly watch: Watch,
   internal readonly link: Link,
   internal readonly transfer: Transfer,
-  // How many more ticks this transaction may wait for its turn.
+  // The request that this transaction is a try of, if any.
+  internal readonly request: Request? = none,
+  // How many more ticks this transaction may wait for its turn, or a request's pause lasts.
   internal readonly wait_left: Size = 0,
   // How many more pulses it may spend on freeing the data line.
   internal readonly pulses_left: Size = 0,
@@ -76,8 +81,22 @@ pub fn Master.begin(edit self, take messages: List<Message>) fails Unfinished {
   claim never panics
 
   if @stage != :idle { fail Unfinished {} }
-  @stage = if messages.is_empty() { :ended } else { :waiting }
   @transfer = Transfer(messages)
+  @begin_transaction()
+}
+
+// Begins a request to write to a memory chip, which the coming ticks carry out a page at a time.
+// It waits for the chip to save each, and only succeeds once all of them are saved.
+pub fn Master.begin_write(edit self, chip: Chip, offset: Size, bytes: [u8])
+    fails Unfinished | PastTheEnd {
+  if @stage != :idle { fail Unfinished {} }
+  @request = Request.writing(chip, offset, bytes, @timing)
+  @begin_transaction()
+}
+
+fn Master.begin_transaction(edit self) {
+  if edit @request is some(request) { request.begin_try(edit @transfer) }
+  @stage = :waiting
   @wait_left = @timing.turn
   @pulses_left = clearing_pulses
   @watch.renew_patience(@timing)
@@ -85,6 +104,7 @@ pub fn Master.begin(edit self, take messages: List<Message>) fails Unfinished {
   // With no pulse to try, it would fail at its first tick, whose levels may be from before the
   // fault went.
   if @restraint == 0 { @watch.look_twice() }
+  if @transfer.messages.is_empty() { @end_transaction() }
 }
 
 // Takes the levels on the wires, and returns what to do with the pins until the next tick. Call
@@ -99,19 +119,21 @@ pub fn Master.tick(edit self, seen: Lines) -> Lines {
   verdict = @watch.observe(seen, @timing)
   match @stage {
     :idle | :ended => {}
+    :pausing => if @wait_left > 1 { @wait_left -= 1 } else { @begin_transaction() }
     :waiting => @wait_for_bus(verdict)
     :clearing => @step_clearing(seen)
     :transferring => @step_transfer(seen)
   }
 
   if @restraint is not none and seen == released { @restraint = none }
+  if edit @request is some(request) { request.count_tick() }
   @pins()
 }
 
 // What the latest tick returned.
 pub fn Master.pins(self) -> Lines { @link.pins() }
 
-// Whether a transaction has been begun, and needs more ticks.
+// Whether a transaction or a request has been begun, and needs more ticks.
 pub fn Master.is_running(self) -> Bool { @stage is not :idle | :ended }
 
 // Once a transaction has ended, returns the bytes of all its reads, in order, or fails with what
@@ -119,16 +141,27 @@ pub fn Master.is_running(self) -> Bool { @stage is not :idle | :ended }
 pub fn Master.finish(edit self) -> List<u8>? fails Failure {
   claim never panics
 
-  if @stage != :ended { return none }
+  if @stage != :ended or @request is not none { return none }
   @stage = :idle
   replace(edit @transfer, Transfer([])).outcome()
+}
+
+// The same for a request, whose outcome `finish` doesn't give. A write returns no bytes.
+pub fn Master.finish_request(edit self) -> List<u8>? fails RequestFailure {
+  if @stage != :ended { return none }
+  request = try @request.take()
+  @stage = :idle
+  request.outcome()
 }
 
 fn Master.wait_for_bus(edit self, verdict: Verdict) {
   is_overdue = @wait_left == 0
   if not is_overdue { @wait_left -= 1 }
   match verdict {
-    :free => @send_next()
+    :free => {
+      if edit @request is some(request) { request.note_start() }
+      @send_next()
+    }
     :clock_held => @give_up(:clock_held)
     :data_stuck => @pulse_stuck_device()
     :moving => if is_overdue { @give_up(:bus_busy) }
@@ -178,11 +211,19 @@ fn Master.send_next(edit self) {
     @link.begin(symbol, @timing)
     @stage = :transferring
   } else {
-    @stage = :ended
+    @end_transaction()
   }
 }
 
 fn Master.give_up(edit self, reason: Reason) {
   @transfer.abandon(reason)
+  @end_transaction()
+}
+
+fn Master.end_transaction(edit self) {
   @stage = :ended
+  if edit @request is some(request) and request.end_try(edit @transfer) {
+    @stage = :pausing
+    @wait_left = @timing.pause
+  }
 }

@@ -85,7 +85,7 @@ spec fn ticks_to_go(master: Master) -> Int {
   freeing = master.pulses_left * (longest_symbol(timing) + longest_verdict(timing))
   verdict = longest_verdict(timing)
   match master.stage {
-    :idle | :ended => 0
+    :idle | :pausing | :ended => 0
     :waiting => sending
       + freeing
       + master.wait_left

@@ -172,7 +172,7 @@ spec fn keeps_time(referee: Referee, master: Master) -> Bool {
     and (not referee.is_after_stop or seen == released)
     and (not seen.clock or referee.is_after_stop or referee.still + watch_left >= timing.quiet)
     and match master.stage {
-      :idle => true
+      :idle | :pausing => true
       :ended => master.transfer.reason is not some(reason) or attempt.grounds.cover(reason)
       :waiting | :clearing | :transferring => master.transfer.reason is none
           | some(:no_answer | :refused)

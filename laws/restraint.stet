@@ -96,7 +96,7 @@ spec fn keeps_track(receiver: Receiver, master: Master) -> Bool {
   }
 
   is_restraint_right and match master.stage {
-    :idle | :ended => true
+    :idle | :pausing | :ended => true
     :waiting | :clearing => agrees(receiver.observer, master)
     :transferring => agrees(receiver.observer, master)
       and (transfer.stage != :stop or transfer.pulse == 0)

@@ -93,7 +93,7 @@ spec fn agrees(observer: Observer, master: Master) -> Bool {
     and (master.stage == :ended
       or (not observer.has_stopped and observer.is_stopping == (link.phase == :stopping)))
     and match master.stage {
-      :idle => false
+      :idle | :pausing => false
       :ended => if transfer.messages.is_empty() {
         transfer.reason is none and observer == Observer {}
       } else if observer.has_stopped {

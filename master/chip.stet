@@ -1,4 +1,4 @@
-// Describes a memory chip, as its data sheet does.
+// Describes a memory chip, and says where on the bus each of its bytes is found.
 
 import ./timing { Wait }
 import ./transfer { Address }
@@ -45,3 +45,18 @@ pub fn Chip.new(
 }
 
 pub fn Chip.block_size(self) -> Size { @offset_width.block_size }
+
+// Returns the address of the block that a byte is in.
+pub fn Chip.address_of(self, at: Size) -> Address {
+  require at < @size
+
+  u8(@address + at / @block_size())
+}
+
+// Returns the offset that selects a byte within its block.
+pub fn Chip.offset_of(self, at: Size) -> List<u8> {
+  match @offset_width {
+    :one_byte => [u8(at % 256)]
+    :two_bytes => [u8(at / 256 % 256), u8(at % 256)]
+  }
+}

@@ -25,3 +25,18 @@ Failure is Shown {
     "{@reason.description} (message {@message}, after {@bytes.with_noun("byte", "bytes")})"
   }
 }
+
+// Why a request to a memory chip failed, and how far it got.
+pub data RequestFailure {
+  reason: Reason,
+  // How many of a write's bytes the chip acknowledged in all, not counting offsets.
+  acknowledged: Size = 0,
+  // How many of those are in pages whose stop reached the wires before the chip last answered.
+  saved: Size = 0,
+}
+
+RequestFailure is Shown {
+  fn text(self) -> Text {
+    "{@reason.description} ({@acknowledged.with_noun("byte", "bytes")} acknowledged, {@saved} saved)"
+  }
+}

@@ -21,6 +21,8 @@ pub data Patience {
   quiet: Wait = 1ms,
   // How long a transaction waits for its turn while others keep the bus moving.
   turn: Wait = 1s,
+  // How long a request leaves the bus alone between its transactions, for a rival to get in.
+  pause: Wait = 100us,
 }
 
 pub type PulseTicks = Int where 1 <= it <= u32.max_value()
@@ -33,6 +35,7 @@ pub type Timing {
   pub readonly stretch: Size,
   pub readonly quiet: Size,
   pub readonly turn: Size,
+  pub readonly pause: Size,
 } where low >= 2 and quiet > low + high and turn >= 1
 
 // Returns the fastest timing that suits every device on the bus, including those that are never
@@ -43,6 +46,7 @@ pub fn Timing.new(tick_ns: TickNs, devices: [Speed], patience: Patience = Patien
   claim outlasts(result.stretch, tick_ns, patience.stretch)
   claim outlasts(result.quiet, tick_ns, patience.quiet)
   claim outlasts(result.turn, tick_ns, patience.turn)
+  claim outlasts(result.pause, tick_ns, patience.pause)
   claim min(result.stretch, result.quiet) >= 2 * (result.low + result.high)
 
   slowest = if devices.is_empty() { standard } else { strictest(devices) }
@@ -59,6 +63,8 @@ pub fn Timing.new(tick_ns: TickNs, devices: [Speed], patience: Patience = Patien
     stretch: max(ticks_beyond(patience.stretch, tick_ns), two_periods),
     quiet: max(ticks_beyond(patience.quiet, tick_ns), two_periods),
     turn: ticks_beyond(patience.turn, tick_ns),
+    // A rival has to wait this long after a stop, so a shorter pause wouldn't let it in.
+    pause: max(ticks_beyond(patience.pause, tick_ns), max(low, high)),
   }
 }
 
@@ -98,6 +104,6 @@ spec fn Speed.covers(self, other: Speed) -> Bool {
 fn ticks_for(ns: u32, tick_ns: TickNs) -> Int { Int(ns).ceil_div(tick_ns) }
 
 // No Size is large enough for the longest waits, but the largest is over two years of nanoseconds.
-fn ticks_beyond(wait: Wait, tick_ns: TickNs) -> Size {
+pub fn ticks_beyond(wait: Wait, tick_ns: TickNs) -> Size {
   Size(min(i128(wait.micros()) * 1000 / i128(tick_ns) + 1, 1 << 56))
 }

@@ -48,6 +48,8 @@ pub type Transfer {
   pub readonly bytes_done: Size = 0,
   pub readonly pulse: Pulse = 0,
   pub readonly reason: Reason? = none,
+  // Whether its first address has been acknowledged.
+  pub readonly is_answered: Bool = false,
 }
   claim if @messages.is_empty() {
     @stage == :done and @message == 0
@@ -61,6 +63,16 @@ pub type Transfer {
 pub fn Transfer.new(take messages: List<Message>) -> Transfer {
   stage: Stage = if messages.is_empty() { :done } else { :start }
   Transfer { messages, stage }
+}
+
+// Goes back to before its start, for another try.
+pub fn Transfer.rewind(edit self) {
+  @stage = if @messages.is_empty() { :done } else { :start }
+  @message = 0
+  @bytes_done = 0
+  @pulse = 0
+  @reason = none
+  @is_answered = false
 }
 
 // Returns the symbol to send now, or none if the transfer is over.
@@ -129,6 +141,7 @@ fn Transfer.end_byte(edit self, is_unacknowledged: Bool) {
     return
   }
 
+  @is_answered = true
   done = if @stage == :body { @bytes_done + 1 } else { 0 }
   if done < @messages[@message].bytes.size {
     @stage = :body

@@ -1,6 +1,7 @@
 import ../simulator { Bus, Device }
 import ../twowire {
-  Address, Chip, Edge, Lines, Message, Patience, ReadSize, Speed, fast, fast_plus, standard,
+  Address, Chip, Edge, Lines, Message, Patience, ReadSize, RequestFailure, Speed, fast, fast_plus,
+  released, standard,
 }
 
 // The masters' positions on a bus.
@@ -82,8 +83,40 @@ pub fn tick_until(edit bus: Bus, traffic: Str) {
   }
 }
 
+// A bus like `bus_with`'s, but whose masters have the default patience.
+pub fn chip_bus(take devices: List<Device>) -> Bus {
+  var bus = Bus(1000, devices)
+  for _ in [us, rival] { _ = bus.add_master() }
+  bus.start_recording()
+  bus
+}
+
+// The recorded transactions, leaving out those whose first address wasn't answered.
+pub fn answered(bus: Bus) -> List<Text> {
+  bus.trace.decode().split('P').map(each => "{each.trim()} P").filter(each => each.get(4) == '+')
+}
+
+// The ticks at which the recorded wires had this kind of edge.
+pub fn times_of(bus: Bus, edge: Edge) -> List<Int> {
+  var times = List<Int>(), before = bus.trace.initial
+  for change in bus.trace.changes {
+    if change.lines.edge_from(before) == edge { times.push(change.tick) }
+    before = change.lines
+  }
+
+  times
+}
+
 // Ticks until our transaction ends, while a fault does this to the wires.
 pub fn finish_under(edit bus: Bus, fault: Lines) -> List<u8>? {
   while bus.masters[us].is_running() { bus.tick(fault) }
   bus.masters[us].finish()
+}
+
+// The same for our request, which gives none if it succeeds.
+pub fn failure_of(edit bus: Bus, fault: Lines = released) -> RequestFailure? {
+  while bus.masters[us].is_running() { bus.tick(fault) }
+  outcome = bus.masters[us].finish_request() catch failure { return failure }
+  expect outcome is not none
+  none
 }

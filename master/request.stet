@@ -1,0 +1,96 @@
+// Splits a write to a memory chip into transactions, and decides which to try next, and when. It
+// knows nothing of the wires.
+
+import ./chip { Chip }
+import ./failure { RequestFailure }
+import ./timing { Timing, ticks_beyond }
+import ./transfer { Message, Transfer }
+
+// A request was refused, since it passes the chip's end.
+pub data PastTheEnd {}
+
+PastTheEnd is Shown {
+  fn text(self) -> Text { "the request passes the end of the chip" }
+}
+
+// One of a request's transactions, and how many of the caller's bytes those before it write.
+pub data Step { transfer: Transfer, written_before: Size = 0 }
+
+// Every transaction is built beforehand, so that no tick has to allocate. The master borrows each
+// for a try by swapping it for an empty one, which frees nothing either.
+pub type Request {
+  pub readonly chip: Chip,
+  pub readonly steps: List<Step>,
+  pub readonly step: Size = 0,
+  pub readonly saved: Size = 0,
+  // The chip's write time in ticks, and how much of it is left.
+  pub readonly write_ticks: Size,
+  pub readonly write_left: Size,
+  // Whether the latest try started after the write time had passed.
+  pub readonly is_last_try: Bool = false,
+}
+  claim @step < @steps.size
+
+pub fn Request.writing(chip: Chip, offset: Size, bytes: [u8], timing: Timing) -> Request
+    fails PastTheEnd {
+  if bytes.size > chip.size - offset { fail PastTheEnd {} }
+  var steps = List<Step>(), done = 0
+  while done < bytes.size {
+    at = offset + done
+    size = min(chip.page_size - at % chip.page_size, bytes.size - done)
+    page = Message.writing(chip.address_of(at), chip.offset_of(at) + bytes[done..done + size])
+    steps.push(Step { transfer: Transfer([page]), written_before: done })
+    done += size
+  }
+
+  // The chip only answers this once it has saved the last page.
+  if done > 0 {
+    poll = Message.writing(chip.address_of(offset + done - 1), [])
+    steps.push(Step { transfer: Transfer([poll]), written_before: done })
+  }
+
+  Request(chip, steps, timing)
+}
+
+// An empty request has one empty transaction, which succeeds without touching the wires.
+fn Request.new(chip: Chip, take steps: List<Step>, timing: Timing) -> Request {
+  if steps.is_empty() { steps.push(Step { transfer: Transfer([]) }) }
+  write_ticks = ticks_beyond(chip.write_time, timing.tick_ns)
+  Request { chip, steps, write_ticks, write_left: write_ticks }
+}
+
+// Puts the transaction that's to be tried in `transfer`.
+pub fn Request.begin_try(edit self, edit transfer: Transfer) {
+  swap(edit transfer, edit @steps[@step].transfer)
+  transfer.rewind()
+}
+
+// It's a try's start that a chip goes by, which a rival can delay for any time after it's begun.
+pub fn Request.note_start(edit self) { @is_last_try = @write_left == 0 }
+
+// Takes the transaction back, and returns whether the request goes on to another try.
+pub fn Request.end_try(edit self, edit transfer: Transfer) -> Bool {
+  (is_answered, reason) = (transfer.is_answered, transfer.reason)
+  swap(edit transfer, edit @steps[@step].transfer)
+  if not is_answered {
+    return reason is some(:no_answer | :lost_arbitration) and not @is_last_try
+  }
+
+  // Each earlier page had its stop, or the request would have ended there.
+  @saved = @steps[@step].written_before
+  if reason is not none or @step + 1 == @steps.size { return false }
+  @step += 1
+  @write_left = @write_ticks
+  true
+}
+
+pub fn Request.count_tick(edit self) {
+  if @write_left > 0 { @write_left -= 1 }
+}
+
+pub fn Request.outcome(self) -> List<u8> fails RequestFailure {
+  Step { transfer, written_before } = @steps[@step]
+  reason = transfer.reason else return []
+  in_page = max(transfer.whole_bytes() - @chip.offset_width.bytes, 0)
+  fail RequestFailure { reason, acknowledged: written_before + in_page, saved: @saved }
+}
