@@ -85,6 +85,13 @@ pub fn Bus.write_chip(edit self, master: Size, chip: Chip, offset: Size, bytes: 
   _ = @finish_request(master)
 }
 
+// Has a master carry out a request to read from a memory chip, and returns the bytes.
+pub fn Bus.read_chip(edit self, master: Size, chip: Chip, offset: Size, size: Size) -> List<u8>
+    fails RequestFailure | PastTheEnd | Unfinished {
+  @masters[master].begin_read(chip, offset, size)
+  @finish_request(master) else panic("a request that was begun has an outcome")
+}
+
 // Ticks until a master's request ends, and returns its outcome, or none if it had none.
 pub fn Bus.finish_request(edit self, master: Size) -> List<u8>? fails RequestFailure {
   while @masters[master].is_running() { @tick() }

@@ -94,6 +94,14 @@ pub fn Master.begin_write(edit self, chip: Chip, offset: Size, bytes: [u8])
   @begin_transaction()
 }
 
+// Begins a request to read from a memory chip, which waits for it if it's still saving.
+pub fn Master.begin_read(edit self, chip: Chip, offset: Size, size: Size)
+    fails Unfinished | PastTheEnd {
+  if @stage != :idle { fail Unfinished {} }
+  @request = Request.reading(chip, offset, size, @timing)
+  @begin_transaction()
+}
+
 fn Master.begin_transaction(edit self) {
   if edit @request is some(request) { request.begin_try(edit @transfer) }
   @stage = :waiting

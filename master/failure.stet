@@ -33,10 +33,12 @@ pub data RequestFailure {
   acknowledged: Size = 0,
   // How many of those are in pages whose stop reached the wires before the chip last answered.
   saved: Size = 0,
+  // Every whole byte that a read had read.
+  received: List<u8> = [],
 }
 
 RequestFailure is Shown {
   fn text(self) -> Text {
-    "{@reason.description} ({@acknowledged.with_noun("byte", "bytes")} acknowledged, {@saved} saved)"
+    "{@reason.description} ({@acknowledged} acknowledged, {@saved} saved, {@received.size} read)"
   }
 }

@@ -1,5 +1,5 @@
-// Splits a write to a memory chip into transactions, and decides which to try next, and when. It
-// knows nothing of the wires.
+// Splits a write to a memory chip, or a read from one, into transactions, and decides which to try
+// next. It knows nothing of the wires.
 
 import ./chip { Chip }
 import ./failure { RequestFailure }
@@ -52,6 +52,21 @@ pub fn Request.writing(chip: Chip, offset: Size, bytes: [u8], timing: Timing) ->
   Request(chip, steps, timing)
 }
 
+pub fn Request.reading(chip: Chip, offset: Size, size: Size, timing: Timing) -> Request
+    fails PastTheEnd {
+  if size > chip.size - offset { fail PastTheEnd {} }
+  var steps = List<Step>(), at = offset
+  while at < offset + size {
+    in_block = min(chip.block_size() - at % chip.block_size(), offset + size - at)
+    address = chip.address_of(at)
+    select = Message.writing(address, chip.offset_of(at))
+    steps.push(Step { transfer: Transfer([select, Message.reading(address, in_block)]) })
+    at += in_block
+  }
+
+  Request(chip, steps, timing)
+}
+
 // An empty request has one empty transaction, which succeeds without touching the wires.
 fn Request.new(chip: Chip, take steps: List<Step>, timing: Timing) -> Request {
   if steps.is_empty() { steps.push(Step { transfer: Transfer([]) }) }
@@ -90,7 +105,11 @@ pub fn Request.count_tick(edit self) {
 
 pub fn Request.outcome(self) -> List<u8> fails RequestFailure {
   Step { transfer, written_before } = @steps[@step]
-  reason = transfer.reason else return []
-  in_page = max(transfer.whole_bytes() - @chip.offset_width.bytes, 0)
-  fail RequestFailure { reason, acknowledged: written_before + in_page, saved: @saved }
+  received = @steps[..@step + 1].flat_map(step => step.transfer.received())
+  reason = transfer.reason else return received
+
+  // Only a transaction's first message is a write, and that begins with the offset.
+  written = if transfer.message == 0 { transfer.whole_bytes() } else { 0 }
+  acknowledged = written_before + max(written - @chip.offset_width.bytes, 0)
+  fail RequestFailure { reason, acknowledged, saved: @saved, received }
 }

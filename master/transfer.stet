@@ -196,7 +196,7 @@ pub fn Transfer.outcome(self) -> List<u8> fails Failure {
   fail Failure { reason, message: @message, bytes: @whole_bytes(), received }
 }
 
-fn Transfer.received(self) -> List<u8> {
+pub fn Transfer.received(self) -> List<u8> {
   claim result == @read_so_far()
 
   var received = List<u8>()
