@@ -1,0 +1,123 @@
+// Requests to a memory chip, on a bus that has a rival master.
+
+import ../simulator { Bus, Device }
+import ../twowire { Chip, Message, Patience, RequestFailure, Speed }
+import ./helpers {
+  answered, blank, chip_bus, expect_legal_timing, failure_of, rival, small_chip, tick_until, twelve,
+  us, write,
+}
+
+// Returns a bus on which our write has been begun. The chip's neighbors beat it and lose to it.
+fn writing_bus(save_time: Duration = 3ms, chip: Chip = small_chip) -> Bus {
+  var bus = chip_bus([Device.memory(chip, save_time), Device(0x20, [0]), Device(0x68, blank(99))])
+  bus.masters[us].begin_write(chip, 6, twelve)
+  bus
+}
+
+test "a waiting rival gets in after the first page, and may keep the bus beyond the write time" {
+  var bus = writing_bus(each(3ms, 5ms))
+  tick_until(edit bus, "S a0+")
+  bus.masters[rival].begin(write(0x68, List.filled(100, u8(0))))
+  expect failure_of(edit bus) is none and bus.finish(rival) is not none
+  expect bus.trace.decode().starts_with("S a0+ 06+ 01+ 02+ P S d0+ 00+")
+  expect bus.devices[0].registers == blank(6) + twelve + blank(238)
+  expect_legal_timing(bus)
+}
+
+test "a rival gets in on a bus that's too slow for the pause" {
+  slow = Speed { low_ns: 300_000, high_ns: 200_000, period_ns: 500_000 }
+  var bus = chip_bus([Device.memory(small_chip, 3ms, slow), Device(0x68, [0])])
+  bus.masters[us].begin_write(small_chip, 0, [1])
+  while bus.lines.clock { bus.tick() }
+  bus.masters[rival].begin(write(0x68, []))
+  expect failure_of(edit bus) is none
+  expect bus.trace.decode() == "S a0+ 00+ 01+ P S d0+ P S a0+ P"
+}
+
+test "a try that loses before it's answered is made again" {
+  var bus = writing_bus()
+  bus.masters[rival].begin(write(0x20, [0, 0x55]))
+  expect failure_of(edit bus) is none and bus.finish(rival) is not none
+  expect answered(bus)[..2] == ["S 40+ 00+ 55+ P", "S a0+ 06+ 01+ 02+ P"]
+  expect bus.devices[0].save_count == 3 and bus.devices[1].registers == [0x55]
+}
+
+test "a loss in the offset ends the request" {
+  var bus = writing_bus()
+  bus.masters[rival].begin(write(0x50, [0, 0x55]))
+  expect failure_of(edit bus) == RequestFailure { reason: :lost_arbitration }
+  expect bus.finish(rival) is not none and bus.devices[0].registers == [0x55] + blank(255)
+}
+
+test "a last try that loses gives its reason" {
+  var bus = writing_bus(0s, Chip(0x50, 256, 8, :one_byte, 500us))
+  bus.masters[rival].begin(write(0x20, []))
+  expect failure_of(edit bus) == RequestFailure { reason: :lost_arbitration }
+}
+
+test "a try that starts in time isn't the last, however long the rival that beats it goes on" {
+  var bus = writing_bus()
+  bus.masters[rival].begin([Message.reading(0x20, 100)])
+  expect failure_of(edit bus) is none and bus.finish(rival) is not none
+}
+
+test "an empty write that's answered and then loses its stop has saved everything" {
+  var bus = chip_bus([Device.memory(small_chip, 0s)])
+  bus.masters[us].begin_write(small_chip, 0, [1])
+  tick_until(edit bus, "S a0+ 00+ 01+ P")
+  for _ in 0..102 { bus.tick() }
+  bus.masters[rival].begin(write(0x50, [0]))
+  expect failure_of(edit bus)
+    == RequestFailure { reason: :lost_arbitration, acknowledged: 1, saved: 1 }
+}
+
+test "each try has all of its turn, and one that never gets it ends the request" {
+  var bus = Bus(1000, [Device.memory(small_chip, 3ms), Device(0x68, [0])])
+  for _ in [us, rival] { _ = bus.add_master(Patience { quiet: 100us, turn: 2ms }) }
+  size = each(15, 30)
+  bus.masters[us].begin_write(small_chip, 6, twelve)
+  while bus.masters[us].is_running() {
+    // The rival gets ready again whenever we have the bus.
+    if not bus.masters[us].pins().clock and not bus.masters[rival].is_running() {
+      _ = bus.masters[rival].finish()
+      bus.masters[rival].begin([Message.reading(0x68, size)])
+    }
+
+    bus.tick()
+  }
+
+  expect failure_of(edit bus)
+    == if size == 15 { none } else { RequestFailure { reason: :bus_busy, acknowledged: 2 } }
+}
+
+test "whenever a rival comes, a chip that takes all of its write time is waited for" {
+  chip = Chip(0x50, 16, 8, :one_byte, 400us)
+  var alone = Bus(2500, [Device.memory(chip, 400us), Device(0x20, [0])])
+  for _ in [us, rival] { _ = alone.add_master(Patience { quiet: 50us }) }
+  size = each(1, 6)
+  alone.masters[us].begin_write(chip, 7, [1, 2])
+  while alone.masters[us].is_running() {
+    var bus = copy alone
+    alone.tick()
+    bus.masters[rival].begin([Message.reading(0x20, size)])
+    failure = failure_of(edit bus)
+    expect bus.finish(rival) is not none
+
+    // The rival wins if it starts together with a try, and that may be a last one.
+    expect failure is none or failure?.reason == :lost_arbitration
+    written = failure?.acknowledged else 2
+    expect bus.devices[0].registers == blank(7) + twelve[..written] + blank(9 - written)
+  }
+}
+
+test "two masters can fill two chips at once" {
+  other = Chip(0x51, 256, 8, :one_byte, 5ms)
+  var bus = chip_bus([Device.memory(small_chip, 3ms), Device.memory(other, 2ms)])
+  bus.masters[us].begin_write(small_chip, 6, twelve)
+  for _ in 0..each(0, 1500, 4000) { bus.tick() }
+  bus.masters[rival].begin_write(other, 3, twelve)
+  expect failure_of(edit bus) is none and bus.finish_request(rival) is not none
+  expect bus.read_chip(us, other, 3, 12) == twelve
+  expect bus.read_chip(rival, small_chip, 6, 12) == twelve
+  expect_legal_timing(bus)
+}
