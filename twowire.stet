@@ -134,7 +134,7 @@ pub fn Master.tick(edit self, seen: Lines) -> Lines {
   }
 
   if @restraint is not none and seen == released { @restraint = none }
-  if edit @request is some(request) { request.count_tick() }
+  if edit @request is some(request) { request.count_tick(@restraint is not none) }
   @pins()
 }
 

@@ -16,6 +16,9 @@ PastTheEnd is Shown {
 // One of a request's transactions, and how many of the caller's bytes those before it write.
 pub data Step { transfer: Transfer, written_before: Size = 0 }
 
+// Whether a try started before the write time had passed, or after.
+pub type Start = yet_to_come | early | late
+
 // Every transaction is built beforehand, so that no tick has to allocate. The master borrows each
 // for a try by swapping it for an empty one, which frees nothing either.
 pub type Request {
@@ -26,8 +29,7 @@ pub type Request {
   // The chip's write time in ticks, and how much of it is left.
   pub readonly write_ticks: Size,
   pub readonly write_left: Size,
-  // Whether the latest try started after the write time had passed.
-  pub readonly is_last_try: Bool = false,
+  pub readonly latest_start: Start = :yet_to_come,
 }
   claim @step < @steps.size
 
@@ -81,14 +83,16 @@ pub fn Request.begin_try(edit self, edit transfer: Transfer) {
 }
 
 // It's a try's start that a chip goes by, which a rival can delay for any time after it's begun.
-pub fn Request.note_start(edit self) { @is_last_try = @write_left == 0 }
+pub fn Request.note_start(edit self) {
+  @latest_start = if @write_left > 0 { :early } else { :late }
+}
 
 // Takes the transaction back, and returns whether the request goes on to another try.
 pub fn Request.end_try(edit self, edit transfer: Transfer) -> Bool {
   (is_answered, reason) = (transfer.is_answered, transfer.reason)
   swap(edit transfer, edit @steps[@step].transfer)
   if not is_answered {
-    return reason is some(:no_answer | :lost_arbitration) and not @is_last_try
+    return reason is some(:no_answer | :lost_arbitration) and @latest_start != :late
   }
 
   // Each earlier page had its stop, or the request would have ended there.
@@ -99,7 +103,10 @@ pub fn Request.end_try(edit self, edit transfer: Transfer) -> Bool {
   true
 }
 
-pub fn Request.count_tick(edit self) {
+// A restraint from before the request means that a write may have been left without its stop. If a
+// fault holds the data low, its end will make that stop, and the chip only begins to save then.
+pub fn Request.count_tick(edit self, is_restrained: Bool) {
+  if is_restrained and @latest_start == :yet_to_come { return }
   if @write_left > 0 { @write_left -= 1 }
 }
 

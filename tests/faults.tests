@@ -1,0 +1,94 @@
+// Requests to a memory chip, while a fault pulls a line low.
+
+import ../simulator { Bus, Device, Holds }
+import ../twowire { Chip, Lines, Patience, RequestFailure, released, standard }
+import ./helpers {
+  answered, blank, chip_bus, clock_low, data_low, failure_of, small_chip, twelve, us,
+}
+
+// Returns a bus on which our write has got this far into its second page.
+fn bus_in_second_page(traffic: Str, save_time: Duration) -> Bus {
+  var bus = chip_bus([Device.memory(small_chip, save_time)])
+  bus.masters[us].begin_write(small_chip, 6, twelve)
+  while not bus.trace.decode().ends_with(traffic) {
+    expect bus.masters[us].is_running()
+    before = bus.lines
+    while bus.lines == before { bus.tick() }
+  }
+
+  bus
+}
+
+// Ticks until our request ends, and returns how many pulses it made.
+fn pulses_under(edit bus: Bus, fault: Lines) -> Int {
+  var pulses = 0
+  while bus.masters[us].is_running() {
+    before = bus.masters[us].pins()
+    bus.tick(fault)
+    if before.clock and not bus.masters[us].pins().clock { pulses += 1 }
+  }
+
+  pulses
+}
+
+test "a page whose stop is stuck isn't saved, and later requests share one freeing pulse" {
+  var bus = bus_in_second_page("09+ 0a+", 3ms)
+  expect failure_of(edit bus, data_low)
+    == RequestFailure { reason: :data_stuck, acknowledged: 10, saved: 2 }
+  for pulses in [1, 0, 0] {
+    bus.masters[us].begin_write(small_chip, 6, twelve)
+    expect pulses_under(edit bus, data_low) == pulses
+    expect failure_of(edit bus) == RequestFailure { reason: :data_stuck }
+  }
+
+  bus.write_chip(us, small_chip, 6, twelve)
+  expect bus.devices[0].registers == blank(6) + twelve + blank(238)
+}
+
+test "a try has its own nine pulses, and stuck data isn't tried again" {
+  var bus = chip_bus([Device.memory(small_chip, 3ms)])
+  bus.masters[us].begin_write(small_chip, 6, twelve)
+  while answered(bus).is_empty() or bus.devices[0].save_count == 0 { bus.tick() }
+  expect pulses_under(edit bus, data_low) == 9
+  expect failure_of(edit bus) == RequestFailure { reason: :data_stuck, acknowledged: 2 }
+}
+
+test "a try that a fault cuts off in its address is made again, under the restraint" {
+  var bus = chip_bus([Device.memory(small_chip, 3ms)])
+  bus.masters[us].begin_write(small_chip, 6, twelve)
+  while bus.lines.clock { bus.tick() }
+  expect pulses_under(edit bus, data_low) == 1
+  expect failure_of(edit bus) == RequestFailure { reason: :data_stuck }
+}
+
+test "a chip that begins to save as a fault goes, during the next request, is waited for" {
+  var bus = bus_in_second_page("08+ 03+ 04+", 5ms)
+  expect failure_of(edit bus, data_low)
+    == RequestFailure { reason: :lost_arbitration, acknowledged: 4, saved: 2 }
+  bus.masters[us].begin_read(small_chip, 6, 5)
+  for _ in 0..each(0, 1, 500, 990) { bus.tick(data_low) }
+  expect bus.finish_request(us) is some(bytes) and bytes == [1, 2, 3, 4, 0xff]
+}
+
+test "whenever a line sticks low, the write ends, what's saved is in the chip, and a retry works" {
+  chip = Chip(0x50, 8, 2, :one_byte, 200us)
+  (fault, bytes) = (each(data_low, clock_low), each([u8(0), 0, 0], [0x55, 0xfe, 0x81]))
+  (stretch_ticks, holds) = each((0, Holds.after_byte), (5, :before_acknowledgment))
+  var healthy = Bus(2500, [Device.memory(chip, 200us, standard, stretch_ticks, holds)])
+  _ = healthy.add_master(Patience { stretch: 100us, quiet: 50us })
+  healthy.masters[us].begin_write(chip, 3, bytes)
+  while healthy.masters[us].is_running() {
+    var bus = copy healthy
+    healthy.tick()
+    saved = failure_of(edit bus, fault)?.saved else bytes.size
+    expect bus.masters[us].pins() == released
+    expect bus.devices[0].registers[3..3 + saved] == bytes[..saved]
+    for _ in 0..2 {
+      bus.masters[us].begin_write(chip, 3, bytes)
+      expect failure_of(edit bus, fault)?.saved == 0
+    }
+
+    bus.write_chip(us, chip, 3, bytes)
+    expect bus.devices[0].registers == blank(3) + bytes + blank(2)
+  }
+}
