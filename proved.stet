@@ -12,11 +12,13 @@ part laws/reads
 part laws/restraint
 part laws/spacing
 part laws/traffic
+part laws/tries
 
 import ./master/link { data_for }
 import ./master/transfer { Transfer, symbols_in }
 import ./twowire {
-  Lines, Master, Message, Patience, Reason, Speed, TickNs, Timing, Unfinished, released,
+  Chip, Failure, Lines, Master, Message, Patience, Reason, Speed, TickNs, Timing, Unfinished,
+  released,
 }
 
 pub type Call = begin(List<Message>) | tick(Lines) | finish

@@ -150,3 +150,17 @@ test "the receiver sees where a write was cut off, and counts the pulses of its 
 
   expect receiver.cut == Cut { pulse, pulses_since }
 }
+
+test "the twin carries out each of a request's tries" {
+  chip = Chip(0x50, 256, 8, :one_byte, 5ms)
+  timing = Timing(1000, [])
+  var bus = Bus(1000, [Device.memory(chip, 1ms)])
+  var pair = Pair { master: Master(timing), twin: Master(timing) }
+  expect pair.begin(:writing(chip, 7, [1, 2]))
+  while pair.master.is_running() {
+    expect pair.make(:plain(:tick(bus.lines)))
+    bus.tick(pair.twin.pins())
+  }
+
+  expect pair.master.finish_request() is not none and bus.devices[0].registers[7..9] == [1, 2]
+}

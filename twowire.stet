@@ -126,15 +126,18 @@ pub fn Master.tick(edit self, seen: Lines) -> Lines {
 
   verdict = @watch.observe(seen, @timing)
   match @stage {
-    :idle | :ended => {}
-    :pausing => if @wait_left > 1 { @wait_left -= 1 } else { @begin_transaction() }
+    :idle | :pausing | :ended => {}
     :waiting => @wait_for_bus(verdict)
     :clearing => @step_clearing(seen)
     :transferring => @step_transfer(seen)
   }
 
   if @restraint is not none and seen == released { @restraint = none }
-  if edit @request is some(request) { request.count_tick(@restraint is not none) }
+  if edit @request is some(request) {
+    request.count_tick(@restraint is not none)
+    if @stage == :pausing { @step_pause() }
+  }
+
   @pins()
 }
 
@@ -160,6 +163,11 @@ pub fn Master.finish_request(edit self) -> List<u8>? fails RequestFailure {
   request = try @request.take()
   @stage = :idle
   request.outcome()
+}
+
+// A try is begun at the end of a tick, just as a caller would begin it between two.
+fn Master.step_pause(edit self) {
+  if @wait_left > 0 { @wait_left -= 1 } else { @begin_transaction() }
 }
 
 fn Master.wait_for_bus(edit self, verdict: Verdict) {

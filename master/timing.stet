@@ -36,7 +36,7 @@ pub type Timing {
   pub readonly quiet: Size,
   pub readonly turn: Size,
   pub readonly pause: Size,
-} where low >= 2 and quiet > low + high and turn >= 1
+} where low >= 2 and quiet > low + high and turn >= 1 and pause >= 1
 
 // Returns the fastest timing that suits every device on the bus, including those that are never
 // addressed, since they all listen. With no devices listed, it's the standard speed.

@@ -1,0 +1,104 @@
+// That each try of a request is an ordinary transaction, so that the other laws hold throughout it.
+
+part of proved
+
+pub type Errand = writing(Chip, Size, List<u8>) | reading(Chip, Size, Size)
+
+pub type AnyCall = plain(Call) | begin_request(Errand) | finish_request
+
+// The twin is only ever given `begin`, `tick` and `finish`, so all the other laws are about it.
+data Pair { master: Master, twin: Master }
+
+// For any calls, with or without requests, and any levels on the wires, the master's pins are at
+// all times those of a twin that's given each try as a plain transaction. Its own plain
+// transactions are accepted and end just as the twin's are.
+pub fn tries_are_ordinary(timing: Timing, calls: [AnyCall]) -> Bool {
+  claim result
+
+  var pair = Pair { master: Master(timing), twin: Master(timing) }
+  for call in calls {
+    invariant pair.is_alike()
+
+    if not pair.make(call) or pair.master.pins() != pair.twin.pins() { return false }
+  }
+
+  true
+}
+
+// Makes a call, and returns whether the master answered it as it should.
+fn Pair.make(edit self, call: AnyCall) -> Bool {
+  proved require @is_alike()
+  claim result and @is_alike() and @master.timing == old @master.timing
+
+  is_plain = @master.request is none
+  match call {
+    :plain(:tick(seen)) => @tick(seen)
+    :plain(:begin(messages)) => return accepts(edit @master, copy messages)
+      == (is_plain and accepts(edit @twin, copy messages))
+    :plain(:finish) => return ending(edit @master)
+      == if is_plain { ending(edit @twin) } else { :not_yet }
+    :begin_request(errand) => _ = @begin(errand)
+    :finish_request => _ = @master.finish_request() catch _ { none }
+  }
+
+  true
+}
+
+type Ending = not_yet | received(List<u8>) | failed(Failure)
+
+fn ending(edit master: Master) -> Ending {
+  received = master.finish() catch failure { return :failed(failure) }
+  :received(received else return :not_yet)
+}
+
+// Returns whether the request was accepted.
+fn Pair.begin(edit self, errand: Errand) -> Bool {
+  proved require @is_alike()
+  claim @is_alike() and @master.timing == old @master.timing
+
+  match errand {
+    :writing(chip, offset, bytes) => @master.begin_write(chip, offset, bytes) catch _ {
+      return false
+    }
+    :reading(chip, offset, size) => @master.begin_read(chip, offset, size) catch _ { return false }
+  }
+
+  @follow(true)
+  true
+}
+
+fn Pair.tick(edit self, seen: Lines) {
+  proved require @is_alike()
+  claim @is_alike() and @master.timing == old @master.timing
+
+  was_pausing = @master.stage == :pausing
+  _ = @master.tick(seen)
+  _ = tick(edit @twin, seen)
+  if @master.request is not none { @follow(was_pausing and @master.stage != :pausing) }
+}
+
+// Has the twin begin a try when the master does, and takes its outcome as soon as it has one.
+fn Pair.follow(edit self, is_new_try: Bool) {
+  if is_new_try {
+    _ = accepts(edit @twin, if @master.is_running() { copy @master.transfer.messages } else { [] })
+  }
+
+  _ = gives_outcome(edit @twin)
+}
+
+// They differ only in that the twin is idle while a request is between tries, or has ended.
+spec fn Pair.is_alike(self) -> Bool {
+  Pair { master, twin } = self
+  is_between_tries = master.request is not none and master.stage is :pausing | :ended
+  is_consistent(twin)
+    and twin.timing == master.timing
+    and twin.watch == master.watch
+    and twin.link == master.link
+    and twin.restraint == master.restraint
+    and (master.request is none or master.stage != :idle)
+    and twin.stage == (if is_between_tries { :idle } else { master.stage })
+    and (twin.stage == :idle
+      or (twin.transfer == master.transfer
+        and twin.wait_left == master.wait_left
+        and twin.pulses_left == master.pulses_left))
+}
