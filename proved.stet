@@ -10,11 +10,13 @@ part laws/patience
 part laws/pulses
 part laws/reads
 part laws/restraint
+part laws/retrying
 part laws/spacing
 part laws/traffic
 part laws/tries
 
 import ./master/link { data_for }
+import ./master/timing { ticks_beyond }
 import ./master/transfer { Transfer, symbols_in }
 import ./twowire {
   Chip, Failure, Lines, Master, Message, Patience, Reason, Speed, TickNs, Timing, Unfinished,

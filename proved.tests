@@ -164,3 +164,20 @@ test "the twin carries out each of a request's tries" {
 
   expect pair.master.finish_request() is not none and bus.devices[0].registers[7..9] == [1, 2]
 }
+
+test "the auditor times each try's start, and objects to giving up after an early one" {
+  timing = Timing(1000, [], Patience { quiet: 30us })
+  var pair = Pair { master: Master(timing), twin: Master(timing) }
+  var auditor = Auditor { write_ticks: 301 }, starts = List<Int>()
+  expect pair.begin(:reading(Chip(0x50, 256, 8, :one_byte, 300us), 0, 1))
+  unanswered = Ending.failed(Failure { reason: :no_answer, message: 0, bytes: 0 })
+  while pair.master.is_running() {
+    expect audited_tick(edit pair, edit auditor, pair.master.pins())
+    if auditor.started_at is some(ticks) and not starts.has(ticks) {
+      starts.push(ticks)
+      expect auditor.allows(unanswered, false, 1) == (starts.size == 3)
+    }
+  }
+
+  expect starts.size == 3 and starts[1] < 301 <= starts[2]
+}

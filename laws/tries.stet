@@ -25,6 +25,15 @@ pub fn tries_are_ordinary(timing: Timing, calls: [AnyCall]) -> Bool {
   true
 }
 
+// Returns a master and its twin in whatever state these calls leave them.
+fn pair_after(timing: Timing, calls: [AnyCall]) -> Pair {
+  claim result.is_alike() and result.master.timing == timing
+
+  var pair = Pair { master: Master(timing), twin: Master(timing) }
+  for call in calls { _ = pair.make(call) }
+  pair
+}
+
 // Makes a call, and returns whether the master answered it as it should.
 fn Pair.make(edit self, call: AnyCall) -> Bool {
   proved require @is_alike()
@@ -32,7 +41,7 @@ fn Pair.make(edit self, call: AnyCall) -> Bool {
 
   is_plain = @master.request is none
   match call {
-    :plain(:tick(seen)) => @tick(seen)
+    :plain(:tick(seen)) => _ = @tick(seen)
     :plain(:begin(messages)) => return accepts(edit @master, copy messages)
       == (is_plain and accepts(edit @twin, copy messages))
     :plain(:finish) => return ending(edit @master)
@@ -63,27 +72,29 @@ fn Pair.begin(edit self, errand: Errand) -> Bool {
     :reading(chip, offset, size) => @master.begin_read(chip, offset, size) catch _ { return false }
   }
 
-  @follow(true)
+  _ = @follow(true)
   true
 }
 
-fn Pair.tick(edit self, seen: Lines) {
+// Returns the outcome of a try that ended in this tick.
+fn Pair.tick(edit self, seen: Lines) -> Ending {
   proved require @is_alike()
   claim @is_alike() and @master.timing == old @master.timing
 
   was_pausing = @master.stage == :pausing
   _ = @master.tick(seen)
   _ = tick(edit @twin, seen)
-  if @master.request is not none { @follow(was_pausing and @master.stage != :pausing) }
+  if @master.request is none { return :not_yet }
+  @follow(was_pausing and @master.stage != :pausing)
 }
 
 // Has the twin begin a try when the master does, and takes its outcome as soon as it has one.
-fn Pair.follow(edit self, is_new_try: Bool) {
+fn Pair.follow(edit self, is_new_try: Bool) -> Ending {
   if is_new_try {
     _ = accepts(edit @twin, if @master.is_running() { copy @master.transfer.messages } else { [] })
   }
 
-  _ = gives_outcome(edit @twin)
+  ending(edit @twin)
 }
 
 // They differ only in that the twin is idle while a request is between tries, or has ended.

@@ -32,12 +32,15 @@ pub type Request {
   pub readonly latest_start: Start = :yet_to_come,
 }
   claim @step < @steps.size
+  claim every at in @step + 1..@steps.size { not @steps[at].transfer.messages.is_empty() }
 
 pub fn Request.writing(chip: Chip, offset: Size, bytes: [u8], timing: Timing) -> Request
     fails PastTheEnd {
   if bytes.size > chip.size - offset { fail PastTheEnd {} }
   var steps = List<Step>(), done = 0
   while done < bytes.size {
+    invariant every step in steps { not step.transfer.messages.is_empty() }
+
     at = offset + done
     size = min(chip.page_size - at % chip.page_size, bytes.size - done)
     page = Message.writing(chip.address_of(at), chip.offset_of(at) + bytes[done..done + size])
@@ -59,6 +62,8 @@ pub fn Request.reading(chip: Chip, offset: Size, size: Size, timing: Timing) -> 
   if size > chip.size - offset { fail PastTheEnd {} }
   var steps = List<Step>(), at = offset
   while at < offset + size {
+    invariant every step in steps { not step.transfer.messages.is_empty() }
+
     in_block = min(chip.block_size() - at % chip.block_size(), offset + size - at)
     address = chip.address_of(at)
     select = Message.writing(address, chip.offset_of(at))
@@ -71,6 +76,8 @@ pub fn Request.reading(chip: Chip, offset: Size, size: Size, timing: Timing) -> 
 
 // An empty request has one empty transaction, which succeeds without touching the wires.
 fn Request.new(chip: Chip, take steps: List<Step>, timing: Timing) -> Request {
+  proved require every step in steps { not step.transfer.messages.is_empty() }
+
   if steps.is_empty() { steps.push(Step { transfer: Transfer([]) }) }
   write_ticks = ticks_beyond(chip.write_time, timing.tick_ns)
   Request { chip, steps, write_ticks, write_left: write_ticks }

@@ -105,5 +105,7 @@ fn ticks_for(ns: u32, tick_ns: TickNs) -> Int { Int(ns).ceil_div(tick_ns) }
 
 // No Size is large enough for the longest waits, but the largest is over two years of nanoseconds.
 pub fn ticks_beyond(wait: Wait, tick_ns: TickNs) -> Size {
+  claim outlasts(result, tick_ns, wait) and not outlasts(result - 1, tick_ns, wait)
+
   Size(min(i128(wait.micros()) * 1000 / i128(tick_ns) + 1, 1 << 56))
 }

@@ -1,0 +1,131 @@
+// When a request tries again, and that it ends.
+
+part of proved
+
+// Times a request by the master's pins, and by the outcomes of its tries as the twin gives them.
+data Auditor {
+  // The fewest ticks that outlast the chip's write time.
+  write_ticks: Int,
+  // The ticks since the latest transaction that succeeded, or since the request was begun.
+  waited: Int = 0,
+  has_ever_started: Bool = false,
+  // What `waited` was when this try started.
+  started_at: Int? = none,
+  successes: Int = 0,
+  // Between two tries, the ticks since the first ended.
+  paused: Int? = none,
+}
+
+// Returns whether the request was right to go on, or to end, after a try that ended like this.
+fn Auditor.allows(self, outcome: Ending, goes_on: Bool, transactions: Int) -> Bool {
+  :failed(failure) = outcome else return goes_on == (@successes + 1 < transactions)
+  is_early = @started_at is some(ticks) and ticks < @write_ticks
+  if failure.reason == :no_answer and failure.message == 0 {
+    return @started_at is not none and goes_on == is_early
+  }
+
+  not goes_on
+    or (failure.reason == :lost_arbitration
+      and failure.message == 0
+      and failure.bytes == 0
+      and is_early)
+}
+
+// Whatever came before it, and whatever the wires do during it:
+// - After a try whose first address isn't answered, a request goes on exactly if that try started
+//   within the write time. So it only gives up on a chip that has had all of that.
+// - The only other failure that it goes on after is a loss before any byte was acknowledged, in a
+//   try that started within the write time.
+// - After a success, it goes on exactly if it has more transactions.
+// - Between two tries it pauses for `pause` ticks.
+//
+// So it ends: each try does, by `ends_in_time`, a try that's made again has used up some of the
+// write time, and only a success renews that.
+pub fn tries_until_the_write_time(
+  timing: Timing,
+  earlier: [AnyCall],
+  errand: Errand,
+  wires: [Lines],
+) -> Bool {
+  claim result
+
+  var pair = pair_after(timing, earlier)
+  if not pair.begin(errand) { return true }
+  chip = match errand {
+    :writing(to, _, _) => to
+    :reading(from, _, _) => from
+  }
+
+  var auditor = Auditor { write_ticks: ticks_beyond(chip.write_time, timing.tick_ns) }
+  for seen in wires {
+    invariant pair.is_alike() and is_audited(auditor, pair.master)
+
+    if not pair.master.is_running() { return true }
+    if not audited_tick(edit pair, edit auditor, seen) { return false }
+  }
+
+  true
+}
+
+fn audited_tick(edit pair: Pair, edit auditor: Auditor, seen: Lines) -> Bool {
+  proved require pair.is_alike() and is_audited(auditor, pair.master) and pair.master.is_running()
+  claim result
+  claim pair.is_alike()
+  claim is_audited(auditor, pair.master)
+
+  transactions = pair.master.request?.steps.size else return false
+  outcome = pair.tick(seen)
+  if auditor.started_at is none and not pair.master.pins().data {
+    auditor.started_at = auditor.waited
+    auditor.has_ever_started = true
+  }
+
+  if auditor.paused is some(ticks) {
+    is_over = pair.twin.is_running() or outcome != :not_yet
+    if is_over != (ticks + 1 == pair.master.timing.pause) { return false }
+    auditor.paused = if is_over { none } else { ticks + 1 }
+  }
+
+  if outcome != :not_yet {
+    if not auditor.allows(outcome, pair.master.is_running(), transactions) { return false }
+    auditor.started_at = none
+    auditor.paused = 0
+    if outcome is :received(_) {
+      auditor.successes += 1
+      auditor.waited = 0
+    }
+  }
+
+  // The time doesn't count during a restraint that's left from before the request.
+  if auditor.has_ever_started or pair.twin.restraint is none { auditor.waited += 1 }
+  true
+}
+
+// What the auditor has counted, and what the request has left to count, add up to each wait.
+spec fn is_audited(auditor: Auditor, master: Master) -> Bool {
+  if not master.is_running() { return true }
+  request = master.request else return false
+  transfer = master.transfer
+  request.write_ticks == auditor.write_ticks
+    and auditor.waited >= 0
+    and request.write_left == max(auditor.write_ticks - auditor.waited, 0)
+    and request.step == auditor.successes
+    and auditor.has_ever_started == (request.latest_start != :yet_to_come)
+    and (master.stage != :pausing or not request.steps[request.step].transfer.messages.is_empty())
+    and (auditor.paused is not none) == (master.stage == :pausing)
+    and (auditor.paused is not some(ticks) or ticks + 1 + master.wait_left == master.timing.pause)
+    and (auditor.started_at is not none) == (master.stage == :transferring)
+    and (auditor.started_at is not some(ticks)
+      or request.latest_start == if ticks < auditor.write_ticks { :early } else { :late })
+    and (master.stage == :pausing or knows_if_answered(transfer))
+}
+
+spec fn knows_if_answered(transfer: Transfer) -> Bool {
+  transfer.is_answered
+      == (transfer.message > 0
+        or transfer.stage == :body
+        or (transfer.stage == :stop and transfer.reason != :no_answer))
+    and (transfer.is_answered or transfer.bytes_done == 0)
+    and (transfer.reason is none
+      or (transfer.stage == :stop and transfer.reason is some(:no_answer | :refused)))
+}
