@@ -5,6 +5,8 @@
 
 pub module
 
+import hint
+
 import ./master/chip as chips
 import ./master/failure
 import ./master/link { Link }
@@ -89,6 +91,8 @@ pub fn Master.begin(edit self, take messages: List<Message>) fails Unfinished {
 // It waits for the chip to save each, and only succeeds once all of them are saved.
 pub fn Master.begin_write(edit self, chip: Chip, offset: Size, bytes: [u8])
     fails Unfinished | PastTheEnd {
+  claim never panics
+
   if @stage != :idle { fail Unfinished {} }
   @request = Request.writing(chip, offset, bytes, @timing)
   @begin_transaction()
@@ -97,6 +101,8 @@ pub fn Master.begin_write(edit self, chip: Chip, offset: Size, bytes: [u8])
 // Begins a request to read from a memory chip, which waits for it if it's still saving.
 pub fn Master.begin_read(edit self, chip: Chip, offset: Size, size: Size)
     fails Unfinished | PastTheEnd {
+  claim never panics
+
   if @stage != :idle { fail Unfinished {} }
   @request = Request.reading(chip, offset, size, @timing)
   @begin_transaction()
@@ -159,6 +165,8 @@ pub fn Master.finish(edit self) -> List<u8>? fails Failure {
 
 // The same for a request, whose outcome `finish` doesn't give. A write returns no bytes.
 pub fn Master.finish_request(edit self) -> List<u8>? fails RequestFailure {
+  claim never panics
+
   if @stage != :ended { return none }
   request = try @request.take()
   @stage = :idle
@@ -237,6 +245,8 @@ fn Master.give_up(edit self, reason: Reason) {
 }
 
 fn Master.end_transaction(edit self) {
+  // Copies of this in `tick` would make every tick slower.
+  hint.no_inline()
   @stage = :ended
   if edit @request is some(request) and request.end_try(edit @transfer) {
     @stage = :pausing

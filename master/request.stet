@@ -13,8 +13,11 @@ PastTheEnd is Shown {
   fn text(self) -> Text { "the request passes the end of the chip" }
 }
 
+// No chip is larger than this, with a block of 65,536 bytes at each of the 128 addresses.
+pub type ChipBytes = Size where it <= 128 * 65_536
+
 // One of a request's transactions, and how many of the caller's bytes those before it write.
-pub data Step { transfer: Transfer, written_before: Size = 0 }
+pub data Step { transfer: Transfer, written_before: ChipBytes = 0 }
 
 // Whether a try started before the write time had passed, or after.
 pub type Start = yet_to_come | early | late
@@ -36,9 +39,15 @@ pub type Request {
 
 pub fn Request.writing(chip: Chip, offset: Size, bytes: [u8], timing: Timing) -> Request
     fails PastTheEnd {
+  claim fails == (offset + bytes.size > chip.size)
+  claim if succeeds and not bytes.is_empty() {
+    are_pages(result.steps[..result.steps.size - 1], chip, offset, bytes, bytes.size)
+  }
+
   if bytes.size > chip.size - offset { fail PastTheEnd {} }
   var steps = List<Step>(), done = 0
   while done < bytes.size {
+    invariant 0 <= done <= bytes.size and are_pages(steps, chip, offset, bytes, done)
     invariant every step in steps { not step.transfer.messages.is_empty() }
 
     at = offset + done
@@ -57,8 +66,37 @@ pub fn Request.writing(chip: Chip, offset: Size, bytes: [u8], timing: Timing) ->
   Request(chip, steps, timing)
 }
 
+// These steps write the first `size` of the bytes, each once and in order.
+spec fn are_pages(steps: [Step], chip: Chip, offset: Int, bytes: [u8], size: Int) -> Bool {
+  (steps.first()?.written_before else size) == 0 and every at in 0..steps.size {
+    from = steps[at].written_before
+    to = if at + 1 < steps.size { steps[at + 1].written_before } else { size }
+    from < to <= bytes.size
+      and is_page(steps[at].transfer.messages, chip, offset + from, bytes[from..to])
+  }
+}
+
+// These messages put the bytes at `at`, and stay within its page, so that the chip wraps none.
+spec fn is_page(messages: [Message], chip: Chip, at: Int, bytes: [u8]) -> Bool {
+  [message] = messages else return false
+  width = chip.offset_width.bytes
+  block = message.address - chip.address
+  not message.is_read
+    and message.bytes.size == width + bytes.size
+    and message.bytes[width..] == bytes
+    and at
+      == if width == 1 {
+        256 * block + message.bytes[0]
+      } else {
+        65_536 * block + 256 * message.bytes[0] + message.bytes[1]
+      }
+    and at % chip.page_size + bytes.size <= chip.page_size
+}
+
 pub fn Request.reading(chip: Chip, offset: Size, size: Size, timing: Timing) -> Request
     fails PastTheEnd {
+  claim fails == (offset + size > chip.size)
+
   if size > chip.size - offset { fail PastTheEnd {} }
   var steps = List<Step>(), at = offset
   while at < offset + size {

@@ -52,7 +52,7 @@ pub type Transfer {
   pub readonly is_answered: Bool = false,
 }
   claim if @messages.is_empty() {
-    @stage == :done and @message == 0
+    @stage == :done and @message == 0 and @bytes_done == 0
   } else {
     @message < @messages.size
   }

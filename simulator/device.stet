@@ -31,7 +31,7 @@ pub type Device {
   chip: Chip? = none,
   // For this long after it saves, it ignores every start.
   save_time: Wait = 0s,
-  saving_ns_left: i128 = 0,
+  saving_left: Size = 0,
   // The registers and bytes that are waiting for a stop.
   unsaved: List<(Size, u8)> = [],
   selected: Size = 0,
@@ -84,15 +84,15 @@ pub fn Device.memory(
 // of a tick only matters to a memory chip, which times its saves by it.
 pub fn Device.tick(edit self, seen: Lines, tick_ns: TickNs = 1000) -> Lines {
   if @hold_left > 0 { @hold_left -= 1 }
-  if @saving_ns_left > 0 { @saving_ns_left -= i128(tick_ns) }
+  if @saving_left > 0 { @saving_left -= 1 }
   if seen.edge_from(@last_seen else seen) is some(edge) {
     match edge {
       :start => {
         @unsaved.clear()
-        @restart(if @saving_ns_left > 0 { :ignoring } else { :matching_address })
+        @restart(if @saving_left > 0 { :ignoring } else { :matching_address })
       }
       :stop => {
-        @save()
+        @save(tick_ns)
         @restart(:ignoring)
       }
       :clock_rose => if @role != :ignoring { @sample(seen.data) }
@@ -104,10 +104,13 @@ pub fn Device.tick(edit self, seen: Lines, tick_ns: TickNs = 1000) -> Lines {
   Lines { clock: @hold_left == 0, data: @data_pin or @hold_left > 1 }
 }
 
-fn Device.save(edit self) {
+fn Device.save(edit self, tick_ns: TickNs) {
   if @unsaved.is_empty() { return }
   @save_count += 1
-  @saving_ns_left = i128(@save_time.micros()) * 1000
+
+  // No Size is large enough for the longest times, but no simulation lasts for the largest.
+  @saving_left =
+    Size(min((i128(@save_time.micros()) * 1000 + i128(tick_ns) - 1) / i128(tick_ns), 1 << 56))
   for (register, byte) in replace(edit @unsaved, []) {
     // A test may have taken registers away since.
     if register < @registers.size { @registers[register] = byte }
