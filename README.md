@@ -1,5 +1,5 @@
 # twowire
-A bit-banged master for a two-wire bus (I²C, with 7-bit addresses). It turns a list of reads and writes into edges, one short step for each timer tick. It waits for a device that holds the clock, yields to a rival master, and frees a data line that a reset left stuck. Each transaction returns its data or a precise failure. Simulated wires, devices and a logic analyzer come with it.
+A bit-banged master for a two-wire bus (I²C, with 7-bit addresses). It turns a list of reads and writes into edges, one short step for each timer tick. It waits for a device that holds the clock, yields to a rival master, and frees a data line that a reset left stuck. Each transaction returns its data or a precise failure, and one request writes or reads any range of a memory chip. Simulated wires, devices and a logic analyzer come with it.
 
 Add it to a project with `stet add DIR local/twowire`.
 
@@ -19,7 +19,7 @@ fn main() {
   Console.print(bus.trace.decode())  // S a0+ 01+ S a1+ 14+ 1e- P
 }
 ```
-demo/main.stet goes on to a partial write, a slow device, a rival and a reset, and draws the wires. Build it with `stet build demo/main.stet -o tmp/demo`. A `Device` can hold the clock after each byte, before its acknowledgment or before every bit (`holds`), and can save a write only at the stop, as a memory chip does (`saves`). To add a fault or a device of your own, pass what it does to the wires to `bus.tick`.
+demo/main.stet goes on to a partial write, a slow device, a rival and a reset, and draws the wires. Build it with `stet build demo/main.stet -o tmp/demo`. A `Device` can hold the clock after each byte, before its acknowledgment or before every bit (`holds`), and can save a write only at the stop (`saves`). To add a fault or a device of your own, pass what it does to the wires to `bus.tick`.
 
 ## On your own pins
 The master touches no hardware. In `Lines`, false is low, and true is high or let go. Never drive a pin high, and read both pins at the same instant.
@@ -53,7 +53,7 @@ fn read_temperature(edit master: Master) -> List<u8> {
 - A rival that's reset while both are sending the same bits can make a pulse too short for the master to see. That can shift the bits of a write, or of a read that still succeeds.
 
 ## Failures
-A `Failure` has a `reason`, the position of the `message` that was under way, how many of its `bytes` were acknowledged or read, and all that was `received` up to then. Nothing is retried.
+A `Failure` has a `reason`, the position of the `message` that was under way, how many of its `bytes` were acknowledged or read, and all that was `received` up to then. A plain transaction is never retried.
 
 | Reason | Meaning |
 |-|-|
@@ -78,6 +78,36 @@ A transaction has nine pulses to free the data line. But if it's a fault that ho
 ### What can lose a device's data
 - **Nine pulses while a fault that cut off a write holds the data low.** Those that you force, or another master's, can still write zeros.
 - **Putting a message after a write to a chip that saves at the stop.** The chip acknowledges the write and drops it, and the transaction succeeds.
+
+## Memory chips
+A memory chip wraps a write round within its page, and doesn't answer while it saves. A *request* does the splitting and the waiting for you.
+```stet
+import local/twowire { Chip }
+import local/twowire/simulator { Bus, Device }
+
+fn main() {
+  // Its address, size, page size, offset width and longest write time.
+  chip = Chip(0x50, 256, 8, :one_byte, 5ms)
+  var bus = Bus(1000, [Device.memory(chip, 3ms)])  // It really takes 3 ms.
+  master = bus.add_master()
+
+  bus.write_chip(master, chip, 6, "across pages")
+  Console.print(bus.read_chip(master, chip, 6, 12).utf8_lossy())  // across pages
+  Console.print("{bus.devices[0].save_count} saves")  // 3 saves
+}
+```
+On your own pins, call `master.begin_write(chip, offset, bytes)` or `master.begin_read(chip, offset, size)`, and tick as above until `master.finish_request()` gives the outcome. `finish` is only for plain transactions, and a master has one request or transaction at a time. Beginning a request allocates a copy of the bytes, and about 140 more for each page.
+
+An offset of `:one_byte` or `:two_bytes` reaches one *block*, of 256 or 65,536 bytes, and block n answers at the address plus n. `Chip` fails with `BadChip` unless the page size is a power of two no larger than a block, the size is one or more whole pages, and every block's address fits seven bits. A request that passes the chip's end fails with `PastTheEnd` as you begin it, and an empty one succeeds. Neither touches the wires.
+
+- A write makes one transaction for each page, and then an empty write, so success means that everything is saved. A read makes one for each block.
+- If a transaction's first address isn't answered, or the bus is lost before that answer, it's tried again. The last try is the first that starts after the write time has passed. That counts from the end of the previous answered transaction, or from when the request was begun. If it's begun during a restraint, it counts from when that ends.
+- Any other failure ends the request at once. Each try is an ordinary transaction, with its own patience and freeing pulses, under any restraint.
+- Between transactions, the master lets a rival in for `pause`, which is part of its `Patience` and is 100 µs by default.
+
+A `RequestFailure` has a `reason`. For a write, it says how many of your bytes were `acknowledged`, and how many are `saved`. A page counts as saved once its stop has reached the wires and the chip has answered since. The chip may have stored more than either count, so write again from `saved` on. For a read, `received` has every whole byte that was read. Both counts trust the acknowledgments on the wires, which a fault that comes and goes can forge.
+
+`Device.memory` starts full of ff, wraps writes within their page and reads within their block, saves at the stop, and ignores a transaction that starts while it's saving. Its bytes are its `registers`. Set `protected_from` to have it refuse data from an offset on. Like any `Device`, it takes a speed and can hold the clock.
 
 ## What's proved
 These hold for any calls, whatever others do to the wires. They're about the master's pins and the levels that it sees at its ticks, and assume that ticks are never closer together than you said. The laws are in laws/, in the files named here.
@@ -106,14 +136,22 @@ These hold for any calls, whatever others do to the wires. They're about the mas
 - `begin` is refused only while the last transaction is unfinished, and each transaction gives its outcome once.
 - Every transaction ends, within a number of ticks that depends only on its `Timing` and its length. That bound allows for the clock being held at every pulse, so it says nothing of speed.
 - A device that's stuck for up to nine pulses gets just as many as it needs, and then a start, with no stop in between. It may hold the clock at each, for less than `stretch`. This is for a bus on which nothing else moves, and during a restraint, for a device that needs no more pulses than are left.
-- A tick always returns, and never panics, allocates or frees. `begin` and `finish` never panic.
+- A tick always returns, and never panics, allocates or frees, in a request too. Beginning and finishing a transaction or a request never panic.
+
+**Requests** (tries, retrying, and the claims in master/request.stet)
+- Throughout a request, the pins are just those of a master that's given each try as a plain transaction. So the rules above on pulses, yielding, freeing and restraint hold for every try, and each try ends.
+- When a try's first address isn't answered, the request only gives up if that try started after the whole write time, whatever a rival did meanwhile.
+- It only tries again after that, or after a loss before any byte was acknowledged, and only if the try started within the write time. Between tries it pauses for a fixed number of ticks, which outlast `pause`. It follows that every request ends, though no bound on a whole request's ticks is proved.
+- The transactions that are built for a write's pages hold your bytes once and in order, each at the right address and offset, and none crosses a page. A write or a read that passes the chip's end is never built.
 
 ## What's only tested
 - That a transaction on a healthy bus succeeds. The proofs show what each failure needs, such as data that moves under a high clock for `:glitch`, but not that working devices never do it.
 - What the other parties make of the pins: that devices store the right bytes, that a winner's transaction is unharmed, and that freeing a line that a reset left stuck writes nothing. Up to three masters, on unequal timers that run late, are compared with a plain model. So is a master against a controller that shares no code with it, and one is run under noise. A reset is tried at every tick of a transaction, with every kind of `Device`.
 - That retries under a fault store nothing beyond the byte that was under way, and that the next transaction works once the fault has gone, or after a clock has timed out. Each line is pulled low from every tick of a transaction, with every kind of `Device`.
+- A request's traffic as a whole, the bytes that a read returns, the counts in a `RequestFailure`, that a loss before the answer is tried again, and which descriptions are refused. Requests on generated chips are compared with a plain model.
+- That what's reported as saved is in the chip, that a write changes nothing outside its range, and that a chip that keeps to its write time does answer. A rival arrives at every tick of a write, and each line sticks low from every tick of one.
 - That `standard`, `fast` and `fast_plus` have the I²C specification's numbers, that the default `Patience` is as above, and that pulses and waits are no longer than they need to be.
 - The harm that's warned of above, most of which tests/limits.tests shows.
 - The simulator itself. Its edges take no time, and nothing has been tried on real hardware.
 
-test/large.stet writes and reads 1 MiB, at 10 to 20 ns a tick for a master and a device together.
+test/large.stet writes and reads 1 MiB, at 10 to 30 ns a tick for a master and a device together. test/large_chip.stet fills chips of up to 8 MiB, the largest that can be described, and reads them back.
