@@ -149,7 +149,7 @@ These hold for any calls, whatever others do to the wires. They're about the mas
 - What the other parties make of the pins: that devices store the right bytes, that a winner's transaction is unharmed, and that freeing a line that a reset left stuck writes nothing. Up to three masters, on unequal timers that run late, are compared with a plain model. So is a master against a controller that shares no code with it, and one is run under noise. A reset is tried at every tick of a transaction, with every kind of `Device`.
 - That retries under a fault store nothing beyond the byte that was under way, and that the next transaction works once the fault has gone, or after a clock has timed out. Each line is pulled low from every tick of a transaction, with every kind of `Device`.
 - A request's traffic as a whole, the bytes that a read returns, the counts in a `RequestFailure`, that a loss before the answer is tried again, and which descriptions are refused. Requests on generated chips are compared with a plain model.
-- That what's reported as saved is in the chip, that a write changes nothing outside its range, and that a chip that keeps to its write time does answer. A rival arrives at every tick of a write, and each line sticks low from every tick of one.
+- That what's reported as saved is in the chip, that a write changes nothing outside its range, and that a chip that keeps to its write time does answer. At every tick of a write, a rival arrives, the master is reset, or a line is pulled low, for a moment or for good.
 - That `standard`, `fast` and `fast_plus` have the I²C specification's numbers, that the default `Patience` is as above, and that pulses and waits are no longer than they need to be.
 - The harm that's warned of above, most of which tests/limits.tests shows.
 - The simulator itself. Its edges take no time, and nothing has been tried on real hardware.

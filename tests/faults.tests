@@ -1,4 +1,4 @@
-// Requests to a memory chip, while a fault pulls a line low.
+// Requests to a memory chip, while a fault pulls a line low or the master is reset.
 
 import ../simulator { Bus, Device, Holds }
 import ../twowire { Chip, Lines, Patience, RequestFailure, released, standard }
@@ -70,13 +70,23 @@ test "a chip that begins to save as a fault goes, during the next request, is wa
   expect bus.finish_request(us) is some(bytes) and bytes == [1, 2, 3, 4, 0xff]
 }
 
-test "whenever a line sticks low, the write ends, what's saved is in the chip, and a retry works" {
-  chip = Chip(0x50, 8, 2, :one_byte, 200us)
-  (fault, bytes) = (each(data_low, clock_low), each([u8(0), 0, 0], [0x55, 0xfe, 0x81]))
+const tiny_chip = Chip(0x50, 8, 2, :one_byte, 200us)
+
+// Returns a bus on which we've begun to write each kind of bytes at offset 3, and those bytes. The
+// chip takes all of its write time.
+fn each_writing_bus() -> (Bus, [u8; 3]) {
+  bytes = each([u8(0), 0, 0], [0x55, 0xfe, 0x81])
   (stretch_ticks, holds) = each((0, Holds.after_byte), (5, :before_acknowledgment))
-  var healthy = Bus(2500, [Device.memory(chip, 200us, standard, stretch_ticks, holds)])
-  _ = healthy.add_master(Patience { stretch: 100us, quiet: 50us })
-  healthy.masters[us].begin_write(chip, 3, bytes)
+  var bus = Bus(2500, [Device.memory(tiny_chip, 200us, standard, stretch_ticks, holds)])
+  _ = bus.add_master(Patience { stretch: 100us, quiet: 50us })
+  bus.masters[us].begin_write(tiny_chip, 3, bytes)
+  (bus, bytes)
+}
+
+test "whenever a line sticks low, the write ends, what's saved is in the chip, and a retry works" {
+  fault = each(data_low, clock_low)
+  (begun, bytes) = each_writing_bus()
+  var healthy = copy begun
   while healthy.masters[us].is_running() {
     var bus = copy healthy
     healthy.tick()
@@ -84,11 +94,36 @@ test "whenever a line sticks low, the write ends, what's saved is in the chip, a
     expect bus.masters[us].pins() == released
     expect bus.devices[0].registers[3..3 + saved] == bytes[..saved]
     for _ in 0..2 {
-      bus.masters[us].begin_write(chip, 3, bytes)
+      bus.masters[us].begin_write(tiny_chip, 3, bytes)
       expect failure_of(edit bus, fault)?.saved == 0
     }
 
-    bus.write_chip(us, chip, 3, bytes)
+    bus.write_chip(us, tiny_chip, 3, bytes)
     expect bus.devices[0].registers == blank(3) + bytes + blank(2)
+  }
+}
+
+test "whenever a line is pulled low for a moment, what's saved is in the chip" {
+  (fault, ticks) = (each(data_low, clock_low), each(1, 7))
+  (begun, bytes) = each_writing_bus()
+  var healthy = copy begun
+  while healthy.masters[us].is_running() {
+    var bus = copy healthy
+    healthy.tick()
+    for _ in 0..ticks { bus.tick(fault) }
+    saved = failure_of(edit bus)?.saved else bytes.size
+    expect bus.devices[0].registers[3..3 + saved] == bytes[..saved]
+  }
+}
+
+test "whenever the master is reset in a write, its next requests free the line and succeed" {
+  (begun, bytes) = each_writing_bus()
+  var healthy = copy begun
+  while healthy.masters[us].is_running() {
+    var bus = copy healthy
+    healthy.tick()
+    bus.reset_master(us)
+    bus.write_chip(us, tiny_chip, 3, bytes)
+    expect bus.read_chip(us, tiny_chip, 0, 8) == blank(3) + bytes + blank(2)
   }
 }
