@@ -52,8 +52,10 @@ pub fn carries_the_messages(
   var master = master_after(timing, earlier), observer = Observer {}
   master.begin(copy messages) catch Unfinished(_) { return true }
   for seen in wires {
-    // The observer and the master are at the same place, in the same messages.
+    // The observer and the master are at the same place.
     invariant is_consistent(master) and agrees(observer, master)
+
+    // And the master still has the caller's messages.
     invariant carries(master, observer, messages)
 
     if not checked_tick(edit master, edit observer, messages, seen) { return false }

@@ -17,6 +17,7 @@ pub fn tries_are_ordinary(timing: Timing, calls: [AnyCall]) -> Bool {
 
   var pair = Pair { master: Master(timing), twin: Master(timing) }
   for call in calls {
+    // Their links are the same, and so their pins are.
     invariant pair.is_alike()
 
     if not pair.make(call) or pair.master.pins() != pair.twin.pins() { return false }

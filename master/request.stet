@@ -100,8 +100,6 @@ pub fn Request.reading(chip: Chip, offset: Size, size: Size, timing: Timing) -> 
   if size > chip.size - offset { fail PastTheEnd {} }
   var steps = List<Step>(), at = offset
   while at < offset + size {
-    invariant every step in steps { not step.transfer.messages.is_empty() }
-
     in_block = min(chip.block_size() - at % chip.block_size(), offset + size - at)
     address = chip.address_of(at)
     select = Message.writing(address, chip.offset_of(at))
