@@ -16,6 +16,7 @@ part laws/traffic
 part laws/tries
 
 import ./master/link { data_for }
+import ./master/request { Request }
 import ./master/timing { ticks_beyond }
 import ./master/transfer { Transfer, symbols_in }
 import ./twowire {

@@ -5,8 +5,6 @@
 
 pub module
 
-import hint
-
 import ./master/chip as chips
 import ./master/failure
 import ./master/link { Link }
@@ -110,7 +108,7 @@ pub fn Master.begin_read(edit self, chip: Chip, offset: Size, size: Size)
 
 fn Master.begin_transaction(edit self) {
   if edit @request is some(request) { request.begin_try(edit @transfer) }
-  @stage = :waiting
+  @stage = if @transfer.messages.is_empty() { :ended } else { :waiting }
   @wait_left = @timing.turn
   @pulses_left = clearing_pulses
   @watch.renew_patience(@timing)
@@ -118,7 +116,6 @@ fn Master.begin_transaction(edit self) {
   // With no pulse to try, it would fail at its first tick, whose levels may be from before the
   // fault went.
   if @restraint == 0 { @watch.look_twice() }
-  if @transfer.messages.is_empty() { @end_transaction() }
 }
 
 // Takes the levels on the wires, and returns what to do with the pins until the next tick. Call
@@ -139,11 +136,7 @@ pub fn Master.tick(edit self, seen: Lines) -> Lines {
   }
 
   if @restraint is not none and seen == released { @restraint = none }
-  if edit @request is some(request) {
-    request.count_tick(@restraint is not none)
-    if @stage == :pausing { @step_pause() }
-  }
-
+  if @request is not none { @step_request() }
   @pins()
 }
 
@@ -173,8 +166,16 @@ pub fn Master.finish_request(edit self) -> List<u8>? fails RequestFailure {
   request.outcome()
 }
 
-// A try is begun at the end of a tick, just as a caller would begin it between two.
-fn Master.step_pause(edit self) {
+// This comes last in a tick, so it ends and begins tries just as a caller would between two.
+fn Master.step_request(edit self) {
+  edit request = @request else return
+  if @stage == :ended and request.is_trying and request.end_try(edit @transfer) {
+    @stage = :pausing
+    @wait_left = @timing.pause
+  }
+
+  request.count_tick(@restraint is not none)
+  if @stage != :pausing { return }
   if @wait_left > 0 { @wait_left -= 1 } else { @begin_transaction() }
 }
 
@@ -235,21 +236,11 @@ fn Master.send_next(edit self) {
     @link.begin(symbol, @timing)
     @stage = :transferring
   } else {
-    @end_transaction()
+    @stage = :ended
   }
 }
 
 fn Master.give_up(edit self, reason: Reason) {
   @transfer.abandon(reason)
-  @end_transaction()
-}
-
-fn Master.end_transaction(edit self) {
-  // Copies of this in `tick` would make every tick slower.
-  hint.no_inline()
   @stage = :ended
-  if edit @request is some(request) and request.end_try(edit @transfer) {
-    @stage = :pausing
-    @wait_left = @timing.pause
-  }
 }

@@ -107,10 +107,21 @@ spec fn Pair.is_alike(self) -> Bool {
     and twin.watch == master.watch
     and twin.link == master.link
     and twin.restraint == master.restraint
-    and (master.request is none or master.stage != :idle)
+    and (master.request is not some(request) or is_in_order(request, master))
     and twin.stage == (if is_between_tries { :idle } else { master.stage })
     and (twin.stage == :idle
       or (twin.transfer == master.transfer
         and twin.wait_left == master.wait_left
         and twin.pulses_left == master.pulses_left))
+}
+
+// The master has a request's transaction just during a try, unless that's an empty one.
+spec fn is_in_order(request: Request, master: Master) -> Bool {
+  match master.stage {
+    :idle => false
+    :pausing => not request.is_trying
+    :waiting | :clearing | :transferring => request.is_trying
+    :ended =>
+      not request.is_trying or (master.transfer.reason is none and not master.transfer.is_answered)
+  }
 }

@@ -33,6 +33,8 @@ pub type Request {
   pub readonly write_ticks: Size,
   pub readonly write_left: Size,
   pub readonly latest_start: Start = :yet_to_come,
+  // Whether the master has this step's transaction.
+  pub readonly is_trying: Bool = false,
 }
   claim @step < @steps.size
   claim every at in @step + 1..@steps.size { not @steps[at].transfer.messages.is_empty() }
@@ -123,6 +125,7 @@ fn Request.new(chip: Chip, take steps: List<Step>, timing: Timing) -> Request {
 pub fn Request.begin_try(edit self, edit transfer: Transfer) {
   swap(edit transfer, edit @steps[@step].transfer)
   transfer.rewind()
+  @is_trying = true
 }
 
 // It's a try's start that a chip goes by, which a rival can delay for any time after it's begun.
@@ -134,6 +137,7 @@ pub fn Request.note_start(edit self) {
 pub fn Request.end_try(edit self, edit transfer: Transfer) -> Bool {
   (is_answered, reason) = (transfer.is_answered, transfer.reason)
   swap(edit transfer, edit @steps[@step].transfer)
+  @is_trying = false
   if not is_answered {
     return reason is some(:no_answer | :lost_arbitration) and @latest_start != :late
   }

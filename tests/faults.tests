@@ -11,9 +11,11 @@ fn bus_in_second_page(traffic: Str, save_time: Duration) -> Bus {
   var bus = chip_bus([Device.memory(small_chip, save_time)])
   bus.masters[us].begin_write(small_chip, 6, twelve)
   while not bus.trace.decode().ends_with(traffic) {
-    expect bus.masters[us].is_running()
     before = bus.lines
-    while bus.lines == before { bus.tick() }
+    while bus.lines == before {
+      expect bus.masters[us].is_running()
+      bus.tick()
+    }
   }
 
   bus
