@@ -1,8 +1,8 @@
 # Notes
 
 ## Open questions
-1. Should the write time count while a fault that cut off an earlier write still holds the data low? The ticket counts it from when the request was begun. But the fault's end is a stop, at which the chip begins to save, so a chip that keeps to its write time could be reported as not answering, against rule 11. For now, a request that's begun during a restraint counts from when that ends.
-2. Is an empty request beyond the chip's end refused, or does it succeed? For now it's refused. One exactly at the end succeeds.
+1. Is a stop straight after a start all right for your devices? A cancel that comes during a start or a repeated start ends as soon as it can, so no address follows, and the traffic is `S P`. I²C calls that a void message and doesn't allow it, though many devices take it. Sending the address first would cost about 100 µs, and for a read, another 100 µs and a byte taken from the device.
+2. Should a cancel hide a failure of its own ending? If its stop, or the acknowledgment that it leaves out of a read, meets a rival or a stuck data line, the transaction wouldn't have ended just there anyway. So for now the reason is `:canceled`, and it's the next transaction that finds a stuck line. A clock that's held for too long would have ended it anyway, and gives `:clock_held`.
 
 ## Rules that must always hold
 1. The master never makes a clock pulse, high or low, shorter than the slowest attached device allows, however long a device holds the clock.
@@ -17,6 +17,8 @@
 10. Every byte that a request reports as saved is in the chip, and with no fault on the wires, a write changes nothing outside its range.
 11. A chip that keeps to its write time is never reported as not answering, however long a rival keeps the bus, unless that rival writes to it.
 12. Every request ends, with one outcome, and the rules on pulses, yielding, freeing and short ticks hold throughout it.
+13. A cancel only affects what was running when it was made, and that still gives exactly one outcome.
+14. Whatever is canceled ends, and on a healthy bus, the next transaction or request works.
 
 ## Other rules
 - The bus is I²C, with 7-bit addresses.
@@ -43,6 +45,11 @@
 - A try that isn't answered is made again even if its stop fails. A read's second address isn't waited for.
 - A write can fail with all of its bytes saved, if its closing empty write is answered and then loses its stop.
 - The pause between a request's transactions always outlasts the wait before a start, so that a rival with the same timing gets in even on a very slow bus. There's none before a request's first try or after its last, and it doesn't use up `turn`.
+- An empty request beyond the chip's end is refused. One exactly at the end succeeds.
+- A cancel lets the pulse and the byte that are under way finish. A byte, an acknowledgment or a repeated start is under way from the tick that pulls the clock low for it.
+- A transaction that's canceled between two messages fails at the second, after 0 bytes.
+- A cancel during the freeing pulses ends with the pulse that's under way, and makes no start or stop. The next transaction goes on freeing the line.
+- A canceled request whose try would have been made again fails with `:canceled`, and not with that try's reason.
 - A simulated chip's bytes change at the stop, and a stop after a refusal or in the middle of a byte saves the whole bytes that it took. It takes a repeated start as a new transaction, so it answers one that comes after it has saved.
 - If a simulated chip's last block is short, offsets and reads wrap within the bytes that it has.
 - A simulated device that holds the clock leaves the data line alone until the last tick of the hold.
