@@ -50,6 +50,8 @@ pub type Transfer {
   pub readonly reason: Reason? = none,
   // Whether its first address has been acknowledged.
   pub readonly is_answered: Bool = false,
+  // Whether all eight bits of a read's address have gone out since the latest start.
+  pub readonly is_in_read: Bool = false,
 }
   claim if @messages.is_empty() {
     @stage == :done and @message == 0 and @bytes_done == 0
@@ -73,6 +75,7 @@ pub fn Transfer.rewind(edit self) {
   @pulse = 0
   @reason = none
   @is_answered = false
+  @is_in_read = false
 }
 
 // Returns the symbol to send now, or none if the transfer is over.
@@ -115,16 +118,20 @@ pub fn Transfer.advance(edit self, level: Bool) {
   }
 
   match @stage {
-    :start => @stage = :header
+    :start => {
+      @stage = :header
+      @is_in_read = false
+    }
     :header | :body => if @pulse < acknowledgment { @end_bit(level) } else { @end_byte(level) }
     :stop | :done => @stage = :done
   }
 }
 
 fn Transfer.end_bit(edit self, level: Bool) {
-  proved require @pulse < acknowledgment
+  proved require @stage is :header | :body and @pulse < acknowledgment
 
   @pulse += 1
+  if @pulse == acknowledgment { @is_in_read = @messages[@message].is_read }
   if @is_reading() {
     edit byte = @messages[@message].bytes[@bytes_done]
     byte = (byte <<% 1) | if level { 1 } else { 0 }
@@ -168,14 +175,7 @@ pub fn Transfer.abandon(edit self, reason: Reason) {
 // Returns how many pulses it takes to end a device's acknowledgment if the transfer is cut off in
 // this symbol, or none if a device may be sending. A :restart becomes a :start as its data falls.
 pub fn Transfer.restraint_if_cut_off(self, symbol: Symbol) -> Size? {
-  is_in_read = match @stage {
-    :start => @message > 0 and symbol == :restart and @messages[@message - 1].is_read
-    :header => @pulse == acknowledgment and @messages[@message].is_read
-    :body | :stop => @messages[@message].is_read
-    :done => false
-  }
-
-  if is_in_read { return none }
+  if @is_in_read and symbol != :start { return none }
 
   // After an eighth bit, one pulse begins the acknowledgment, and another ends it.
   if @pulse == acknowledgment - 1 { 2 } else { 1 }
