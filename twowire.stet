@@ -69,6 +69,7 @@ pub type Master {
   internal readonly pulses_left: Size = 0,
   // After a transaction is cut off, how many more such pulses all later ones get together.
   internal readonly restraint: Size? = none,
+  internal readonly is_canceled: Bool = false,
 }
 
 pub fn Master.new(timing: Timing) -> Master {
@@ -111,11 +112,18 @@ fn Master.begin_transaction(edit self) {
   @stage = if @transfer.messages.is_empty() { :ended } else { :waiting }
   @wait_left = @timing.turn
   @pulses_left = clearing_pulses
+  @is_canceled = false
   @watch.renew_patience(@timing)
 
   // With no pulse to try, it would fail at its first tick, whose levels may be from before the
   // fault went.
   if @restraint == 0 { @watch.look_twice() }
+}
+
+// Has the coming ticks end the running transaction as soon as they can. It fails with :canceled,
+// unless it would have ended just there anyway. With nothing running, this does nothing.
+pub fn Master.cancel(edit self) {
+  if @is_running() { @is_canceled = true }
 }
 
 // Takes the levels on the wires, and returns what to do with the pins until the next tick. Call
@@ -183,7 +191,7 @@ fn Master.wait_for_bus(edit self, verdict: Verdict) {
   is_overdue = @wait_left == 0
   if not is_overdue { @wait_left -= 1 }
   match verdict {
-    :free => {
+    :free => if not @is_canceled {
       if edit @request is some(request) { request.note_start() }
       @send_next()
     }
@@ -193,12 +201,15 @@ fn Master.wait_for_bus(edit self, verdict: Verdict) {
     // Wires that stay still will get a more precise verdict than :bus_busy.
     :settling => {}
   }
+
+  if @is_canceled and @stage == :waiting { @give_up(:canceled) }
 }
 
 // A device whose master was reset in the middle of a byte is still waiting for its next pulse.
 // But if a fault holds the line, one that was being written to takes each pulse as a zero.
 fn Master.pulse_stuck_device(edit self) {
   if @pulses_left == 0 or @restraint == 0 { return @give_up(:data_stuck) }
+  if @is_canceled { return @give_up(:canceled) }
   @pulses_left -= 1
   if @restraint is some(pulses) { @restraint = pulses - 1 }
   @link.begin(:listen, @timing)
@@ -222,6 +233,7 @@ fn Master.step_transfer(edit self, seen: Lines) {
     :pending => {}
     :done(level) => {
       @transfer.advance(level)
+      if @is_canceled { @transfer.cut_short() }
       @send_next()
     }
     :failed(reason) => {

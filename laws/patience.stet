@@ -47,6 +47,7 @@ fn Grounds.cover(self, reason: Reason) -> Bool {
     :glitch => @glitch
     // laws/traffic.stet judges these.
     :no_answer | :refused => true
+    :canceled => false
   }
 }
 

@@ -8,6 +8,7 @@ pub table Reason   | description: Str {
   bus_busy         | "the bus was never free"
   lost_arbitration | "another master won the bus"
   glitch           | "the data line moved in the middle of a bit"
+  canceled         | "it was canceled"
 }
 
 pub data Failure {

@@ -94,7 +94,7 @@ fn Transfer.body_symbol(self, message: Message) -> Symbol {
   if @pulse < acknowledgment { return :listen }
 
   // Leaving the last byte unacknowledged tells the device to let go of the data line.
-  :send(@bytes_done + 1 == message.bytes.size)
+  :send(@bytes_done + 1 == message.bytes.size or @reason == :canceled)
 }
 
 fn sending(byte: u8, pulse: Pulse) -> Symbol {
@@ -163,12 +163,27 @@ fn Transfer.end_byte(edit self, is_unacknowledged: Bool) {
   }
 }
 
-// Ends the transfer where it is. If it was already stopping for a refusal, that stays the reason.
+// Heads for the stop, if that can be done from the symbol that's next. A cancel calls this before
+// each, and only becomes the reason once it leaves something out.
+pub fn Transfer.cut_short(edit self) {
+  if @stage is :stop | :done { return }
+  if @is_reading() and @reason is none {
+    // The device goes on sending until one of its bytes is left unacknowledged.
+    has_more = @bytes_done + 1 < @messages[@message].bytes.size
+    if @pulse == acknowledgment and has_more { @reason = :canceled }
+  } else if @pulse == 0 {
+    @reason = :canceled
+    @stage = :stop
+  }
+}
+
+// Ends the transfer where it is. If it was already stopping for a refusal or a cancel, that stays
+// the reason, except that a held clock would have ended a canceled one anyway.
 pub fn Transfer.abandon(edit self, reason: Reason) {
   claim @read_so_far() == (old self).read_so_far()
 
   @bytes_done = @whole_bytes()
-  @reason = @reason else reason
+  if @reason is none or (@reason == :canceled and reason == :clock_held) { @reason = reason }
   @stage = :done
 }
 

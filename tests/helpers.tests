@@ -120,3 +120,21 @@ pub fn failure_of(edit bus: Bus, fault: Lines = released) -> RequestFailure? {
   expect outcome is not none
   none
 }
+
+// Ticks until the next tick would make the wires carry this much, with the clock just fallen.
+pub fn tick_until_just_before(edit bus: Bus, traffic: Str) {
+  var ahead = copy bus
+  tick_until(edit ahead, traffic)
+  while ahead.lines.clock { ahead.tick() }
+  while bus.ticks + 1 < ahead.ticks { bus.tick() }
+}
+
+// What we're running has to end within two ticks, and move no pin.
+pub fn expect_to_end_quietly(edit bus: Bus) {
+  for _ in 0..2 {
+    expect bus.masters[us].pins() == released
+    bus.tick()
+  }
+
+  expect bus.masters[us].pins() == released and not bus.masters[us].is_running()
+}
