@@ -120,8 +120,8 @@ fn Master.begin_transaction(edit self) {
   if @restraint == 0 { @watch.look_twice() }
 }
 
-// Has the coming ticks end the running transaction as soon as they can. It fails with :canceled,
-// unless it would have ended just there anyway. With nothing running, this does nothing.
+// Has the coming ticks end the running transaction or request as soon as they can. It fails with
+// :canceled, unless it would have ended just there anyway. With nothing running, this does nothing.
 pub fn Master.cancel(edit self) {
   if @is_running() { @is_canceled = true }
 }
@@ -184,7 +184,14 @@ fn Master.step_request(edit self) {
 
   request.count_tick(@restraint is not none)
   if @stage != :pausing { return }
-  if @wait_left > 0 { @wait_left -= 1 } else { @begin_transaction() }
+  if @is_canceled {
+    request.cancel()
+    @stage = :ended
+  } else if @wait_left > 0 {
+    @wait_left -= 1
+  } else {
+    @begin_transaction()
+  }
 }
 
 fn Master.wait_for_bus(edit self, verdict: Verdict) {

@@ -150,6 +150,13 @@ pub fn Request.end_try(edit self, edit transfer: Transfer) -> Bool {
   true
 }
 
+// Fails at the transaction that was to be tried next, whatever became of its earlier tries.
+pub fn Request.cancel(edit self) {
+  edit transfer = @steps[@step].transfer
+  transfer.rewind()
+  transfer.abandon(:canceled)
+}
+
 // A restraint from before the request means that a write may have been left without its stop. If a
 // fault holds the data low, its end will make that stop, and the chip only begins to save then.
 pub fn Request.count_tick(edit self, is_restrained: Bool) {

@@ -1,0 +1,112 @@
+// Canceling a request to a memory chip.
+
+import ../simulator { Bus, Device }
+import ../twowire { Chip, RequestFailure }
+import ./helpers {
+  answered, blank, blocked_chip, chip_bus, expect_to_end_quietly, failure_of, rival, small_chip,
+  tick_until, tick_until_just_before, twelve, us, write,
+}
+
+// Returns a bus on which our write has been begun. The chip's neighbor beats it.
+fn writing_bus(save_time: Duration = 3ms) -> Bus {
+  var bus = chip_bus([Device.memory(small_chip, save_time), Device(0x20, [0])])
+  bus.masters[us].begin_write(small_chip, 6, twelve)
+  bus
+}
+
+fn cancel_after(edit bus: Bus, ticks: Size) {
+  for _ in 0..ticks { bus.tick() }
+  bus.masters[us].cancel()
+}
+
+test "a write that's canceled after a page makes no more tries, and a read waits for the save" {
+  var bus = writing_bus()
+  tick_until(edit bus, "S a0+ 06+ 01+ 02+ P")
+  cancel_after(edit bus, 50)
+  expect_to_end_quietly(edit bus)
+  expect failure_of(edit bus) == RequestFailure { reason: :canceled, acknowledged: 2, saved: 0 }
+  expect bus.finish_request(us) is none
+  expect bus.trace.decode() == "S a0+ 06+ 01+ 02+ P"
+  expect bus.read_chip(us, small_chip, 6, 3) == [1, 2, 0xff]
+}
+
+test "a canceled write can be taken up again from what was saved" {
+  var bus = writing_bus()
+  while bus.devices[0].save_count < 2 { bus.tick() }
+  cancel_after(edit bus, 49)  // The chip saw the stop a tick after it.
+  expect_to_end_quietly(edit bus)
+  expect failure_of(edit bus) == RequestFailure { reason: :canceled, acknowledged: 10, saved: 2 }
+  bus.write_chip(us, small_chip, 8, twelve[2..])
+  expect bus.devices[0].registers == blank(6) + twelve + blank(238)
+}
+
+test "a request that's canceled in or after an unanswered try doesn't give that try's reason" {
+  var bus = chip_bus([])
+  bus.masters[us].begin_write(small_chip, 6, twelve)
+  (traffic, ticks) = each(("S a0- P", 50), ("S (1)", 0))
+  tick_until(edit bus, traffic)
+  cancel_after(edit bus, ticks)
+  expect failure_of(edit bus) == RequestFailure { reason: :canceled, acknowledged: 0, saved: 0 }
+  expect bus.trace.decode() == "S a0- P"
+}
+
+test "a request that's canceled in its last try gives that try's reason" {
+  var bus = chip_bus([])
+  bus.masters[us].begin_read(Chip(0x50, 256, 8, :one_byte, 0s), 0, 1)
+  tick_until_just_before(edit bus, "S a0-")
+  bus.masters[us].cancel()
+  expect failure_of(edit bus) == RequestFailure { reason: :no_answer }
+}
+
+test "a canceled try that loses before it's answered isn't made again" {
+  var bus = writing_bus()
+  bus.masters[rival].begin(write(0x20, [0, 0x55]))
+  tick_until_just_before(edit bus, "S")
+  cancel_after(edit bus, 1)
+  expect failure_of(edit bus) == RequestFailure { reason: :canceled }
+  expect bus.finish(rival) is not none and bus.trace.decode() == "S 40+ 00+ 55+ P"
+}
+
+test "a write that's canceled within a page has the chip save what it acknowledged" {
+  var bus = writing_bus(0s)
+  tick_until(edit bus, "S a0+ 06+ 01+ 02+ P S a0+ 08+ 03+ (3)")
+  bus.masters[us].cancel()
+  expect failure_of(edit bus) == RequestFailure { reason: :canceled, acknowledged: 4, saved: 2 }
+  expect bus.read_chip(us, small_chip, 6, 5) == [1, 2, 3, 4, 0xff]
+}
+
+test "a canceled write only succeeds if its closing empty write was under way" {
+  var bus = chip_bus([Device.memory(small_chip, 0s)])
+  bus.masters[us].begin_write(small_chip, 0, [1])
+  is_closing = each(false, true)
+  tick_until(edit bus, if is_closing { "S a0+ 00+ 01+ P S (1)" } else { "S a0+ 00+ 01+" })
+  bus.masters[us].cancel()
+  expect failure_of(edit bus)
+    == if is_closing { none } else { RequestFailure { reason: :canceled, acknowledged: 1 } }
+}
+
+test "a canceled read keeps the blocks and the bytes that it has read" {
+  var bus = chip_bus([Device.memory(blocked_chip, 3ms)])
+  bus.devices[0].registers = blank(0xfe) + twelve + blank(0x6f6)
+  bus.masters[us].begin_read(blocked_chip, 0xfe, 12)
+  first = "S a0+ fe+ S a1+ 01+ 02- P"
+  (traffic, size) = each((first, 2), ("{first} S a2+ 00+ S a3+ 03+ (2)", 4))
+  tick_until(edit bus, traffic)
+  bus.masters[us].cancel()
+  expect failure_of(edit bus) == RequestFailure { reason: :canceled, received: copy twelve[..size] }
+  expect answered(bus).size == size / 2
+}
+
+test "a cancel leaves a request that has ended alone, and the next one too" {
+  var bus = writing_bus()
+  while bus.masters[us].is_running() { bus.tick() }
+  cancel_after(edit bus, 0)
+  bus.tick()
+  expect failure_of(edit bus) is none
+
+  bus.masters[us].begin_write(small_chip, 0, [])
+  bus.masters[us].cancel()
+  bus.tick()
+  expect failure_of(edit bus) is none
+  expect bus.read_chip(us, small_chip, 6, 12) == twelve
+}
