@@ -3,7 +3,7 @@
 import ../simulator { Bus, Device, Holds, Saves }
 import ../twowire { Failure, Lines, Master, Message, Reason, fast, released, standard }
 import ./controller { Controller, Pace }
-import ./helpers { bus_with, expect_legal_timing, patience, us }
+import ./helpers { bus_with, expect_legal_timing, patience, times_of, us }
 import ./players { LateMaster, longest_gap }
 
 // With so few choices, rivals often agree for a while, and writes often run out of room.
@@ -28,10 +28,21 @@ type Requests = List<Request> where 1 <= it.size <= 4
 data Outcome { reason: Reason? = none, message: Int = 0, bytes: Int = 0, received: List<u8> = [] }
 data Memory { registers: List<u8> = [0x11, 0x80, 0], selected: Int = 0 }
 
-// Returns the traffic that the requests should make, and how they should end.
-fn model(edit chips: [Memory; 2], saves: Saves, requests: [Request]) -> (Text, Outcome) {
-  var traffic = "", received = List<u8>()
+// Returns the traffic that the requests should make, and how they should end. They're canceled
+// after their start, once `canceled_after` pulses have begun.
+fn model(
+  edit chips: [Memory; 2],
+  saves: Saves,
+  requests: [Request],
+  canceled_after: Int = Int.max_value(),
+) -> (Text, Outcome) {
+  var traffic = "", received = List<u8>(), pulses_left = canceled_after
   for message, request in requests {
+    if pulses_left <= 0 {
+      return ("{traffic}S P", Outcome { reason: :canceled, message, received })
+    }
+
+    pulses_left -= 9
     (chip, direction) = match request {
       :put(to, _) => (to, 0)
       :get(from, _) => (from, 1)
@@ -47,6 +58,11 @@ fn model(edit chips: [Memory; 2], saves: Saves, requests: [Request]) -> (Text, O
     before = copy memory.registers
     match request {
       :put(_, bytes) => for at, byte in bytes {
+        if pulses_left <= 0 {
+          return ("{traffic}P", Outcome { reason: :canceled, message, bytes: at, received })
+        }
+
+        pulses_left -= 9
         traffic.add(Int(byte.value).hex(2))
         register = if at == 0 { Int(byte.value) } else { memory.selected }
         if register >= memory.registers.size {
@@ -61,11 +77,24 @@ fn model(edit chips: [Memory; 2], saves: Saves, requests: [Request]) -> (Text, O
         byte = memory.registers.get(memory.selected) else 0xff
         memory.selected += 1
         received.push(byte)
+        if pulses_left <= 8 and at + 1 < count {
+          ending = Outcome { reason: :canceled, message, bytes: at + 1, received }
+          return ("{traffic}{Int(byte).hex(2)}- P", ending)
+        }
+
+        pulses_left -= 9
         traffic.add("{Int(byte).hex(2)}{if at + 1 < count { "+" } else { "-" }} ")
       }
     }
 
-    if saves == :at_stop and message + 1 < requests.size { memory.registers = before }
+    if message + 1 == requests.size { break }
+    if pulses_left <= 0 {
+      return ("{traffic}P", Outcome { reason: :canceled, message: message + 1, received })
+    }
+
+    // A repeated start takes a pulse.
+    pulses_left -= 1
+    if saves == :at_stop { memory.registers = before }
   }
 
   ("{traffic}P", Outcome { received })
@@ -127,6 +156,59 @@ test "a lone master does what the model does, however late its timer is" (
   expect (bus.trace.decode(), outcome_of(edit late.master))
     == model(edit chips, habits.saves, requests)
   expect_legal_timing(bus)
+}
+
+// Cancels the requests on a copy of a bus that has been carrying them out, and then does them
+// again. Returns how many ticks they took to end.
+fn cancel_as_modeled(running: Bus, requests: [Request], habits: Habits) -> Int {
+  var bus = copy running, chips = [Memory {}, Memory {}]
+  expected = if times_of(bus, :start).is_empty() {
+    ("", Outcome { reason: :canceled })
+  } else {
+    model(edit chips, habits.saves, requests, times_of(bus, :clock_fell).size)
+  }
+
+  bus.masters[us].cancel()
+  ending = outcome(edit bus, us)
+  ticks = bus.ticks - running.ticks
+  expect (bus.trace.decode(), ending) == expected
+  for at, chip in chips { expect bus.devices[at].registers == chip.registers }
+
+  bus.masters[us].begin(messages(requests))
+  (traffic, next_ending) = model(edit chips, habits.saves, requests)
+  expect outcome(edit bus, us) == next_ending
+  expect bus.trace.decode() == "{expected.0} {traffic}".trim()
+  expect_legal_timing(bus)
+  ticks
+}
+
+test "a canceled master does what the model does" (
+  requests: Requests,
+  habits: Habits,
+  moment: u16,
+) {
+  var bus = bus_with(devices(habits))
+  bus.masters[us].begin(messages(requests))
+  var uncanceled = copy bus
+  _ = outcome(edit uncanceled, us)
+  for _ in 0..Int(moment) % uncanceled.ticks { bus.tick() }
+  _ = cancel_as_modeled(bus, requests, habits)
+}
+
+test "at whichever tick it's canceled, it does what the model does, within 300 µs" {
+  requests: Requests = each(
+    [:put(:first, [:zero, :top]), :get(:first, 3)],
+    [:get(:second, 2), :put(:second, [:two, :one, :ones])],
+    [:put(:first, []), :get(:missing, 1)],
+  )
+
+  habits = Habits { saves: each(Saves.all) }
+  var bus = bus_with(devices(habits))
+  bus.masters[us].begin(messages(requests))
+  while bus.masters[us].is_running() {
+    expect cancel_as_modeled(bus, requests, habits) <= 300
+    bus.tick()
+  }
 }
 
 // `period` is its timer's, in microseconds, and `delay` is how much later than the others it's

@@ -2,7 +2,10 @@
 
 import ../simulator { Bus, Device, Holds }
 import ../twowire { Chip, OffsetWidth, PastTheEnd, Patience, RequestFailure, fast }
-import ./helpers { answered, blank, expect_legal_timing, failure_of, us }
+import ./helpers {
+  answered, blank, bus_with, expect_legal_timing, expect_to_end_quietly, failure_of, times_of,
+  twelve, us,
+}
 
 type PageBits = Int where 0 <= it <= 8
 type Length = Int where 0 <= it <= 20
@@ -80,6 +83,59 @@ test "a write and a read make the model's traffic, and change nothing else" (
   expect bus.read_chip(us, chip, offset, length) == bytes
   expect answered(bus) == writes + reads
   expect_legal_timing(bus)
+}
+
+// Cancels a request on a copy of a bus, and returns that copy once it has ended, with any failure.
+fn canceled(running: Bus) -> (Bus, RequestFailure?) {
+  var bus = copy running
+  bus.masters[us].cancel()
+  is_between_tries = (times_of(bus, :stop).last() else 0) >= (times_of(bus, :start).last() else 0)
+  if is_between_tries { expect_to_end_quietly(edit bus) }
+  failure = failure_of(edit bus)
+  expect failure is none or failure?.reason == :canceled
+  expect bus.ticks - running.ticks <= 300
+  expect times_of(bus, :stop).size
+    == times_of(running, :stop).size + if is_between_tries { 0 } else { 1 }
+  (bus, failure)
+}
+
+test "whenever a write is canceled, its counts are exact, and it can go on from what's saved" {
+  (chip, bytes) = (Chip(0x50, 8, 2, each(OffsetWidth.all), 200us), twelve[..3])
+  var running = bus_with([Device.memory(chip, 200us)])
+  running.masters[us].begin_write(chip, 3, bytes)
+  while running.masters[us].is_running() {
+    (ended, failure) = canceled(running)
+    running.tick()
+    var bus = ended
+    (acknowledged, saved) = (failure?.acknowledged else 3, failure?.saved else 3)
+    expect bus.devices[0].registers == blank(3) + bytes[..acknowledged] + blank(5 - acknowledged)
+
+    // Each answer but the first shows that a page is saved.
+    expect saved == [0, 0, 1, 3][answered(bus).size]
+    bus.write_chip(us, chip, 3 + saved, bytes[saved..])
+    expect bus.read_chip(us, chip, 2, 5) == blank(1) + bytes + blank(1)
+    expect_legal_timing(bus)
+  }
+}
+
+test "whenever a read is canceled, it gives back what the chip has sent, and the next one works" {
+  chip = Chip(0x50, 512, 8, :one_byte, 200us)
+  var running = bus_with([Device.memory(chip, 200us)])
+  running.devices[0].registers = blank(254) + twelve + blank(246)
+  running.masters[us].begin_read(chip, 254, 4)
+  while running.masters[us].is_running() {
+    (ended, failure) = canceled(running)
+    running.tick()
+    var bus = ended
+    sent = ["01", "02", "03", "04"].count(byte => bus.trace.decode().contains(byte))
+    expect if failure is some(cut) {
+      cut.received == twelve[..sent] and sent < 4
+    } else {
+      sent == 4
+    }
+
+    expect bus.read_chip(us, chip, 254, 4) == twelve[..4]
+  }
 }
 
 test "a refused write counts the bytes before the refusal, and the pages before its own" (
