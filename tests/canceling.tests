@@ -1,10 +1,10 @@
 // Canceling a plain transaction.
 
-import ../simulator { Bus, Device }
-import ../twowire { Failure, Message, Unfinished, released }
+import ../simulator { Bus, Device, Holds }
+import ../twowire { Failure, Message, Reason, Unfinished, released, standard }
 import ./helpers {
-  blank, chip_bus, expect_to_end_quietly, read_from, rival, tick_until, tick_until_just_before, us,
-  write,
+  blank, bus_with, chip_bus, clock_low, data_low, expect_legal_timing, finish_under, patience,
+  times_of, expect_to_end_quietly, read_from, rival, tick_until, tick_until_just_before, us, write,
 }
 
 const sensor = 0x48
@@ -120,4 +120,124 @@ test "a canceled read leaves the first byte that it can unacknowledged, and keep
 test "a read that's canceled once its last byte has to come succeeds" {
   var bus = canceled_before("S 91+ 0a+", [Message.reading(sensor, 2)])
   expect bus.finish(us) is some(bytes) and bytes == [0x0a, 0x14]
+}
+
+test "a canceled transaction waits for a held clock, and then stops" {
+  var bus = chip_bus([Device(sensor, readings, standard, 5000, each(Holds.all))])
+  bus.masters[us].begin(write(sensor, [0, 1, 2, 3]))
+  tick_until(edit bus, "S 90+ 00+ (3)")
+  bus.masters[us].cancel()
+  expect failure_on(edit bus) == canceled_at(0, 2)
+  expect bus.trace.decode() == "S 90+ 00+ 01+ P"
+  expect_legal_timing(bus)
+}
+
+test "a clock that's held for too long ends it just as it would have anyway" {
+  var plain = bus_with([Device(sensor, readings)])
+  plain.masters[us].begin(read_from(sensor, 1, 2))
+  tick_until_just_before(edit plain, each("S", "S 90+", "S 90+ 01+", "S 90+ 01+ S 91+ (8)"))
+  var bus = copy plain
+  bus.masters[us].cancel()
+  while plain.masters[us].is_running() {
+    expect bus.masters[us].is_running()
+    plain.tick(clock_low)
+    bus.tick(clock_low)
+  }
+
+  failure = failure_on(edit bus)
+  expect failure == failure_on(edit plain) and failure.reason == :clock_held
+  expect bus.ticks == plain.ticks
+}
+
+test "a wait that's canceled just before it would have failed keeps that reason" {
+  (fault, reason) = each((clock_low, Reason.clock_held), (data_low, Reason.data_stuck))
+  var running = bus_with([]), reasons = List<Reason>()
+  running.masters[us].begin(write(sensor, []))
+  while running.masters[us].is_running() {
+    var bus = copy running
+    running.tick(fault)
+    bus.masters[us].cancel()
+    while bus.masters[us].is_running() { bus.tick(fault) }
+    reasons.push(failure_on(edit bus).reason)
+    expect reasons.last() == reason or reasons.last() == :canceled
+  }
+
+  reasons.dedup()
+  expect reasons == [:canceled, reason]
+}
+
+test "whenever freeing a line is canceled, no more pulses begin, and the next one frees it" {
+  var running = bus_with([Device(sensor, [0, 0x14])])
+  running.masters[us].begin([Message.reading(sensor, 1)])
+  tick_until(edit running, "S (8)")
+  for _ in 0..8 { running.tick() }
+  running.reset_master(us)
+  running.start_recording()
+  running.masters[us].begin(write(sensor, [0, 7]))
+  while running.masters[us].pins().data {
+    var bus = copy running
+    pulses = times_of(bus, :clock_fell)
+    running.tick()
+    bus.masters[us].cancel()
+    expect failure_on(edit bus) == canceled_at(0, 0)
+    expect times_of(bus, :clock_fell) == pulses and times_of(bus, :start).is_empty()
+    expect bus.run(us, read_from(sensor, 0, 2)) == [0, 0x14]
+    expect_legal_timing(bus)
+  }
+
+  expect times_of(running, :clock_fell).size == 9
+}
+
+test "a cancel's stop that's stuck leaves a restraint, unless a device may be sending" {
+  (traffic, pulses) = each(
+    ("S", 1),
+    ("S 90+", 1),
+    ("S 90+ 01+", 1),
+    ("S 90+ 01+ S", 1),
+    ("S 90+ 01+ S 91+ 14-", 9),
+    ("S 90+ 01+ S 91+ 14- S", 1),
+  )
+
+  var bus = canceled_before(traffic, read_from(sensor, 1, 1) + write(sensor, [0]))
+  expect finish_under(edit bus, data_low) fails Failure { reason: :canceled, .. }
+  bus.start_recording()
+  bus.masters[us].begin(write(sensor, [0]))
+  expect finish_under(edit bus, data_low) fails Failure { reason: :data_stuck, .. }
+  expect times_of(bus, :clock_fell).size == pulses
+  expect bus.run(us, read_from(sensor, 0, 4)) == readings
+}
+
+test "whenever it's canceled in step with a rival, the rival is unharmed or knows that it lost" {
+  var running = Bus(1000, [Device(sensor, readings)])
+  (our_tick, their_tick) = each((u32(1000), u32(1000)), (1000, 3000), (3000, 1000))
+  _ = running.add_master(patience, our_tick)
+  _ = running.add_master(patience, their_tick)
+  for _ in 0..300 { running.tick() }
+  running.start_recording()
+
+  // On unequal timers, the slower would lose at a repeated start even with no cancel.
+  (message, whole) = each(
+    (Message.writing(sensor, [0, 0x81]), "S 90+ 00+ 81+ P"),
+    (Message.reading(sensor, 3), "S 91+ 0a+ 14+ 1e- P"),
+  )
+
+  for master in [us, rival] { running.masters[master].begin([message]) }
+  while running.masters[us].is_running() {
+    var bus = copy running
+    running.tick()
+    bus.masters[us].cancel()
+    ours = bus.finish(us) catch Failure { reason: :canceled, .. } { none }
+    theirs = bus.finish(rival) catch Failure { reason: :lost_arbitration, .. } { none }
+    for received in [ours, theirs] {
+      expect received is not some(bytes) or bytes == readings[..if message.is_read { 3 } else { 0 }]
+    }
+
+    // The rival only loses to our stop, and then the device has taken nothing but whole bytes.
+    traffic = bus.trace.decode()
+    expect (theirs is none) == (traffic != whole)
+    expect traffic.ends_with(" P") and whole.starts_with(traffic.trim_suffix("P"))
+    first = if traffic.contains("81+") { u8(0x81) } else { 0x0a }
+    expect bus.run(us, read_from(sensor, 0, 4)) == [first] + readings[1..]
+    expect_legal_timing(bus)
+  }
 }
