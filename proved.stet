@@ -24,7 +24,10 @@ import ./twowire {
   released,
 }
 
-pub type Call = begin(List<Message>) | tick(Lines) | finish
+pub type Call = begin(List<Message>) | tick(Lines) | cancel | finish
+
+// The levels at one tick, and whether the caller cancels just before it.
+pub data Instant { seen: Lines, cancels: Bool }
 
 // The master's parts agree on what it's doing, which is a plain transaction or nothing.
 spec fn is_consistent(master: Master) -> Bool {
@@ -71,6 +74,7 @@ fn master_after(timing: Timing, calls: [Call]) -> Master {
   for call in calls {
     match call {
       :begin(messages) => master.begin(messages) catch _ {}
+      :cancel => master.cancel()
       :finish => _ = master.finish() catch _ { none }
       :tick(seen) => _ = tick(edit master, seen)
     }

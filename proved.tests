@@ -181,3 +181,28 @@ test "the auditor times each try's start, and objects to giving up after an earl
 
   expect starts.size == 3 and starts[1] < 301 <= starts[2]
 }
+
+test "a cancel makes the stop due once it binds, but not while a device is sending" {
+  messages = [Message.writing(0x50, [0xff]), Message.reading(0x50, 2)]
+  expect Observer {}.due(messages, :made) is none
+
+  writing = Observer { starts: 1, pulse: 0, is_address: false }
+  expect writing.due(messages, :made) == :bit(true) and writing.due(messages, :binding) == :stop
+
+  reading = Observer { starts: 2, pulse: 0, is_address: false, is_read: true }
+  expect reading.due(messages, :binding) == :bit(true)
+  acknowledging = Observer { ..reading, pulse: 8, bytes: 1 }
+  expect acknowledging.due(messages, :made) == :bit(false)
+  expect acknowledging.due(messages, :binding) == :bit(true)
+}
+
+test "the auditor objects to a request that ignores a cancel, or makes one up" {
+  timing = Timing(1000, [], Patience { quiet: 30us })
+  var pair = Pair { master: Master(timing), twin: Master(timing) }
+  expect pair.begin(:reading(Chip(0x50, 256, 8, :one_byte, 300us), 0, 1))
+  while pair.master.stage != :pausing { _ = pair.tick(pair.master.pins()) }
+  is_canceled = each(false, true)
+  if not is_canceled { pair.cancel() }
+  var auditor = Auditor { write_ticks: 301, paused: 0, is_canceled }
+  expect not audited_tick(edit pair, edit auditor, released)
+}

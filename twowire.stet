@@ -123,6 +123,11 @@ fn Master.begin_transaction(edit self) {
 // Has the coming ticks end the running transaction or request as soon as they can. It fails with
 // :canceled, unless it would have ended just there anyway. With nothing running, this does nothing.
 pub fn Master.cancel(edit self) {
+  claim if not (old self).is_running() or old @is_canceled { identical(self, old self) }
+  claim @pins() == (old self).pins()
+  claim never allocates
+  claim never panics
+
   if @is_running() { @is_canceled = true }
 }
 
@@ -185,7 +190,7 @@ fn Master.step_request(edit self) {
   request.count_tick(@restraint is not none)
   if @stage != :pausing { return }
   if @is_canceled {
-    request.cancel()
+    request.call_off()
     @stage = :ended
   } else if @wait_left > 0 {
     @wait_left -= 1

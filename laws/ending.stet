@@ -16,6 +16,7 @@ pub fn gives_one_outcome_each(timing: Timing, calls: [Call]) -> Bool {
         if accepts(edit master, messages) == is_open { return false }
         is_open = true
       }
+      :cancel => master.cancel()
       :finish => {
         is_due = is_open and not master.is_running()
         if gives_outcome(edit master) != is_due { return false }
@@ -40,16 +41,22 @@ fn gives_outcome(edit master: Master) -> Bool {
 
 // Whatever came before it, and whatever the wires do during it, a transaction has let go of both
 // lines and has an outcome within `longest_transaction` ticks.
-pub fn ends_in_time(timing: Timing, earlier: [Call], messages: [Message], wires: [Lines]) -> Bool {
-  claim if wires.size >= longest_transaction(timing, messages) { result }
+pub fn ends_in_time(
+  timing: Timing,
+  earlier: [Call],
+  messages: [Message],
+  instants: [Instant],
+) -> Bool {
+  claim if instants.size >= longest_transaction(timing, messages) { result }
 
   var master = master_after(timing, earlier)
   master.begin(copy messages) catch Unfinished(_) { return true }
-  for at, seen in wires {
+  for at, instant in instants {
     invariant not master.is_running()
       or at + ticks_to_go(master) <= longest_transaction(timing, messages)
 
-    counted_tick(edit master, seen)
+    if instant.cancels { master.cancel() }
+    counted_tick(edit master, instant.seen)
   }
 
   not master.is_running() and master.pins() == released and gives_outcome(edit master)

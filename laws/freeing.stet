@@ -17,10 +17,10 @@ fn StuckDevice.react(edit self, pins: Lines, wish: Lines, stretch: Size) {
   @lines = Lines { clock, data: if clock { @pulses >= @zeros } else { wish.data } }
 }
 
-// Whatever came before it, a transaction that finds such a device doesn't give up. It makes just
-// the pulses that are needed, and the first time that it pulls the data is its start, on a free
-// bus. So the device sees neither a further bit nor a stop. `ends_in_time` shows that it gets
-// there. The exception is a device that needs more than a restraint has left, and `holds_back`
+// Whatever came before it, a transaction that finds such a device doesn't give up by itself. It
+// makes just the pulses that are needed, and the first time that it pulls the data is its start, on
+// a free bus. So the device sees neither a further bit nor a stop. `ends_in_time` shows that it
+// gets there. The exception is a device that needs more than a restraint has left, and `holds_back`
 // shows just when there is one.
 pub fn frees_a_stuck_line(
   timing: Timing,
@@ -60,6 +60,7 @@ spec fn is_being_freed(device: StuckDevice, master: Master) -> Bool {
     and (master.restraint is not some(left) or device.pulses + left >= device.zeros)
     and (not lines.clock or lines.data == (device.pulses == device.zeros))
     and master.stage is :waiting | :clearing
+    and not master.is_canceled
     and match link.phase {
       :idle => lines.clock and (is_noticed or master.wait_left >= 1)
       :low => not lines.clock and device.held_for == 0

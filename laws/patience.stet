@@ -23,6 +23,7 @@ data Attempt {
   held_for: Int = -1,
   stuck_for: Int = -1,
   has_started: Bool = false,
+  is_canceled: Bool = false,
   // The pulses before its start, and whether the bus has been seen free since the latest of them.
   freeing_pulses: Int = 0,
   is_freeing: Bool = false,
@@ -36,6 +37,7 @@ data Grounds {
   bus_busy: Bool = false,
   lost_arbitration: Bool = false,
   glitch: Bool = false,
+  canceled: Bool = false,
 }
 
 fn Grounds.cover(self, reason: Reason) -> Bool {
@@ -45,9 +47,9 @@ fn Grounds.cover(self, reason: Reason) -> Bool {
     :bus_busy => @bus_busy
     :lost_arbitration => @lost_arbitration
     :glitch => @glitch
+    :canceled => @canceled
     // laws/traffic.stet judges these.
     :no_answer | :refused => true
-    :canceled => false
   }
 }
 
@@ -98,6 +100,7 @@ fn Referee.find_grounds(
     lost_arbitration: attempt.has_started
       and ((pins.clock and not seen.clock) or (pins.data and not seen.data)),
     glitch: attempt.has_started and pins == released and is_start_or_stop,
+    canceled: attempt.is_canceled,
   }
 }
 
@@ -121,7 +124,8 @@ fn Referee.judge_move(edit self, timing: Timing, before: Lines, after: Lines) ->
 // - It starts only after a stop, or once both lines have been high for `quiet`.
 // - Before its start, it pulses only if the data has been low under a high clock for `quiet`. It
 //   stops once it sees the data high, and makes nine pulses at most.
-// - It reports a reason only if the tick that ended the transaction gave grounds for it.
+// - It reports a reason only if the tick that ended the transaction gave grounds for it. For
+//   :canceled, that takes a cancel between its own `begin` and that tick.
 pub fn waits_its_turn(timing: Timing, calls: [Call]) -> Bool {
   claim result
 
@@ -134,6 +138,10 @@ pub fn waits_its_turn(timing: Timing, calls: [Call]) -> Bool {
       :begin(messages) => {
         master.begin(messages) catch Unfinished(_) { continue }
         referee.attempt = Attempt {}
+      }
+      :cancel => {
+        master.cancel()
+        referee.attempt.is_canceled = true
       }
       :finish => _ = master.finish() catch failure {
         if not referee.attempt.grounds.cover(failure.reason) { return false }
@@ -176,7 +184,9 @@ spec fn keeps_time(referee: Referee, master: Master) -> Bool {
       :idle | :pausing => true
       :ended => master.transfer.reason is not some(reason) or attempt.grounds.cover(reason)
       :waiting | :clearing | :transferring => master.transfer.reason is none
-          | some(:no_answer | :refused)
+          | some(:no_answer | :refused | :canceled)
+        and (master.transfer.reason != :canceled or master.is_canceled)
+        and attempt.is_canceled == master.is_canceled
         and min(attempt.ticks, min(attempt.held_for, attempt.stuck_for)) >= -1
         and attempt.has_started == (master.stage == :transferring)
         and attempt.freeing_pulses + master.pulses_left == longest_stuck

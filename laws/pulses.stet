@@ -15,6 +15,7 @@ pub fn pins_are_orderly(timing: Timing, calls: [Call]) -> Bool {
     var after = before
     match call {
       :begin(messages) => master.begin(messages) catch _ {}
+      :cancel => master.cancel()
       :finish => _ = master.finish() catch _ { none }
       :tick(seen) => after = tick(edit master, seen)
     }
@@ -44,6 +45,7 @@ pub fn no_pulse_is_short(
 
     match call {
       :begin(messages) => master.begin(messages) catch _ {}
+      :cancel => master.cancel()
       :finish => _ = master.finish() catch _ { none }
       :tick(seen) => {
         was_pulling = is_pulling

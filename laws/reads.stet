@@ -9,17 +9,18 @@ pub fn returns_what_it_saw(
   timing: Timing,
   earlier: [Call],
   take messages: List<Message>,
-  wires: [Lines],
+  instants: [Instant],
 ) -> Bool {
   claim result
 
   var master = master_after(timing, earlier), observer = Observer {}
   master.begin(messages) catch Unfinished(_) { return true }
-  for seen in wires {
+  for instant in instants {
     // The master has every byte that the observer has, so it can fail at any tick and lose none.
     invariant has_read_alike(observer, master.transfer)
 
-    listening_tick(edit master, edit observer, seen)
+    if instant.cancels { master.cancel() }
+    listening_tick(edit master, edit observer, instant.seen)
   }
 
   received = master.finish() catch failure { return failure.received == observer.received }

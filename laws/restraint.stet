@@ -52,6 +52,7 @@ pub fn holds_back(timing: Timing, calls: [Call]) -> Bool {
         master.begin(messages) catch Unfinished(_) { continue }
         receiver = Receiver { cut: receiver.cut }
       }
+      :cancel => master.cancel()
       :finish => _ = master.finish() catch _ { none }
       :tick(seen) => received_tick(edit master, edit receiver, seen)
     }
@@ -100,6 +101,10 @@ spec fn keeps_track(receiver: Receiver, master: Master) -> Bool {
     :waiting | :clearing => agrees(receiver.observer, master)
     :transferring => agrees(receiver.observer, master)
       and (transfer.stage != :stop or transfer.pulse == 0)
+      and (transfer.stage is not :header | :body
+        or transfer.is_in_read
+          == (transfer.messages[transfer.message].is_read
+            and (transfer.stage == :body or transfer.pulse == 8)))
       and (receiver.is_in_read or not receiver.observer.is_read)
       and receiver.is_in_read == (transfer.restraint_if_cut_off(master.link.symbol) is none)
   }

@@ -14,6 +14,7 @@ data Auditor {
   successes: Int = 0,
   // Between two tries, the ticks since the first ended.
   paused: Int? = none,
+  is_canceled: Bool = false,
 }
 
 // Returns whether the request was right to go on, or to end, after a try that ended like this.
@@ -38,6 +39,8 @@ fn Auditor.allows(self, outcome: Ending, goes_on: Bool, transactions: Int) -> Bo
 //   try that started within the write time.
 // - After a success, it goes on exactly if it has more transactions.
 // - Between two tries it pauses for `pause` ticks.
+// - Once it's canceled, it's called off wherever it would have gone on, and in a pause, at the next
+//   tick. It's called off at no other time.
 //
 // So it ends: each try does, by `ends_in_time`, a try that's made again has used up some of the
 // write time, and only a success renews that.
@@ -45,7 +48,7 @@ pub fn tries_until_the_write_time(
   timing: Timing,
   earlier: [AnyCall],
   errand: Errand,
-  wires: [Lines],
+  instants: [Instant],
 ) -> Bool {
   claim result
 
@@ -57,11 +60,16 @@ pub fn tries_until_the_write_time(
   }
 
   var auditor = Auditor { write_ticks: ticks_beyond(chip.write_time, timing.tick_ns) }
-  for seen in wires {
+  for instant in instants {
     invariant pair.is_alike() and is_audited(auditor, pair.master)
 
     if not pair.master.is_running() { return true }
-    if not audited_tick(edit pair, edit auditor, seen) { return false }
+    if instant.cancels {
+      pair.cancel()
+      auditor.is_canceled = true
+    }
+
+    if not audited_tick(edit pair, edit auditor, instant.seen) { return false }
   }
 
   true
@@ -75,19 +83,24 @@ fn audited_tick(edit pair: Pair, edit auditor: Auditor, seen: Lines) -> Bool {
 
   transactions = pair.master.request?.steps.size else return false
   outcome = pair.tick(seen)
+  was_called_off = pair.master.request?.was_called_off else return false
+  if was_called_off and (not auditor.is_canceled or pair.master.is_running()) { return false }
   if auditor.started_at is none and not pair.master.pins().data {
     auditor.started_at = auditor.waited
     auditor.has_ever_started = true
   }
 
   if auditor.paused is some(ticks) {
+    if auditor.is_canceled { return was_called_off and pair.master.pins() == released }
     is_over = pair.twin.is_running() or outcome != :not_yet
     if is_over != (ticks + 1 == pair.master.timing.pause) { return false }
     auditor.paused = if is_over { none } else { ticks + 1 }
   }
 
   if outcome != :not_yet {
-    if not auditor.allows(outcome, pair.master.is_running(), transactions) { return false }
+    goes_on = if auditor.is_canceled { was_called_off } else { pair.master.is_running() }
+    if pair.master.is_running() and auditor.is_canceled { return false }
+    if not auditor.allows(outcome, goes_on, transactions) { return false }
     auditor.started_at = none
     auditor.paused = 0
     if outcome is :received(_) {
@@ -107,6 +120,8 @@ spec fn is_audited(auditor: Auditor, master: Master) -> Bool {
   request = master.request else return false
   transfer = master.transfer
   request.write_ticks == auditor.write_ticks
+    and auditor.is_canceled == master.is_canceled
+    and not request.was_called_off
     and auditor.waited >= 0
     and request.write_left == max(auditor.write_ticks - auditor.waited, 0)
     and request.step == auditor.successes
@@ -118,9 +133,12 @@ spec fn is_audited(auditor: Auditor, master: Master) -> Bool {
     and (auditor.started_at is not some(ticks)
       or request.latest_start == if ticks < auditor.write_ticks { :early } else { :late })
     and (master.stage == :pausing or knows_if_answered(transfer))
+    and (master.stage == :pausing or transfer.reason != :canceled or master.is_canceled)
 }
 
+// A try that a cancel has cut short is the last, whether it was answered or not.
 spec fn knows_if_answered(transfer: Transfer) -> Bool {
+  if transfer.reason == :canceled { return is_cut_short(transfer) }
   transfer.is_answered
       == (transfer.message > 0
         or transfer.stage == :body

@@ -77,6 +77,7 @@ pub fn edges_are_spaced(
 
     match call {
       :begin(messages) => master.begin(messages) catch _ {}
+      :cancel => master.cancel()
       :finish => _ = master.finish() catch _ { none }
       :tick(others) => {
         gaps = timed_tick(edit master, edit stopwatch, others)

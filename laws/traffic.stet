@@ -4,29 +4,37 @@ part of proved
 
 // Whatever came before it, and whatever the wires do during it:
 // - Once the master has sent a one and seen a zero, it pulls neither line, from that very tick on,
-//   and it reports that it lost. It pulls neither after it has let go for its stop, either.
+//   and it reports that it lost, unless that one was a cancel's, to end a read. It pulls neither
+//   after it has let go for its stop, either.
 // - It only reports a loss for that, or as someone else ends a high pulse. So a device that holds
 //   the clock, acknowledges or sends a zero is never taken for a rival.
 // - A failure reports the bytes that the observer counted. It only names a message that never
 //   started, with no bytes, if the one before was carried in full.
 // - A refusal is reported exactly when there was one, and says whether it was of the address.
-// - It succeeds exactly when its stop was seen on the wires, and nothing was refused.
+// - It succeeds exactly when its stop was seen on the wires, and nothing was refused, unless it
+//   was canceled and says so. `carries_the_messages` shows when it does that after a stop.
 pub fn yields_and_counts(
   timing: Timing,
   earlier: [Call],
   take messages: List<Message>,
-  wires: [Lines],
+  instants: [Instant],
 ) -> Bool {
   claim result
 
-  var master = master_after(timing, earlier), observer = Observer {}
+  var master = master_after(timing, earlier), observer = Observer {}, was_canceled = false
   is_empty = messages.is_empty()
   master.begin(messages) catch Unfinished(_) { return true }
-  for seen in wires {
+  for instant in instants {
     // Everything that's checked below follows from this.
     invariant is_consistent(master) and agrees(observer, master)
+    invariant was_canceled or not master.is_canceled
 
-    _ = observed_tick(edit master, edit observer, seen)
+    if instant.cancels {
+      master.cancel()
+      was_canceled = true
+    }
+
+    _ = observed_tick(edit master, edit observer, instant.seen)
     if (observer.was_outvoted or observer.is_stopping) and master.pins() != released {
       return false
     }
@@ -35,8 +43,10 @@ pub fn yields_and_counts(
   is_success = is_empty or (observer.has_stopped and observer.refusal is none)
   carried = copy master.transfer.messages
   received = master.finish() catch failure {
-    if is_success or refusal_in(failure.reason) != observer.refusal { return false }
-    if observer.was_outvoted and failure.reason != :lost_arbitration { return false }
+    may_fail = if failure.reason == :canceled { was_canceled } else { not is_success }
+    if not may_fail { return false }
+    if refusal_in(failure.reason) != observer.refusal { return false }
+    if observer.was_outvoted and not observer.explains_a_loss(failure.reason) { return false }
     if failure.reason == :lost_arbitration and not observer.saw_a_rival() { return false }
     if observer.starts == failure.message + 1 { return failure.bytes == observer.bytes }
     return observer.starts == failure.message
@@ -48,6 +58,11 @@ pub fn yields_and_counts(
 }
 
 fn Observer.saw_a_rival(self) -> Bool { @was_outvoted or @was_cut_short }
+
+// The only one that a master sends in a device's byte is the acknowledgment that it leaves out.
+fn Observer.explains_a_loss(self, reason: Reason?) -> Bool {
+  reason == :lost_arbitration or (reason == :canceled and @is_devices_byte())
+}
 
 fn refusal_in(reason: Reason?) -> Reason? {
   if reason is some(:no_answer | :refused) { reason } else { none }
@@ -64,6 +79,12 @@ fn observed_tick(edit master: Master, edit observer: Observer, seen: Lines) -> M
 
   // What the wires do once the transaction is over has no bearing on its outcome.
   if is_running { observer.watch(before, seen, after) } else { none }
+}
+
+// A cancel has left only the stop to send, or a read's missing acknowledgment and then the stop.
+spec fn is_cut_short(transfer: Transfer) -> Bool {
+  transfer.reason == :canceled
+    and (transfer.stage == :stop or (transfer.is_reading() and transfer.pulse == 8))
 }
 
 // The observer and the master are at the same place in the transaction.
@@ -87,8 +108,11 @@ spec fn agrees(observer: Observer, master: Master) -> Bool {
     and observer.refusal == refusal_in(transfer.reason)
     and (master.stage == :ended
       or transfer.reason is none
-      or (observer.refusal is not none and transfer.stage == :stop))
-    and (not observer.was_outvoted or transfer.reason == :lost_arbitration)
+      or (observer.refusal is not none and transfer.stage == :stop)
+      or is_cut_short(transfer))
+    and (transfer.reason != :canceled or master.is_canceled)
+    and (not observer.was_outvoted
+      or (master.stage == :ended and observer.explains_a_loss(transfer.reason)))
     and (transfer.reason != :lost_arbitration or observer.saw_a_rival())
     and (master.stage == :ended
       or (not observer.has_stopped and observer.is_stopping == (link.phase == :stopping)))
@@ -97,7 +121,7 @@ spec fn agrees(observer: Observer, master: Master) -> Bool {
       :ended => if transfer.messages.is_empty() {
         transfer.reason is none and observer == Observer {}
       } else if observer.has_stopped {
-        transfer.reason == observer.refusal
+        transfer.reason == observer.refusal or transfer.reason == :canceled
       } else {
         transfer.reason is not none
       }
@@ -124,7 +148,9 @@ spec fn agrees(observer: Observer, master: Master) -> Bool {
             and not observer.is_address
             and observer.pulse == transfer.pulse
             and observer.is_read == is_read
-          :stop => has_started and is_between_bytes
+          :stop => observer.starts > 0
+            and observer.pulse == 0
+            and (transfer.reason == :canceled or (has_started and is_between_bytes))
           :done => false
         }
     }

@@ -6,7 +6,8 @@ pub type Errand = writing(Chip, Size, List<u8>) | reading(Chip, Size, Size)
 
 pub type AnyCall = plain(Call) | begin_request(Errand) | finish_request
 
-// The twin is only ever given `begin`, `tick` and `finish`, so all the other laws are about it.
+// The twin is only ever given `begin`, `tick`, `cancel` and `finish`, so the other laws are about
+// it.
 data Pair { master: Master, twin: Master }
 
 // For any calls, with or without requests, and any levels on the wires, the master's pins are at
@@ -45,6 +46,7 @@ fn Pair.make(edit self, call: AnyCall) -> Bool {
     :plain(:tick(seen)) => _ = @tick(seen)
     :plain(:begin(messages)) => return accepts(edit @master, copy messages)
       == (is_plain and accepts(edit @twin, copy messages))
+    :plain(:cancel) => @cancel()
     :plain(:finish) => return ending(edit @master)
       == if is_plain { ending(edit @twin) } else { :not_yet }
     :begin_request(errand) => _ = @begin(errand)
@@ -77,6 +79,11 @@ fn Pair.begin(edit self, errand: Errand) -> Bool {
   true
 }
 
+fn Pair.cancel(edit self) {
+  @master.cancel()
+  @twin.cancel()
+}
+
 // Returns the outcome of a try that ended in this tick.
 fn Pair.tick(edit self, seen: Lines) -> Ending {
   proved require @is_alike()
@@ -86,7 +93,7 @@ fn Pair.tick(edit self, seen: Lines) -> Ending {
   _ = @master.tick(seen)
   _ = tick(edit @twin, seen)
   if @master.request is none { return :not_yet }
-  @follow(was_pausing and @master.stage != :pausing)
+  @follow(was_pausing and @master.stage != :pausing and not @master.is_canceled)
 }
 
 // Has the twin begin a try when the master does, and takes its outcome as soon as it has one.
@@ -111,6 +118,7 @@ spec fn Pair.is_alike(self) -> Bool {
     and twin.stage == (if is_between_tries { :idle } else { master.stage })
     and (twin.stage == :idle
       or (twin.transfer == master.transfer
+        and twin.is_canceled == master.is_canceled
         and twin.wait_left == master.wait_left
         and twin.pulses_left == master.pulses_left))
 }

@@ -2,7 +2,7 @@
 // next. It knows nothing of the wires.
 
 import ./chip { Chip }
-import ./failure { RequestFailure }
+import ./failure { Reason, RequestFailure }
 import ./timing { Timing, ticks_beyond }
 import ./transfer { Message, Transfer }
 
@@ -35,6 +35,8 @@ pub type Request {
   pub readonly latest_start: Start = :yet_to_come,
   // Whether the master has this step's transaction.
   pub readonly is_trying: Bool = false,
+  // Whether it was canceled where it would have gone on to another try.
+  pub readonly was_called_off: Bool = false,
 }
   claim @step < @steps.size
   claim every at in @step + 1..@steps.size { not @steps[at].transfer.messages.is_empty() }
@@ -150,12 +152,8 @@ pub fn Request.end_try(edit self, edit transfer: Transfer) -> Bool {
   true
 }
 
-// Fails at the transaction that was to be tried next, whatever became of its earlier tries.
-pub fn Request.cancel(edit self) {
-  edit transfer = @steps[@step].transfer
-  transfer.rewind()
-  transfer.abandon(:canceled)
-}
+// Has it fail in place of its next try, whatever became of the last.
+pub fn Request.call_off(edit self) { @was_called_off = true }
 
 // A restraint from before the request means that a write may have been left without its stop. If a
 // fault holds the data low, its end will make that stop, and the chip only begins to save then.
@@ -164,10 +162,15 @@ pub fn Request.count_tick(edit self, is_restrained: Bool) {
   if @write_left > 0 { @write_left -= 1 }
 }
 
+// Why it failed, once it has ended.
+pub fn Request.reason(self) -> Reason? {
+  if @was_called_off { :canceled } else { @steps[@step].transfer.reason }
+}
+
 pub fn Request.outcome(self) -> List<u8> fails RequestFailure {
   Step { transfer, written_before } = @steps[@step]
   received = @steps[..@step + 1].flat_map(step => step.transfer.received())
-  reason = transfer.reason else return received
+  reason = @reason() else return received
 
   // Only a transaction's first message is a write, and that begins with the offset.
   written = if transfer.message == 0 { transfer.whole_bytes() } else { 0 }

@@ -166,6 +166,10 @@ fn Transfer.end_byte(edit self, is_unacknowledged: Bool) {
 // Heads for the stop, if that can be done from the symbol that's next. A cancel calls this before
 // each, and only becomes the reason once it leaves something out.
 pub fn Transfer.cut_short(edit self) {
+  spec was = old self
+  claim @symbols_left() <= was.symbols_left()
+  claim @read_so_far() == was.read_so_far() and @bits_so_far() == was.bits_so_far()
+
   if @stage is :stop | :done { return }
   if @is_reading() and @reason is none {
     // The device goes on sending until one of its bytes is left unacknowledged.
