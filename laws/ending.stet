@@ -62,6 +62,29 @@ pub fn ends_in_time(
   not master.is_running() and master.pins() == released and gives_outcome(edit master)
 }
 
+// Whatever came before it, and whatever the wires do, a transaction that's canceled before it has
+// pulled either line has its outcome after one more tick, and pulls neither in that.
+pub fn ends_at_once_if_untouched(
+  timing: Timing,
+  earlier: [Call],
+  take messages: List<Message>,
+  wires: [Lines],
+  last: Lines,
+) -> Bool {
+  claim result
+
+  var master = master_after(timing, earlier)
+  master.begin(messages) catch Unfinished(_) { return true }
+  for seen in wires {
+    invariant is_consistent(master) and master.stage is :waiting | :ended
+
+    if tick(edit master, seen) != released { return true }
+  }
+
+  master.cancel()
+  tick(edit master, last) == released and gives_outcome(edit master)
+}
+
 // It waits for its turn, and for a verdict on the bus before each freeing pulse and after the last.
 // Then come the messages and the stop, which waits for the data line.
 spec fn longest_transaction(timing: Timing, messages: [Message]) -> Int {
