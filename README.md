@@ -1,5 +1,5 @@
 # twowire
-A bit-banged master for a two-wire bus (I²C, with 7-bit addresses). It turns a list of reads and writes into edges, one short step for each timer tick. It waits for a device that holds the clock, yields to a rival master, and frees a data line that a reset left stuck. Each transaction returns its data or a precise failure, and one request writes or reads any range of a memory chip. Simulated wires, devices and a logic analyzer come with it.
+A bit-banged master for a two-wire bus (I²C, with 7-bit addresses). It turns a list of reads and writes into edges, one short step for each timer tick. It waits for a device that holds the clock, yields to a rival master, and frees a data line that a reset left stuck. Each transaction returns its data or a precise failure, and one request writes or reads any range of a memory chip. Either can be canceled. Simulated wires, devices and a logic analyzer come with it.
 
 Add it to a project with `stet add DIR local/twowire`.
 
@@ -64,6 +64,7 @@ A `Failure` has a `reason`, the position of the `message` that was under way, ho
 | `:clock_held` | The clock was held low for longer than `stretch`, which is 100 ms by default. |
 | `:data_stuck` | The data line stayed low through all the freeing pulses that were allowed, or at the stop. |
 | `:bus_busy` | Others kept the bus for longer than `turn`, which is 1 s by default. |
+| `:canceled` | You canceled it. See Canceling, below. |
 
 When a write is cut off, the device may have taken the next byte without the master seeing it acknowledged. A byte that's read counts once its eight bits have come. `received` is what was on the data line, so a fault that pulls the line low puts zeros in it. To change the limits, pass a `Patience` to `Timing`.
 
@@ -109,8 +110,36 @@ A `RequestFailure` has a `reason`. For a write, it says how many of your bytes w
 
 `Device.memory` starts full of ff, wraps writes within their page and reads within their block, saves at the stop, and ignores a transaction that starts while it's saving. Its bytes are its `registers`. Set `protected_from` to have it refuse data from an offset on. Like any `Device`, it takes a speed and can hold the clock.
 
+## Canceling
+Call `master.cancel()` between any two ticks. It returns at once, so go on ticking, and take the outcome as usual.
+```stet
+import local/twowire { Chip }
+import local/twowire/simulator { Bus, Device }
+
+fn main() {
+  chip = Chip(0x50, 256, 8, :one_byte, 5ms)
+  var bus = Bus(1000, [Device.memory(chip, 3ms)])
+  master = bus.add_master()
+
+  bus.masters[master].begin_write(chip, 6, "across pages")
+  for _ in 0..6000 { bus.tick() }
+  bus.masters[master].cancel()
+  _ = bus.finish_request(master) catch failure {
+    Console.print("{failure}")  // it was canceled (10 acknowledged, 2 saved, 0 read)
+    none
+  }
+}
+```
+- If it hasn't touched the wires yet, or is a request between two tries, it ends at the next tick, and moves no pin.
+- If it has made its start, it finishes the byte that it has begun, and then makes its stop. A read may take one more byte, since a device sends until a byte is left unacknowledged. Alone on a healthy bus, at the standard speed with a tick of 1 µs, it ends within 300 µs. It still waits for a held clock, for up to `stretch`.
+- A request makes no more tries, and doesn't wait for the chip to save. So the chip may not answer a plain transaction for its write time, but the next request waits for it. To go on with a write, begin it again from `saved`.
+- It fails with `:canceled`, and the usual counts and bytes. But if it would have ended just there anyway, in success or for another reason, that's its outcome. The bytes that a device acknowledged aren't undone, and a chip saves them at the stop.
+- Canceling again, or when nothing is running, does nothing.
+
+`cancel` is a call on the master like any other, so don't let it interrupt a `tick`.
+
 ## What's proved
-These hold for any calls, whatever others do to the wires. They're about the master's pins and the levels that it sees at its ticks, and assume that ticks are never closer together than you said. The laws are in laws/, in the files named here.
+These hold for any calls, including a cancel at any tick, whatever others do to the wires. They're about the master's pins and the levels that it sees at its ticks, and assume that ticks are never closer together than you said. The laws are in laws/, in the files named here.
 
 **Timing** (pulses, spacing)
 - No low pulse that the master makes, and no high pulse that it ends, is shorter than any listed device allows. That includes the pulses that free a stuck line.
@@ -118,13 +147,13 @@ These hold for any calls, whatever others do to the wires. They're about the mas
 - With no transaction running, it pulls neither line. It never moves both pins in one tick.
 
 **Data** (messages, reads, traffic)
-- The starts, bits and stop on its pins are your messages, once and in order. Only a stop follows a refusal. It never ends a bit before it has seen the clock high, or goes on after a device's bit has wavered.
-- A transaction succeeds exactly when its stop is seen on the wires and nothing was refused, and by then all of it was sent.
+- The starts, bits and stop on its pins are your messages, once and in order, as far as a cancel lets them go. Only a stop follows a refusal. It never ends a bit before it has seen the clock high, or goes on after a device's bit has wavered.
+- A transaction succeeds exactly when its stop is seen on the wires, nothing was refused, and all of it was sent. Only a refusal or a cancel brings the stop sooner.
 - It returns just the bytes that were on the data line in its reads, and so does a failure's `received`, up to the last whole byte.
 - A failed write's count is exactly the acknowledgments that were on the wires for that message's bytes. `:no_answer` and `:refused` are reported exactly when they happened.
 
 **Rivals and waiting** (traffic, patience)
-- Once it has sent a one and seen a zero, it pulls neither line for the rest of the transaction, from that very tick, and reports `:lost_arbitration`. Otherwise it can only report that when someone else ends a high pulse, so a device that holds the clock, acknowledges or sends a zero is never taken for a rival.
+- Once it has sent a one and seen a zero, it pulls neither line for the rest of the transaction, from that very tick. It reports `:lost_arbitration`, or `:canceled` if it had been canceled and the one was a read's missing acknowledgment. Otherwise it can only report a loss when someone else ends a high pulse, so a device that holds the clock, acknowledges or sends a zero is never taken for a rival.
 - It starts only after a stop, or once both lines have been high for `quiet`. It begins to free the data line only once that has been low under a high clock for `quiet`.
 - It reports `:clock_held` only after all of `stretch`, `:bus_busy` only after all of `turn`, and `:data_stuck` only after nine pulses, or all of `quiet` at the stop. Each transaction gets these afresh, except that stuck data is also reported once a restraint's pulses are spent.
 
@@ -135,16 +164,22 @@ These hold for any calls, whatever others do to the wires. They're about the mas
 **Ending** (ending, freeing)
 - `begin` is refused only while the last transaction is unfinished, and each transaction gives its outcome once.
 - Every transaction ends, within a number of ticks that depends only on its `Timing` and its length. That bound allows for the clock being held at every pulse, so it says nothing of speed.
-- A device that's stuck for up to nine pulses gets just as many as it needs, and then a start, with no stop in between. It may hold the clock at each, for less than `stretch`. This is for a bus on which nothing else moves, and during a restraint, for a device that needs no more pulses than are left.
+- A device that's stuck for up to nine pulses gets just as many as it needs, and then a start, with no stop in between. It may hold the clock at each, for less than `stretch`. This is for a transaction that isn't canceled, on a bus on which nothing else moves, and during a restraint, for a device that needs no more pulses than are left.
 - A tick always returns, and never panics, allocates or frees, in a request too. Beginning and finishing a transaction or a request never panic.
 
 **Requests** (tries, retrying, and the claims in master/request.stet)
 - Throughout a request, the pins are just those of a master that's given each try as a plain transaction. So the rules above on pulses, yielding, freeing and restraint hold for every try, and each try ends.
-- When a try's first address isn't answered, the request only gives up if that try started after the whole write time, whatever a rival did meanwhile.
+- When a try's first address isn't answered, a request that isn't canceled only gives up if that try started after the whole write time, whatever a rival did meanwhile.
 - It only tries again after that, or after a loss before any byte was acknowledged, and only if the try started within the write time. Between tries it pauses for a fixed number of ticks, which outlast `pause`. It follows that every request ends, though no bound on a whole request's ticks is proved.
 - The transactions that are built for a write's pages hold your bytes once and in order, each at the right address and offset, and none crosses a page. A write or a read that passes the chip's end is never built.
 
+**Canceling** (messages, ending, patience, retrying, and the claims on `Master.cancel`)
+- After a cancel, the pins carry no start, and no byte of an address or a write, that hadn't begun. A read leaves unacknowledged the first byte whose acknowledgment hadn't begun.
+- A transaction that hasn't pulled either line ends at the next tick, and pulls neither. So does a request that's pausing between tries. A canceled request makes no more tries.
+- A transaction only reports `:canceled` if it was canceled while it ran. Canceling again, or when nothing is running, changes nothing, and `cancel` never panics or allocates.
+
 ## What's only tested
+- That a cancel takes at most 300 µs, that it begins no more freeing pulses, that a failure other than a refusal keeps its reason if it would have come just there anyway, the reason that a canceled request gives, and that the next transaction or request works. A cancel is tried at every tick of transactions, against the plain model, and at every tick of requests, of freeing a line, and of a transaction that's in step with a rival.
 - That a transaction on a healthy bus succeeds. The proofs show what each failure needs, such as data that moves under a high clock for `:glitch`, but not that working devices never do it.
 - What the other parties make of the pins: that devices store the right bytes, that a winner's transaction is unharmed, and that freeing a line that a reset left stuck writes nothing. Up to three masters, on unequal timers that run late, are compared with a plain model. So is a master against a controller that shares no code with it, and one is run under noise. A reset is tried at every tick of a transaction, with every kind of `Device`.
 - That retries under a fault store nothing beyond the byte that was under way, and that the next transaction works once the fault has gone, or after a clock has timed out. Each line is pulled low from every tick of a transaction, with every kind of `Device`.
