@@ -145,7 +145,11 @@ pub fn Master.tick(edit self, seen: Lines) -> Lines {
     :idle | :pausing | :ended => {}
     :waiting => @wait_for_bus(verdict)
     :clearing => @step_clearing(seen)
-    :transferring => @step_transfer(seen)
+    :transferring => match @link.step(seen, @timing) {
+      :pending => {}
+      :done(level) => @end_symbol(level)
+      :failed(reason) => @cut_off(reason)
+    }
   }
 
   if @restraint is not none and seen == released { @restraint = none }
@@ -240,19 +244,15 @@ fn Master.step_clearing(edit self, seen: Lines) {
   }
 }
 
-fn Master.step_transfer(edit self, seen: Lines) {
-  match @link.step(seen, @timing) {
-    :pending => {}
-    :done(level) => {
-      @transfer.advance(level)
-      if @is_canceled { @transfer.cut_short() }
-      @send_next()
-    }
-    :failed(reason) => {
-      @restraint = @transfer.restraint_if_cut_off(@link.symbol)
-      @give_up(reason)
-    }
-  }
+fn Master.end_symbol(edit self, level: Bool) {
+  @transfer.advance(level)
+  if @is_canceled { @transfer.cut_short() }
+  @send_next()
+}
+
+fn Master.cut_off(edit self, reason: Reason) {
+  @restraint = @transfer.restraint_if_cut_off(@link.symbol)
+  @give_up(reason)
 }
 
 fn Master.send_next(edit self) {
