@@ -189,4 +189,4 @@ These hold for any calls, including a cancel at any tick, whatever others do to 
 - The harm that's warned of above, most of which tests/limits.tests shows.
 - The simulator itself. Its edges take no time, and nothing has been tried on real hardware.
 
-test/large.stet writes and reads 1 MiB, at 10 to 30 ns a tick for a master and a device together. test/large_chip.stet fills chips of up to 8 MiB, the largest that can be described, and reads them back.
+test/large.stet writes and reads 1 MiB, at 10 to 30 ns a tick for a master and a device together. test/large_chip.stet fills chips of up to 8 MiB, the largest that can be described, and reads them back. It also cancels the filling of a 32 KiB chip, and takes it up again.
