@@ -39,7 +39,7 @@
 - A transaction never has more than nine freeing pulses. If a restraint ends during it, those that it has made count among them.
 - For the restraint, a start or a repeated start counts from when the master pulls the data, even if it's lost to a falling clock. A failure whose own tick sees both lines high leaves no restraint.
 - A transaction with no pulses left looks at the data line for at least two ticks before it fails, since the levels of its first may be from before it was begun.
-- A transaction whose stop doesn't reach the wires fails, with all of its last message's bytes counted. If it was stopping for a refusal, that stays the reason.
+- A transaction whose stop doesn't reach the wires fails, with the counts that it had reached. If it was stopping for a refusal, that stays the reason. For a cancel, see question 2.
 - Masters that send the very same message at once can both succeed, and the device sees it once.
 - A request's try starts when the master pulls the data for its start, and not when it begins to wait for its turn. An address is answered once its acknowledgment's pulse has ended.
 - A try that isn't answered is made again even if its stop fails. A read's second address isn't waited for.
@@ -49,6 +49,7 @@
 - A cancel lets the pulse and the byte that are under way finish. A byte, an acknowledgment or a repeated start is under way from the tick that pulls the clock low for it.
 - A transaction that's canceled between two messages fails at the second, after 0 bytes.
 - A cancel during the freeing pulses ends with the pulse that's under way, and makes no start or stop. The next transaction goes on freeing the line.
+- If a rival has sent the same bits so far, a cancel's stop meets its next one, as a shorter transaction's would. A rival that's sending a one then loses.
 - A canceled request whose try would have been made again fails with `:canceled`, and not with that try's reason.
 - A simulated chip's bytes change at the stop, and a stop after a refusal or in the middle of a byte saves the whole bytes that it took. It takes a repeated start as a new transaction, so it answers one that comes after it has saved.
 - If a simulated chip's last block is short, offsets and reads wrap within the bytes that it has.
