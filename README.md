@@ -106,7 +106,7 @@ An offset of `:one_byte` or `:two_bytes` reaches one *block*, of 256 or 65,536 b
 - Any other failure ends the request at once. Each try is an ordinary transaction, with its own patience and freeing pulses, under any restraint.
 - Between transactions, the master lets a rival in for `pause`, which is part of its `Patience` and is 100 µs by default.
 
-A `RequestFailure` has a `reason`. For a write, it says how many of your bytes were `acknowledged`, and how many are `saved`. A page counts as saved once its stop has reached the wires and the chip has answered since. The chip may have stored more than either count, so write again from `saved` on. For a read, `received` has every whole byte that was read. Both counts trust the acknowledgments on the wires, which a fault that comes and goes can forge.
+A `RequestFailure` has a `reason`. For a write, it says how many of your bytes were `acknowledged`, and how many are `saved`. A page counts as saved once its stop has reached the wires and the chip has answered since. The chip may have stored more than either count, so write again from `saved` on. For a read, `received` has every whole byte that was read. Both counts, and success itself, trust the acknowledgments on the wires. Any fault that pulls the data low can forge one.
 
 `Device.memory` starts full of ff, wraps writes within their page and reads within their block, saves at the stop, and ignores a transaction that starts while it's saving. Its bytes are its `registers`. Set `protected_from` to have it refuse data from an offset on. Like any `Device`, it takes a speed and can hold the clock.
 
@@ -139,52 +139,57 @@ fn main() {
 `cancel` is a call on the master like any other, so don't let it interrupt a `tick`.
 
 ## What's proved
-These hold for any calls, including a cancel at any tick, whatever others do to the wires. They're about the master's pins and the levels that it sees at its ticks, and assume that ticks are never closer together than you said. The laws are in laws/, in the files named here.
+These hold for any calls, including a cancel at any tick, whatever others do to the wires. They're about one master's pins and the levels that it sees at its ticks, and not about what devices make of them. They assume that ticks are never closer together than you said. A reset makes a new master, and can cut the old one's pulse short. The laws are in laws/, in the files named here.
+
+Rules about an outcome are for plain transactions. **A request's outcome is only tested,** including whether it reports success.
 
 **Timing** (pulses, spacing)
 - No low pulse that the master makes, and no high pulse that it ends, is shorter than any listed device allows. That includes the pulses that free a stuck line.
-- Nor is the clock's period, unless someone else ends the high pulse. Both lines are high for a low pulse's time before a start, a start is held for a high pulse's, and so is the clock before a stop. A bit is in place for half a low pulse before the master lets go of the clock. These assume that a line which the master pulls reads as low.
+- The clock's period is never too short either, unless someone else ends the high pulse. This rule and the next assume that a line which the master pulls reads as low.
+- Before a start, both lines are high for a low pulse's time. After a start and before a stop, the clock is high for a high pulse's time, unless someone else pulls it. A bit is in place for half a low pulse before the master lets go of the clock.
 - With no transaction running, it pulls neither line. It never moves both pins in one tick.
 
 **Data** (messages, reads, traffic)
-- The starts, bits and stop on its pins are your messages, once and in order, as far as a cancel lets them go. Only a stop follows a refusal. It never ends a bit before it has seen the clock high, or goes on after a device's bit has wavered.
+- The starts, bits and stop on its pins are your messages, once and in order, as far as a cancel lets them go. Only a stop follows a refusal. It never ends a bit before it has seen the clock high, or goes on after the data has moved in the middle of a device's bit.
 - A transaction succeeds exactly when its stop is seen on the wires, nothing was refused, and all of it was sent. Only a refusal or a cancel brings the stop sooner.
 - It returns just the bytes that were on the data line in its reads, and so does a failure's `received`, up to the last whole byte.
 - A failed write's count is exactly the acknowledgments that were on the wires for that message's bytes. `:no_answer` and `:refused` are reported exactly when they happened.
 
 **Rivals and waiting** (traffic, patience)
-- Once it has sent a one and seen a zero, it pulls neither line for the rest of the transaction, from that very tick. It reports `:lost_arbitration`, or `:canceled` if it had been canceled and the one was a read's missing acknowledgment. Otherwise it can only report a loss when someone else ends a high pulse, so a device that holds the clock, acknowledges or sends a zero is never taken for a rival.
+- Once it has sent a one and seen a zero, it pulls neither line for the rest of the transaction, from that very tick. It reports `:lost_arbitration`, though it may report `:canceled` if it lost while ending a canceled read.
+- The only other time that it reports a loss is when someone else ends a high pulse. So a device that holds the clock, acknowledges or sends a zero is never taken for a rival.
 - It starts only after a stop, or once both lines have been high for `quiet`. It begins to free the data line only once that has been low under a high clock for `quiet`.
 - It reports `:clock_held` only after all of `stretch`, `:bus_busy` only after all of `turn`, and `:data_stuck` only after nine pulses, or all of `quiet` at the stop. Each transaction gets these afresh, except that stuck data is also reported once a restraint's pulses are spent.
 
 **Retries** (restraint)
-- From when a transaction is cut off, other than in a read, until a tick sees both lines high, it never pulls the data, and makes one pulse at most, or two after an eighth bit. So it clocks at most one bit beyond the byte that was under way, and its last allowed pulse is never that byte's acknowledgment.
-- There's a restraint at just those times, and it's only spent by making those pulses.
+- A restraint lasts from when a transaction is cut off, other than in a read, until a tick sees both lines high. There's none at any other time.
+- During it, the master never pulls the data, and makes one pulse at most, or two after an eighth bit. Nothing else uses those up. So it clocks at most one bit beyond the byte that was under way, and never runs out of pulses during that byte's acknowledgment.
 
 **Ending** (ending, freeing)
 - `begin` is refused only while the last transaction is unfinished, and each transaction gives its outcome once.
 - Every transaction ends, within a number of ticks that depends only on its `Timing` and its length. That bound allows for the clock being held at every pulse, so it says nothing of speed.
-- A device that's stuck for up to nine pulses gets just as many as it needs, and then a start, with no stop in between. It may hold the clock at each, for less than `stretch`. This is for a transaction that isn't canceled, on a bus on which nothing else moves, and during a restraint, for a device that needs no more pulses than are left.
+- A device that's stuck for up to nine pulses gets just as many as it needs, and then a start, with no stop in between. It may hold the clock at each, for less than `stretch`. This assumes that you don't cancel, that nothing else moves the wires, and that any restraint has enough pulses left.
 - A tick always returns, and never panics, allocates or frees, in a request too. Beginning and finishing a transaction or a request never panic.
 
 **Requests** (tries, retrying, and the claims in master/request.stet)
 - Throughout a request, the pins are just those of a master that's given each try as a plain transaction. So the rules above on pulses, yielding, freeing and restraint hold for every try, and each try ends.
-- When a try's first address isn't answered, a request that isn't canceled only gives up if that try started after the whole write time, whatever a rival did meanwhile.
-- It only tries again after that, or after a loss before any byte was acknowledged, and only if the try started within the write time. Between tries it pauses for a fixed number of ticks, which outlast `pause`. It follows that every request ends, though no bound on a whole request's ticks is proved.
-- The transactions that are built for a write's pages hold your bytes once and in order, each at the right address and offset, and none crosses a page. A write or a read that passes the chip's end is never built.
+- Unless it's canceled, a request only gives up on an unanswered first address in a try that started after the write time, whatever a rival did meanwhile. That time is counted as under "Memory chips" above, and not from when the chip really began to save.
+- A failed try is only made again if it started within the write time, and either its first address wasn't answered, or it lost the bus before any byte was acknowledged.
+- Between tries it pauses for a fixed number of ticks, which outlast `pause`. It follows from these rules that every request ends, though no claim says so or gives a bound.
+- A write is split into transactions that hold your bytes once and in order, each at the right address and offset, and none crosses a page. A write or a read that passes the chip's end is refused. Sending those transactions in order, the closing empty write and the splitting of a read are only tested.
 
 **Canceling** (messages, ending, patience, retrying, and the claims on `Master.cancel`)
-- After a cancel, the pins carry no start, and no byte of an address or a write, that hadn't begun. A read leaves unacknowledged the first byte whose acknowledgment hadn't begun.
+- After a cancel, the master begins no start, no address and no byte of a write. In a read, it begins no more acknowledgments. That it finishes the byte under way, and then makes its stop, is only tested.
 - A transaction that hasn't pulled either line ends at the next tick, and pulls neither. So does a request that's pausing between tries. A canceled request makes no more tries.
 - A transaction only reports `:canceled` if it was canceled while it ran. Canceling again, or when nothing is running, changes nothing, and `cancel` never panics or allocates.
 
 ## What's only tested
-- That a cancel takes at most 300 µs, that it begins no more freeing pulses, that a failure other than a refusal keeps its reason if it would have come just there anyway, the reason that a canceled request gives, and that the next transaction or request works. A cancel is tried at every tick of transactions, against the plain model, and at every tick of requests, of freeing a line, and of a transaction that's in step with a rival.
+- That a cancel ends with a stop once the start has been made, takes at most 300 µs, begins no more freeing pulses, and leaves the next transaction or request working. Also that a failure other than a refusal keeps its reason if it would have come just there anyway. A cancel is tried at every tick of transactions, against the plain model, and at every tick of requests, of freeing a line, and of a transaction that's in step with a rival.
 - That a transaction on a healthy bus succeeds. The proofs show what each failure needs, such as data that moves under a high clock for `:glitch`, but not that working devices never do it.
 - What the other parties make of the pins: that devices store the right bytes, that a winner's transaction is unharmed, and that freeing a line that a reset left stuck writes nothing. Up to three masters, on unequal timers that run late, are compared with a plain model. So is a master against a controller that shares no code with it, and one is run under noise. A reset is tried at every tick of a transaction, with every kind of `Device`.
 - That retries under a fault store nothing beyond the byte that was under way, and that the next transaction works once the fault has gone, or after a clock has timed out. Each line is pulled low from every tick of a transaction, with every kind of `Device`.
-- A request's traffic as a whole, the bytes that a read returns, the counts in a `RequestFailure`, that a loss before the answer is tried again, and which descriptions are refused. Requests on generated chips are compared with a plain model.
-- That what's reported as saved is in the chip, that a write changes nothing outside its range, and that a chip that keeps to its write time does answer. At every tick of a write, a rival arrives, the master is reset, or a line is pulled low, for a moment or for good.
+- That a request is accepted and gives one outcome, and what that says: success or a reason, the counts, and the bytes that were read. Also its traffic as a whole, that a loss before the answer is tried again, and which descriptions `Chip` refuses. Requests on generated chips are compared with a plain model.
+- That what's reported as saved is in the chip, that a write changes nothing outside its range, and that a chip that keeps to its write time does answer. At every tick of a write, a rival arrives, the master is reset, or a line is pulled low, for a moment or for good. REVIEWS.md has cases in which a fault breaks each of the three.
 - That `standard`, `fast` and `fast_plus` have the I²C specification's numbers, that the default `Patience` is as above, and that pulses and waits are no longer than they need to be.
 - The harm that's warned of above, most of which tests/limits.tests shows.
 - The simulator itself. Its edges take no time, and nothing has been tried on real hardware.
