@@ -31,3 +31,41 @@ All of it was from a separate project that imports the package.
 - 200,000 ties, in which two masters write or read the same range of one chip together, and either may cancel. Nothing wrong was stored, read or reported as saved, and the next request always worked.
 - The smallest and largest ticks, speeds and waits for `Timing`, and canceling an 8 MiB write to a chip that never finishes saving. None panicked or was slow.
 - Slips planted in scratch copies, to see what the claims permit. All 101 claims were still proved when a cancel let go in the middle of a byte with no stop, every request reported success, a canceled one gave no outcome, every request to read was refused, and a write's closing transaction carried data. The tests failed in both copies. README.md now names those jobs as only tested.
+
+## 2027-01-06, second review, of 269ed7b
+The code is the same as above. This review looked at two faults that meet, faults with a rival, and noise between ticks. It found one bug, which locks the bus but loses no data. The defaults are as above, and the sensor is at 48 and holds 0a 14 1e 28.
+
+### Bug: the bus stays stuck for good after a fault has gone
+Input, with two masters, and another device at 49:
+1. In the same tick, we begin a write of 02 07 to the sensor, and the rival begins a write of 00 09 to 49. The rival loses.
+2. Once the traffic is `S 90+`, a fault holds the data low. Our write fails with `:lost_arbitration`, which is right.
+3. We retry, and when that has failed, the rival retries. Both get `:data_stuck`, which is right too.
+4. The fault goes. Each master then retries every 10 ms.
+
+**The right answer** is that the first of those succeeds. Rule 9 in NOTES.md says that once the fault has gone, the next transaction works. Rule 5's exception is for any *other* stuck device, and this is the one that was being written to.
+
+**The program** fails all 2,000 retries with `:data_stuck`, and makes no pulse. The traffic stays at `S 90+ (8)`, with the sensor holding the data low, until a master is reset. The fault can begin at any of the 128 ticks from the address's fifth bit to the seventh bit of 02. The bus does recover if only one master retries in step 3, or both do in the same tick.
+
+A lone master gets there too. Leave out the rival, and after our retry in step 3, have the fault also pull the clock low for its last 10 µs. All 1,000 retries then fail in the same way.
+
+### For the owner to decide
+Each was seen, and could hurt a user. The numbers go on from the list above.
+
+9. **A spike between two ticks can lose a write that succeeds, or make a read write.** NOTES.md says that the master needn't see such a pulse, but README.md only warns of one from a rival's reset. Take a lone master with a 5 µs timer, on a bus that's been idle for 2 ms, and pull the clock low once, for 1 µs.
+    - Request a write of 01 02 at 00, with the spike 750 µs in, as the master lets go of the data for its stop. The traffic is `S a0+ 00+ 01+ 02+ (1) S a0+ P`. **It succeeds, and the chip still holds ff ff.** No acknowledgment was forged, and rule 10 makes no exception for this.
+    - Request a read of 2 bytes from 00, with the spike 395 µs in, at the repeated start. The traffic is `S a0+ 00+ a8+ (2) P`. It fails with `:no_answer`, and **offset 00 becomes a8.**
+    - Those two each need one exact microsecond. Wrong bytes are likelier: a read of 12 13 succeeded with others, such as 25 ff, at 96 of the 966 µs at which the spike can come. With a 1 µs timer, which sees the spike, none of this happened.
+10. **Regular cancels can wear a chip out with no progress.** On a 32 KiB chip with pages of 64, request a write of 256 bytes, cancel it after 5 ms, read the sensor, and begin again from `saved`, as README.md says. After 1,000 rounds, `saved` is still 0, and the chip has saved its first page 1,000 times. With cancels after 10 ms, it takes four rounds.
+11. **A request that has waited behind a rival gets only one try.** A rival reads 60 bytes from a device at 48, and then one more at once. Our request to read the chip, begun during the first, fails with `:lost_arbitration` at its first tie, since the wait used up the write time. If the rival reads 30 bytes, ours is tried again and succeeds.
+12. **One brief clock fault after a reset can lock the bus** (rule 5's exception). Reset the master in the eighth bit of the address of a read from the sensor, and begin a write. Pull the clock low for 10 µs from the tick of its start, which is 1,002 ticks later. The traffic is `S 91+`, and later transactions fail with `:data_stuck`. Here and in the bug above, a caller gets the same failure as from a fault that's still there, so it can't tell when forcing nine pulses is safe.
+13. **Two ways to lose data aren't in README.md's list.**
+    - Write 00 07 to the sensor, and hold the clock low from the stop's pulse until it fails with `:clock_held`. If the clock then bounces 20 times while the master is idle, the sensor holds 07 ff ff 28.
+    - Hold the data low on an idle bus, which leaves no restraint. The freeing pulses are then a general call. Six tries at reading the sensor turned a device at 00 from 01 02 03 04 to all zeros.
+
+### What was tried
+All of it was from a separate project that imports the package.
+- 400,000 random runs of plain transactions, with one or two masters on timers of 1 to 4 µs, retrying and canceling under a fault. The fault held the data, or bounced either line or both. These hit the bug and the bouncing clock of gap 13. In the 80,000 with a lone master and a fault on the data alone, the next transaction always worked, and no register beyond those in use changed.
+- A 1 µs spike on either line, at each microsecond of a request's first transaction, with timers of 1, 5 and 10 µs.
+- Slow edges, modeled as a delay of up to each speed's longest rise and fall, with late ticks and cancels. In 30,000 requests, no byte or count was wrong, and no pulse was short.
+- The ticket's "whatever isn't canceled behaves as now", against 66138aa. Over 625,000 transactions and requests with rivals, faults and resets, a hash of all pins and outcomes was the same.
+- One transaction of a million messages, with its trace decoded, took 5 s, which is ten times as long as a tenth of it. Writing 1 MiB in pages of one byte took about the memory that README.md says. The demo builds and runs.
