@@ -64,7 +64,7 @@ Each was seen, and could hurt a user. The numbers go on from the list above.
 
 ### What was tried
 All of it was from a separate project that imports the package.
-- 400,000 random runs of plain transactions, with one or two masters on timers of 1 to 4 µs, retrying and canceling under a fault. The fault held the data, or bounced either line or both. These hit the bug and the bouncing clock of gap 13. In the 80,000 with a lone master and a fault on the data alone, the next transaction always worked, and no register beyond those in use changed.
+- 400,000 random runs of plain transactions, with one or two masters on timers of 1 to 4 µs, retrying and canceling under a fault. The fault held the data, or bounced either line or both. 1,739 left the bus stuck, and 6,641 changed a register beyond those in use. Only a few were looked at, and they resembled the bug and gaps 9, 12 and 13. Nearly all the changed registers came with a rival, whose freeing pulses README.md warns of. In the 80,000 with a lone master and a fault on the data alone, the next transaction always worked, and no register beyond those in use changed.
 - A 1 µs spike on either line, at each microsecond of a request's first transaction, with timers of 1, 5 and 10 µs.
 - Slow edges, modeled as a delay of up to each speed's longest rise and fall, with late ticks and cancels. In 30,000 requests, no byte or count was wrong, and no pulse was short.
 - The ticket's "whatever isn't canceled behaves as now", against 66138aa. Over 625,000 transactions and requests with rivals, faults and resets, a hash of all pins and outcomes was the same.
