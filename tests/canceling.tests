@@ -4,11 +4,9 @@ import ../simulator { Bus, Device, Holds }
 import ../twowire { Failure, Message, Reason, Unfinished, released, standard }
 import ./helpers {
   blank, bus_with, chip_bus, clock_low, data_low, expect_legal_timing, finish_under, patience,
-  times_of, expect_to_end_quietly, read_from, rival, tick_until, tick_until_just_before, us, write,
+  times_of, expect_to_end_quietly, read_from, readings, rival, sensor, tick_until,
+  tick_until_just_before, us, write,
 }
-
-const sensor = 0x48
-const readings: List<u8> = [0x0a, 0x14, 0x1e, 0x28]
 
 fn sensor_bus() -> Bus { chip_bus([Device(sensor, readings)]) }
 

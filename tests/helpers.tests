@@ -14,6 +14,9 @@ pub const data_low = Lines { clock: true, data: false }
 // Short waits keep the tests quick.
 pub const patience = Patience { stretch: 1ms, quiet: 100us, turn: 20ms }
 
+pub const sensor = 0x48
+pub const readings: List<u8> = [0x0a, 0x14, 0x1e, 0x28]
+
 pub const small_chip = Chip(0x50, 256, 8, :one_byte, 5ms)
 pub const blocked_chip = Chip(0x50, 2048, 16, :one_byte, 5ms)
 pub const wide_chip = Chip(0x50, 32_768, 64, :two_bytes, 5ms)
