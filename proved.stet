@@ -12,6 +12,7 @@ part laws/reads
 part laws/restraint
 part laws/retrying
 part laws/spacing
+part laws/strays
 part laws/traffic
 part laws/tries
 

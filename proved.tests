@@ -139,7 +139,7 @@ test "the receiver sees where a write was cut off, and counts the pulses of its 
   var master = Master(timing), receiver = Receiver {}, fault = released
   for _ in 0..3 {
     master.begin([message])
-    receiver = Receiver { cut: receiver.cut }
+    receiver.begin()
     while master.is_running() {
       if not master.pins().data { fault = stuck }
       received_tick(edit master, edit receiver, master.pins().joined(fault))

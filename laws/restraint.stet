@@ -10,10 +10,12 @@ data Receiver {
   is_in_read: Bool = false,
   // What it was left in the middle of, until it sees both lines high.
   cut: Cut? = none,
+  last_seen: Lines = released,
 }
 
-// The pulse of a byte, from 0 to 8, in which a transaction was cut off, and the pulses made since.
-data Cut { pulse: Int, pulses_since: Int = 0 }
+// The pulse of a byte, from 0 to 8, in which a transaction was cut off, the pulses that the master
+// has made since, and whether anyone else has made one.
+data Cut { pulse: Int, pulses_since: Int = 0, has_strays: Bool = false }
 
 fn Cut.pulses_left(self) -> Int {
   (if @pulse == 7 { 2 } else { 1 }) - @pulses_since
@@ -25,6 +27,8 @@ fn Cut.is_harmless(self) -> Bool {
   reached = @pulse + @pulses_since
   reached <= 9 and (reached != 8 or @pulses_left() > 0)
 }
+
+fn Receiver.begin(edit self) { self = Receiver { cut: @cut, last_seen: @last_seen } }
 
 // Takes in what the observer has made of a transaction's latest tick.
 fn Receiver.note(edit self, mark: Mark?, is_last: Bool) {
@@ -50,7 +54,7 @@ pub fn holds_back(timing: Timing, calls: [Call]) -> Bool {
     match call {
       :begin(messages) => {
         master.begin(messages) catch Unfinished(_) { continue }
-        receiver = Receiver { cut: receiver.cut }
+        receiver.begin()
       }
       :cancel => master.cancel()
       :finish => _ = master.finish() catch _ { none }
@@ -80,8 +84,12 @@ fn received_tick(edit master: Master, edit receiver: Receiver, seen: Lines) {
     _ = tick(edit master, seen)
   }
 
-  is_pulse = before.clock and not master.pins().clock
-  if is_pulse and edit receiver.cut is some(cut) { cut.pulses_since += 1 }
+  earlier = replace(edit receiver.last_seen, seen)
+  if before.clock and edit receiver.cut is some(cut) {
+    if not master.pins().clock { cut.pulses_since += 1 }
+    if earlier.clock and not seen.clock { cut.has_strays = true }
+  }
+
   if seen == released { receiver.cut = none }
 }
 
