@@ -12,8 +12,8 @@
 5. A data line that a reset or a timed-out clock left stuck is freed by the next transaction, and freeing it writes nothing to any device. During a restraint (see README.md), any other stuck device may have to wait for a new or reset master.
 6. Every transaction ends, with its data or a failure, and leaves both lines released.
 7. A tick is one short step. It never waits, allocates or panics, whatever the wires do.
-8. While a fault that cut off a write holds the data low, no number of that master's retries stores anything beyond the one byte that was under way.
-9. Once that fault has gone, the next transaction works, at whichever pulse the fault began.
+8. While a fault that cut off a write holds the data low, no number of that master's retries stores anything beyond the one byte that was under way. Nor do two restrained masters' retries.
+9. Once that fault has gone, the next transaction works, at whichever pulse the fault began, and whatever clock pulses the master saw others make meanwhile.
 10. Every byte that a request reports as saved is in the chip, and with no fault on the wires, a write changes nothing outside its range.
 11. A chip that keeps to its write time is never reported as not answering, however long a rival keeps the bus, unless that rival writes to it.
 12. Every request ends, with one outcome, and the rules on pulses, yielding, freeing and short ticks hold throughout it.
@@ -38,6 +38,8 @@
 - Freeing a stuck line ends at the first pulse that finds it high, and is followed by the transaction's own start, with no stop. So a device that only saves on a stop drops a write that the reset cut off. But a reset that lets go of a zero under a high clock is itself a stop, and then such a device saves the whole bytes that it has.
 - A transaction never has more than nine freeing pulses. If a restraint ends during it, those that it has made count among them.
 - For the restraint, a start or a repeated start counts from when the master pulls the data, even if it's lost to a falling clock. A failure whose own tick sees both lines high leaves no restraint.
+- After someone else's pulse, a restrained master makes none in an eighth bit, even of the byte that was under way, and keeps its own for later. A pulse that ends an acknowledgment uses one of its own if it has any. If it has seen no start, or a stop since, others' pulses change nothing.
+- A restrained master that misses a pulse between two ticks loses count, and may then need a reset to free the device.
 - A transaction with no pulses left looks at the data line for at least two ticks before it fails, since the levels of its first may be from before it was begun.
 - A transaction whose stop doesn't reach the wires fails, with the counts that it had reached. If it was stopping for a refusal, that stays the reason. For a cancel, see question 2.
 - Masters that send the very same message at once can both succeed, and the device sees it once.

@@ -71,13 +71,14 @@ When a write is cut off, the device may have taken the next byte without the mas
 ### Retrying on a stuck data line
 A transaction has nine pulses to free the data line. But if it's a fault that holds the line low, a device that was being written to would take those as a byte of zeros. So the master holds back after a transaction is *cut off*, which means that it failed after its start, and its stop didn't reach the wires.
 - All later transactions together get one freeing pulse, which ends an acknowledgment. They get two if it was cut off in the eighth bit of a byte or an address, and the device may then store that byte as the wires carried it.
-- Once those are spent, a transaction that finds the data stuck fails with `:data_stuck`, at message 0 after 0 bytes, and moves neither pin.
+- If a rival or the fault pulses the clock meanwhile, the master counts where that leaves the device. It then always has a pulse to end an acknowledgment, and makes none that would complete a byte. Keep ticking between transactions, so that it sees those pulses.
+- With no pulse to make, a transaction that finds the data stuck fails with `:data_stuck`, at message 0 after 0 bytes, and moves neither pin.
 - This restraint ends at the first tick that sees both lines high, in a transaction or between two.
 - There's none if it was cut off in a read, from when all eight bits of the address have gone out up to the next start, since the device may be sending.
 - A new or reset master has no restraint. **To force nine pulses,** make a new `Master`, or call `bus.reset_master` in the simulator. Any other device that's stuck during a restraint may have to wait for those.
 
 ### What can lose a device's data
-- **Nine pulses while a fault that cut off a write holds the data low.** Those that you force, or another master's, can still write zeros.
+- **Nine pulses while a fault that cut off a write holds the data low.** Those that you force, or those of a master with no restraint, can still write zeros. So can the fault, if it pulses the clock too.
 - **Putting a message after a write to a chip that saves at the stop.** The chip acknowledges the write and drops it, and the transaction succeeds.
 
 ## Memory chips
@@ -161,9 +162,10 @@ Rules about an outcome are for plain transactions. **A request's outcome is only
 - It starts only after a stop, or once both lines have been high for `quiet`. It begins to free the data line only once that has been low under a high clock for `quiet`.
 - It reports `:clock_held` only after all of `stretch`, `:bus_busy` only after all of `turn`, and `:data_stuck` only after nine pulses, or all of `quiet` at the stop. Each transaction gets these afresh, except that stuck data is also reported once a restraint's pulses are spent.
 
-**Retries** (restraint)
+**Retries** (restraint, strays)
 - A restraint lasts from when a transaction is cut off, other than in a read, until a tick sees both lines high. There's none at any other time.
-- During it, the master never pulls the data, and makes one pulse at most, or two after an eighth bit. Nothing else uses those up. So it clocks at most one bit beyond the byte that was under way, and never runs out of pulses during that byte's acknowledgment.
+- During it, the master never pulls the data. Until someone else pulses the clock, it makes one pulse at most, or two after an eighth bit, and nothing else uses those up. So it clocks at most one bit beyond the byte that was under way.
+- Whatever pulses it sees others make, it always has one to end an acknowledgment, and never ends an eighth bit other than the one that it was cut off in. Anywhere else, its limit stays. This counts the pulses since the latest start that it saw, and assumes that a line which it pulls reads as low.
 
 **Ending** (ending, freeing)
 - `begin` is refused only while the last transaction is unfinished, and each transaction gives its outcome once.
@@ -187,7 +189,7 @@ Rules about an outcome are for plain transactions. **A request's outcome is only
 - That a cancel ends with a stop once the start has been made, takes at most 300 µs, begins no more freeing pulses, and leaves the next transaction or request working. Also that a failure other than a refusal keeps its reason if it would have come just there anyway. A cancel is tried at every tick of transactions, against the plain model, and at every tick of requests, of freeing a line, and of a transaction that's in step with a rival.
 - That a transaction on a healthy bus succeeds. The proofs show what each failure needs, such as data that moves under a high clock for `:glitch`, but not that working devices never do it.
 - What the other parties make of the pins: that devices store the right bytes, that a winner's transaction is unharmed, and that freeing a line that a reset left stuck writes nothing. Up to three masters, on unequal timers that run late, are compared with a plain model. So is a master against a controller that shares no code with it, and one is run under noise. A reset is tried at every tick of a transaction, with every kind of `Device`.
-- That retries under a fault store nothing beyond the byte that was under way, and that the next transaction works once the fault has gone, or after a clock has timed out. Each line is pulled low from every tick of a transaction, with every kind of `Device`.
+- That retries under a fault store nothing beyond the byte that was under way, and that the next transaction works once the fault has gone, or after a clock has timed out. Each line is pulled low from every tick of a transaction, with every kind of `Device`. Two masters also retry between a fault's pulses, and during them.
 - That a request is accepted and gives one outcome, and what that says: success or a reason, the counts, and the bytes that were read. Also its traffic as a whole, that a loss before the answer is tried again, and which descriptions `Chip` refuses. Requests on generated chips are compared with a plain model.
 - That what's reported as saved is in the chip, that a write changes nothing outside its range, and that a chip that keeps to its write time does answer. At every tick of a write, a rival arrives, the master is reset, or a line is pulled low, for a moment or for good. REVIEWS.md has cases in which a fault breaks each of the three.
 - That `standard`, `fast` and `fast_plus` have the I²C specification's numbers, that the default `Patience` is as above, and that pulses and waits are no longer than they need to be.

@@ -9,6 +9,7 @@ import ./master/chip as chips
 import ./master/failure
 import ./master/link { Link }
 import ./master/request as requests { Request }
+import ./master/restraint { Restraint }
 import ./master/timing
 import ./master/transfer { Transfer }
 import ./master/watch { Verdict, Watch }
@@ -68,7 +69,7 @@ pub type Master {
   // How many more pulses it may spend on freeing the data line.
   internal readonly pulses_left: Size = 0,
   // After a transaction is cut off, how many more such pulses all later ones get together.
-  internal readonly restraint: Size? = none,
+  internal readonly restraint: Restraint? = none,
   internal readonly is_canceled: Bool = false,
 }
 
@@ -117,7 +118,7 @@ fn Master.begin_transaction(edit self) {
 
   // With no pulse to try, it would fail at its first tick, whose levels may be from before the
   // fault went.
-  if @restraint == 0 { @watch.look_twice() }
+  if @restraint?.pulses == 0 { @watch.look_twice() }
 }
 
 // Has the coming ticks end the running transaction or request as soon as they can. It fails with
@@ -140,6 +141,7 @@ pub fn Master.tick(edit self, seen: Lines) -> Lines {
   claim never panics
   claim terminates
 
+  before = @pins()
   verdict = @watch.observe(seen, @timing)
   match @stage {
     :idle | :pausing | :ended => {}
@@ -152,7 +154,7 @@ pub fn Master.tick(edit self, seen: Lines) -> Lines {
     }
   }
 
-  if @restraint is not none and seen == released { @restraint = none }
+  if @restraint is not none { @step_restraint(before, seen, verdict) }
   if @request is not none { @step_request() }
   @pins()
 }
@@ -181,6 +183,14 @@ pub fn Master.finish_request(edit self) -> List<u8>? fails RequestFailure {
   request = try @request.take()
   @stage = :idle
   request.outcome()
+}
+
+// `pins` is what the master was doing to the wires when it saw these levels.
+fn Master.step_restraint(edit self, pins: Lines, seen: Lines, verdict: Verdict) {
+  if seen == released { @restraint = none }
+  edit restraint = @restraint else return
+  is_stray_pulse = verdict == :moving and not seen.clock and pins.clock
+  if is_stray_pulse and @watch.pulse is some(pulse) { restraint.move_to(pulse) }
 }
 
 // This comes last in a tick, so it ends and begins tries just as a caller would between two.
@@ -224,10 +234,10 @@ fn Master.wait_for_bus(edit self, verdict: Verdict) {
 // A device whose master was reset in the middle of a byte is still waiting for its next pulse.
 // But if a fault holds the line, one that was being written to takes each pulse as a zero.
 fn Master.pulse_stuck_device(edit self) {
-  if @pulses_left == 0 or @restraint == 0 { return @give_up(:data_stuck) }
+  if @pulses_left == 0 or @restraint?.pulses == 0 { return @give_up(:data_stuck) }
   if @is_canceled { return @give_up(:canceled) }
   @pulses_left -= 1
-  if @restraint is some(pulses) { @restraint = pulses - 1 }
+  if edit @restraint is some(restraint) { restraint.spend_pulse() }
   @link.begin(:listen, @timing)
   @stage = :clearing
 }
@@ -251,7 +261,7 @@ fn Master.end_symbol(edit self, level: Bool) {
 }
 
 fn Master.cut_off(edit self, reason: Reason) {
-  @restraint = @transfer.restraint_if_cut_off(@link.symbol)
+  @restraint = @transfer.restraint_if_cut_off(@link.symbol).map(pulses => Restraint(pulses))
   @give_up(reason)
 }
 

@@ -21,7 +21,7 @@ fn StuckDevice.react(edit self, pins: Lines, wish: Lines, stretch: Size) {
 // makes just the pulses that are needed, and the first time that it pulls the data is its start, on
 // a free bus. So the device sees neither a further bit nor a stop. `ends_in_time` shows that it
 // gets there. The exception is a device that needs more than a restraint has left, and `holds_back`
-// shows just when there is one.
+// and `allows_for_strays` show just when that is.
 pub fn frees_a_stuck_line(
   timing: Timing,
   earlier: [Call],
@@ -33,7 +33,7 @@ pub fn frees_a_stuck_line(
 
   if messages.is_empty() { return true }
   var master = master_after(timing, earlier), device = StuckDevice { zeros }
-  if master.restraint is some(pulses) and pulses < zeros { return true }
+  if master.restraint?.pulses is some(pulses) and pulses < zeros { return true }
   master.begin(messages) catch Unfinished(_) { return true }
   for wish in wishes {
     invariant is_consistent(master) and master.timing == timing
@@ -57,7 +57,7 @@ spec fn is_being_freed(device: StuckDevice, master: Master) -> Bool {
   is_noticed = master.watch.last_seen == lines
   0 <= device.pulses <= device.zeros
     and device.pulses + master.pulses_left == longest_stuck
-    and (master.restraint is not some(left) or device.pulses + left >= device.zeros)
+    and (master.restraint?.pulses is not some(left) or device.pulses + left >= device.zeros)
     and (not lines.clock or lines.data == (device.pulses == device.zeros))
     and master.stage is :waiting | :clearing
     and not master.is_canceled
@@ -65,7 +65,8 @@ spec fn is_being_freed(device: StuckDevice, master: Master) -> Bool {
       :idle => lines.clock and (is_noticed or master.wait_left >= 1)
       :low => not lines.clock and device.held_for == 0
       :rising => lines.clock
-        or (device.held_for < master.timing.stretch
+        or (not master.watch.last_seen.clock
+          and device.held_for < master.timing.stretch
           and device.held_for + link.ticks_left > master.timing.stretch)
       :high => lines.clock and is_noticed and link.sampled == lines.data
       :stopping => false

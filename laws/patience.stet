@@ -162,8 +162,8 @@ fn refereed_tick(edit master: Master, edit referee: Referee, seen: Lines) -> Boo
 
   (is_running, before) = (master.is_running(), master.pins())
 
-  // `holds_back` shows that this is what the pins and the wires make it.
-  is_restraint_spent = master.restraint == 0
+  // `holds_back` and `allows_for_strays` show that this is what the pins and the wires make it.
+  is_restraint_spent = master.restraint?.pulses == 0
   after = tick(edit master, seen)
   is_start_or_stop = referee.follow(seen)
   if not is_running { return true }

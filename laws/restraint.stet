@@ -40,9 +40,11 @@ fn Receiver.note(edit self, mark: Mark?, is_last: Bool) {
 
 // For any calls, and any levels on the wires:
 // - From when a transaction is cut off, other than in a read, until both lines are seen high, the
-//   master leaves the data line alone and makes one pulse at most, or two after an eighth bit.
-// - It has a restraint at just those times, of just the pulses that are left. The laws that excuse
-//   it from nine pulses go by that.
+//   master leaves the data line alone. It has a restraint at just those times.
+// - Until someone else pulses the clock, it makes one pulse at most, or two after an eighth bit,
+//   and its restraint has just those that are left. `allows_for_strays` covers what comes after.
+//
+// The laws that excuse it from nine pulses go by that restraint.
 pub fn holds_back(timing: Timing, calls: [Call]) -> Bool {
   claim result
 
@@ -61,15 +63,16 @@ pub fn holds_back(timing: Timing, calls: [Call]) -> Bool {
       :tick(seen) => received_tick(edit master, edit receiver, seen)
     }
 
-    if master.restraint != receiver.restraint() { return false }
+    if (master.restraint is none) != (receiver.cut is none) { return false }
     cut = receiver.cut else continue
-    if cut.pulses_left() < 0 or not cut.is_harmless() or not master.pins().data { return false }
+    if not master.pins().data { return false }
+    if cut.has_strays { continue }
+    if master.restraint?.pulses != cut.pulses_left() { return false }
+    if cut.pulses_left() < 0 or not cut.is_harmless() { return false }
   }
 
   true
 }
-
-fn Receiver.restraint(self) -> Int? { (try @cut).pulses_left() }
 
 fn received_tick(edit master: Master, edit receiver: Receiver, seen: Lines) {
   proved require is_consistent(master) and keeps_track(receiver, master)
@@ -99,12 +102,13 @@ spec fn keeps_track(receiver: Receiver, master: Master) -> Bool {
   is_restraint_right = match receiver.cut {
     none => master.restraint is none
     some(cut) => 0 <= cut.pulse <= 8
-      and 0 <= cut.pulses_since <= 2
-      and master.restraint == cut.pulses_left()
+      and cut.pulses_since >= 0
+      and master.restraint?.unspent == max(cut.pulses_left(), 0)
+      and (cut.has_strays or master.restraint?.pulses == cut.pulses_left())
       and master.stage != :transferring
   }
 
-  is_restraint_right and match master.stage {
+  is_restraint_right and receiver.last_seen == master.watch.last_seen and match master.stage {
     :idle | :pausing | :ended => true
     :waiting | :clearing => agrees(receiver.observer, master)
     :transferring => agrees(receiver.observer, master)

@@ -26,6 +26,7 @@ pub fn allows_for_strays(timing: Timing, calls: [Call]) -> Bool {
   var master = Master(timing), bystander = Bystander {}
   for call in calls {
     invariant is_consistent(master) and keeps_track(bystander.receiver, master)
+    invariant counts_alike(bystander, master)
 
     match call {
       :begin(messages) => {
@@ -43,8 +44,10 @@ pub fn allows_for_strays(timing: Timing, calls: [Call]) -> Bool {
 
 fn bystanders_tick(edit master: Master, edit bystander: Bystander, others: Lines) -> Bool {
   proved require is_consistent(master) and keeps_track(bystander.receiver, master)
+  proved require counts_alike(bystander, master)
   claim result
   claim is_consistent(master) and keeps_track(bystander.receiver, master)
+  claim counts_alike(bystander, master)
 
   (before, earlier) = (master.pins(), bystander.receiver.last_seen)
   seen = Lines { clock: before.clock and others.clock, data: before.data and others.data }
@@ -57,5 +60,55 @@ fn bystanders_tick(edit master: Master, edit bystander: Bystander, others: Lines
   }
 
   if not master.pins().clock { return may_pulse or not before.clock }
-  bystander.receiver.cut is not some(cut) or (master.restraint != 0) == bystander.has_pulse_for(cut)
+  bystander.receiver.cut is not some(cut)
+    or (master.restraint?.pulses != 0) == bystander.has_pulse_for(cut)
+}
+
+// The watch is at the bystander's pulse, and so is the transfer, or the restraint that it left.
+spec fn counts_alike(bystander: Bystander, master: Master) -> Bool {
+  (link, watch) = (master.link, master.watch)
+  has_started = master.stage == :transferring and (link.symbol != :start or link.phase == :high)
+  if not has_seen_its_phase(master) { return false }
+  falls = bystander.falls
+    else return watch.pulse is none
+      and not has_started
+      and master.restraint?.pulses == master.restraint?.unspent
+
+  // The master only sees its own pull at the next tick.
+  made = falls + if link.phase == :low and watch.last_seen.clock { 1 } else { 0 }
+  pulse = (made + 8) % 9
+  is_transfer_right = if link.symbol == :start {
+    made == 0
+  } else {
+    made > 0 and pulse == master.transfer.pulse
+  }
+
+  is_restraint_right = match bystander.receiver.cut {
+    none => true
+    some(cut) if cut.has_strays => {
+      unspent = max(cut.pulses_left(), 0)
+      allowed = if pulse == 8 { max(unspent, 1) } else { min(unspent, 7 - pulse) }
+      made > 0 and master.restraint?.pulses == allowed
+    }
+    // A fault that begins under a high clock is itself a start.
+    some(cut) =>
+      made == cut.pulses_since or (made > 0 and pulse == (cut.pulse + cut.pulses_since) % 9)
+  }
+
+  falls >= 0
+    and watch.pulse == (falls + 8) % 9
+    and (not has_started or is_transfer_right)
+    and is_restraint_right
+}
+
+// The latest levels are ones that leave the link in its phase, and any restraint in force.
+spec fn has_seen_its_phase(master: Master) -> Bool {
+  (link, seen) = (master.link, master.watch.last_seen)
+  (master.restraint is none or seen != released) and match link.phase {
+    :idle | :low => true
+    :rising => if link.symbol == :start { seen == released } else { not seen.clock }
+    :high => seen == Lines { clock: true, data: link.sampled }
+      and (link.symbol == :listen or link.sampled == link.data_pin)
+    :stopping => seen == stuck
+  }
 }

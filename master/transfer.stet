@@ -37,7 +37,7 @@ fn Message.header(self) -> u8 {
 pub type Stage = start | header | body | stop | done
 
 // A byte takes nine pulses: its bits, highest first, and then the receiver's acknowledgment.
-const acknowledgment = 8
+pub const acknowledgment = 8
 
 pub type Pulse = Int where 0 <= it <= acknowledgment
 

@@ -1,14 +1,20 @@
-// Follows the wires on every tick, to tell when the bus is free or has stopped moving.
+// Follows the wires on every tick, to tell when the bus is free or has stopped moving, and where.
 
-import ../wires { Lines, released }
+import ../wires { Edge, Lines, released }
 import ./timing { Timing }
+import ./transfer { Pulse, acknowledgment }
 
 // The bus is :moving in a tick that has an edge, and then :settling until it has been still for
 // long enough to say more.
 pub type Verdict = moving | settling | free | data_stuck | clock_held
 
-// A wait that begins between ticks gets one more, since the next tick may come at once.
-pub type Watch { pub readonly last_seen: Lines, pub readonly ticks_left: Int }
+pub type Watch {
+  pub readonly last_seen: Lines,
+  // A wait that begins between ticks gets one more, since the next tick may come at once.
+  pub readonly ticks_left: Int,
+  // From a start to a stop, the pulse of a byte that the devices have reached, whoever clocks them.
+  pub readonly pulse: Pulse? = none,
+}
 
 // A master may wake in the middle of a rival's transaction, so it doesn't assume a free bus.
 pub fn Watch.new(timing: Timing) -> Watch {
@@ -32,6 +38,7 @@ pub fn Watch.observe(edit self, seen: Lines, timing: Timing) -> Verdict {
       :clock_fell => timing.stretch
     }
 
+    @pulse = pulse_after(edge, @pulse)
     return :moving
   }
 
@@ -41,4 +48,14 @@ pub fn Watch.observe(edit self, seen: Lines, timing: Timing) -> Verdict {
   }
 
   if not seen.clock { :clock_held } else if not seen.data { :data_stuck } else { :free }
+}
+
+fn pulse_after(edge: Edge, pulse: Pulse?) -> Pulse? {
+  match edge {
+    // Like an acknowledgment, a start is followed by a byte's first bit.
+    :start => acknowledgment
+    :stop => none
+    :clock_rose => pulse
+    :clock_fell => if pulse == acknowledgment { 0 } else { (try pulse) + 1 }
+  }
 }
