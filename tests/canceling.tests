@@ -186,6 +186,20 @@ test "whenever freeing a line is canceled, no more pulses begin, and the next on
   expect times_of(running, :clock_fell).size == 9
 }
 
+test "a canceled write whose stop is stuck says so" {
+  var bus = sensor_bus()
+  bus.masters[us].begin(write(sensor, [0, 0, 0, 0]))
+  tick_until(edit bus, "S 90+")
+  for _ in 0..150 { bus.tick(data_low) }
+  bus.masters[us].cancel()
+  expect finish_under(edit bus, data_low) fails Failure {
+    reason: :data_stuck,
+    message: 0,
+    bytes: 2,
+    ..,
+  }
+}
+
 test "a cancel's stop that's stuck leaves a restraint, unless a device may be sending" {
   (traffic, pulses) = each(
     ("S", 1),

@@ -3,8 +3,8 @@
 import ../simulator { Bus, Device }
 import ../twowire { Chip, RequestFailure }
 import ./helpers {
-  answered, blank, blocked_chip, chip_bus, expect_to_end_quietly, failure_of, rival, small_chip,
-  tick_until, tick_until_just_before, twelve, us, write,
+  answered, blank, blocked_chip, chip_bus, data_low, expect_to_end_quietly, failure_of, rival,
+  small_chip, tick_until, tick_until_just_before, twelve, us, write,
 }
 
 // Returns a bus on which our write has been begun. The chip's neighbor beats it.
@@ -95,6 +95,16 @@ test "a canceled read keeps the blocks and the bytes that it has read" {
   bus.masters[us].cancel()
   expect failure_of(edit bus) == RequestFailure { reason: :canceled, received: copy twelve[..size] }
   expect answered(bus).size == size / 2
+}
+
+test "a cancel doesn't hide that a read's bytes came from a stuck line" {
+  var bus = chip_bus([Device.memory(small_chip, 3ms)])
+  bus.masters[us].begin_read(small_chip, 0, 16)
+  tick_until(edit bus, "S a0+ 00+ S a1+ ff+")
+  for _ in 0..350 { bus.tick(data_low) }
+  bus.masters[us].cancel()
+  expect failure_of(edit bus, data_low)
+    == RequestFailure { reason: :lost_arbitration, received: [0xff, 0, 0, 0, 0] }
 }
 
 test "a cancel leaves a request that has ended alone, and the next one too" {
