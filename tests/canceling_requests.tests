@@ -4,7 +4,7 @@ import ../simulator { Bus, Device }
 import ../twowire { Chip, RequestFailure }
 import ./helpers {
   answered, blank, blocked_chip, chip_bus, data_low, expect_to_end_quietly, failure_of, rival,
-  small_chip, tick_until, tick_until_just_before, twelve, us, write,
+  small_chip, tick_until, tick_until_just_before, twelve, us, wide_chip, write,
 }
 
 // Returns a bus on which our write has been begun. The chip's neighbor beats it.
@@ -38,6 +38,34 @@ test "a canceled write can be taken up again from what was saved" {
   expect failure_of(edit bus) == RequestFailure { reason: :canceled, acknowledged: 10, saved: 2 }
   bus.write_chip(us, small_chip, 8, twelve[2..])
   expect bus.devices[0].registers == blank(6) + twelve + blank(238)
+}
+
+test "a write that's canceled every 5 ms gets done, if it goes on from what was acknowledged" {
+  bytes = List.filled_by(256, at => u8(at))
+  var bus = chip_bus([Device.memory(wide_chip, 3ms)]), done = 0, rounds = 0
+  while done < bytes.size {
+    rounds += 1
+    expect rounds <= 20
+    bus.masters[us].begin_write(wide_chip, done, bytes[done..])
+    cancel_after(edit bus, 5000)
+    failure = failure_of(edit bus) else break
+    expect failure.reason == :canceled
+    done += failure.acknowledged
+  }
+
+  expect bus.read_chip(us, wide_chip, 0, 256) == bytes and bus.devices[0].save_count <= 20
+}
+
+test "a canceled page whose stop is lost to a rival doesn't pass for one that the chip saves" {
+  var bus = writing_bus()
+
+  // The rival is in step up to our stop, and its repeated start has the chip drop the page.
+  bus.masters[rival].begin(write(0x50, [6, 1, 2]) + write(0x20, []))
+  tick_until(edit bus, "S a0+ 06+ (3)")
+  bus.masters[us].cancel()
+  failure = failure_of(edit bus)
+  expect bus.finish(rival) is not none and bus.devices[0].registers == blank(256)
+  expect failure == RequestFailure { reason: :lost_arbitration, acknowledged: 1 }
 }
 
 test "a request that's canceled in or after an unanswered try doesn't give that try's reason" {
