@@ -4,8 +4,7 @@ part of proved
 
 // Whatever came before it, and whatever the wires do during it:
 // - Once the master has sent a one and seen a zero, it pulls neither line, from that very tick on,
-//   and it reports that it lost, unless that one was a cancel's, to end a read. It pulls neither
-//   after it has let go for its stop, either.
+//   and it reports that it lost. It pulls neither after it has let go for its stop, either.
 // - It only reports a loss for that, or as someone else ends a high pulse. So a device that holds
 //   the clock, acknowledges or sends a zero is never taken for a rival.
 // - A failure reports the bytes that the observer counted. It only names a message that never
@@ -13,6 +12,7 @@ part of proved
 // - A refusal is reported exactly when there was one, and says whether it was of the address.
 // - It succeeds exactly when its stop was seen on the wires, and nothing was refused, unless it
 //   was canceled and says so. `carries_the_messages` shows when it does that after a stop.
+// - It only says that it was canceled if it made no start, or its stop was seen on the wires.
 pub fn yields_and_counts(
   timing: Timing,
   earlier: [Call],
@@ -43,10 +43,11 @@ pub fn yields_and_counts(
   is_success = is_empty or (observer.has_stopped and observer.refusal is none)
   carried = copy master.transfer.messages
   received = master.finish() catch failure {
-    may_fail = if failure.reason == :canceled { was_canceled } else { not is_success }
+    is_clean = observer.starts == 0 or observer.has_stopped
+    may_fail = if failure.reason == :canceled { was_canceled and is_clean } else { not is_success }
     if not may_fail { return false }
     if refusal_in(failure.reason) != observer.refusal { return false }
-    if observer.was_outvoted and not observer.explains_a_loss(failure.reason) { return false }
+    if observer.was_outvoted and failure.reason != :lost_arbitration { return false }
     if failure.reason == :lost_arbitration and not observer.saw_a_rival() { return false }
     if observer.starts == failure.message + 1 { return failure.bytes == observer.bytes }
     return observer.starts == failure.message
@@ -58,11 +59,6 @@ pub fn yields_and_counts(
 }
 
 fn Observer.saw_a_rival(self) -> Bool { @was_outvoted or @was_cut_short }
-
-// The only one that a master sends in a device's byte is the acknowledgment that it leaves out.
-fn Observer.explains_a_loss(self, reason: Reason?) -> Bool {
-  reason == :lost_arbitration or (reason == :canceled and @is_devices_byte())
-}
 
 fn refusal_in(reason: Reason?) -> Reason? {
   if reason is some(:no_answer | :refused) { reason } else { none }
@@ -112,7 +108,7 @@ spec fn agrees(observer: Observer, master: Master) -> Bool {
       or is_cut_short(transfer))
     and (transfer.reason != :canceled or master.is_canceled)
     and (not observer.was_outvoted
-      or (master.stage == :ended and observer.explains_a_loss(transfer.reason)))
+      or (master.stage == :ended and transfer.reason == :lost_arbitration))
     and (transfer.reason != :lost_arbitration or observer.saw_a_rival())
     and (master.stage == :ended
       or (not observer.has_stopped and observer.is_stopping == (link.phase == :stopping)))
@@ -123,7 +119,7 @@ spec fn agrees(observer: Observer, master: Master) -> Bool {
       } else if observer.has_stopped {
         transfer.reason == observer.refusal or transfer.reason == :canceled
       } else {
-        transfer.reason is not none
+        transfer.reason is not none and (transfer.reason != :canceled or observer.starts == 0)
       }
       :waiting | :clearing => observer
           == Observer { level: observer.level, reading: observer.reading }

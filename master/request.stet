@@ -39,7 +39,7 @@ pub type Request {
   pub readonly was_called_off: Bool = false,
 }
   claim @step < @steps.size
-  claim every at in @step + 1..@steps.size { not @steps[at].transfer.messages.is_empty() }
+  claim every at in @step + 1..@steps.size { @steps[at].transfer.stage == :start }
 
 pub fn Request.writing(chip: Chip, offset: Size, bytes: [u8], timing: Timing) -> Request
     fails PastTheEnd {
@@ -52,7 +52,7 @@ pub fn Request.writing(chip: Chip, offset: Size, bytes: [u8], timing: Timing) ->
   var steps = List<Step>(), done = 0
   while done < bytes.size {
     invariant 0 <= done <= bytes.size and are_pages(steps, chip, offset, bytes, done)
-    invariant every step in steps { not step.transfer.messages.is_empty() }
+    invariant every step in steps { step.transfer.stage == :start }
 
     at = offset + done
     size = min(chip.page_size - at % chip.page_size, bytes.size - done)
@@ -116,7 +116,7 @@ pub fn Request.reading(chip: Chip, offset: Size, size: Size, timing: Timing) -> 
 
 // An empty request has one empty transaction, which succeeds without touching the wires.
 fn Request.new(chip: Chip, take steps: List<Step>, timing: Timing) -> Request {
-  proved require every step in steps { not step.transfer.messages.is_empty() }
+  proved require every step in steps { step.transfer.stage == :start }
 
   if steps.is_empty() { steps.push(Step { transfer: Transfer([]) }) }
   write_ticks = ticks_beyond(chip.write_time, timing.tick_ns)

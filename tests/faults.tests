@@ -118,6 +118,37 @@ test "whenever a line is pulled low for a moment, what's saved is in the chip" {
   }
 }
 
+test "whenever a line sticks as a write is canceled, :canceled means that the chip has its bytes" {
+  (fault, delay) = (each(data_low, clock_low), each(0, 5, 40))
+  (begun, bytes) = each_writing_bus()
+  var healthy = copy begun
+  while healthy.masters[us].is_running() {
+    var bus = copy healthy
+    healthy.tick()
+    bus.masters[us].cancel()
+    for _ in 0..delay { bus.tick() }
+    failure = failure_of(edit bus, fault) else continue
+    if failure.reason != :canceled { continue }
+    kept = bytes[..failure.acknowledged]
+    expect bus.devices[0].registers == blank(3) + kept + blank(5 - kept.size)
+  }
+}
+
+test "whenever the data sticks in a read that's then canceled, :canceled comes with no wrong byte" {
+  delay = each(0, 20, 60, 120)
+  var healthy = Bus(2500, [Device.memory(tiny_chip, 200us)])
+  _ = healthy.add_master(Patience { quiet: 50us })
+  healthy.masters[us].begin_read(tiny_chip, 0, 5)
+  while healthy.masters[us].is_running() {
+    var bus = copy healthy
+    healthy.tick()
+    for _ in 0..delay { bus.tick(data_low) }
+    bus.masters[us].cancel()
+    failure = failure_of(edit bus, data_low) else continue
+    expect failure.reason != :canceled or failure.received == blank(failure.received.size)
+  }
+}
+
 test "whenever the master is reset in a write, its next requests free the line and succeed" {
   (begun, bytes) = each_writing_bus()
   var healthy = copy begun
