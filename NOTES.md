@@ -2,7 +2,6 @@
 
 ## Open questions
 1. Is a stop straight after a start all right for your devices? A cancel that comes during a start or a repeated start ends as soon as it can, so no address follows, and the traffic is `S P`. I²C calls that a void message and doesn't allow it, though many devices take it. Sending the address first would cost about 100 µs, and for a read, another 100 µs and a byte taken from the device.
-2. Should a cancel hide a failure of its own ending? If its stop, or the acknowledgment that it leaves out of a read, meets a rival or a stuck data line, the transaction wouldn't have ended just there anyway. So for now the reason is `:canceled`, and it's the next transaction that finds a stuck line. A clock that's held for too long would have ended it anyway, and gives `:clock_held`.
 
 ## Rules that must always hold
 1. The master never makes a clock pulse, high or low, shorter than the slowest attached device allows, however long a device holds the clock.
@@ -41,7 +40,7 @@
 - After someone else's pulse, a restrained master makes none in an eighth bit, even of the byte that was under way, and keeps its own for later. A pulse that ends an acknowledgment uses one of its own if it has any. If it has seen no start, or a stop since, others' pulses change nothing.
 - A restrained master that misses a pulse between two ticks loses count, and may then need a reset to free the device.
 - A transaction with no pulses left looks at the data line for at least two ticks before it fails, since the levels of its first may be from before it was begun.
-- A transaction whose stop doesn't reach the wires fails, with the counts that it had reached. If it was stopping for a refusal, that stays the reason. For a cancel, see question 2.
+- A transaction whose stop doesn't reach the wires fails, with the counts that it had reached. If it was stopping for a refusal, that stays the reason.
 - Masters that send the very same message at once can both succeed, and the device sees it once.
 - A request's try starts when the master pulls the data for its start, and not when it begins to wait for its turn. An address is answered once its acknowledgment's pulse has ended.
 - A try that isn't answered is made again even if its stop fails. A read's second address isn't waited for.
@@ -50,8 +49,8 @@
 - An empty request beyond the chip's end is refused. One exactly at the end succeeds.
 - A cancel lets the pulse and the byte that are under way finish. A byte, an acknowledgment or a repeated start is under way from the tick that pulls the clock low for it.
 - A transaction that's canceled between two messages fails at the second, after 0 bytes.
-- A cancel during the freeing pulses ends with the pulse that's under way, and makes no start or stop. The next transaction goes on freeing the line.
-- If a rival has sent the same bits so far, a cancel's stop meets its next one, as a shorter transaction's would. A rival that's sending a one then loses.
+- A cancel during the freeing pulses ends with the pulse that's under way, and makes no start or stop. It gives `:canceled` even if the data is still low, unless no pulses were left. The next transaction goes on freeing the line.
+- If a rival has sent the same bits so far, a cancel's stop meets its next one, as a shorter transaction's would. A rival that's sending a one then loses, and one that's sending a zero wins.
 - A canceled request whose try would have been made again fails with `:canceled`, and not with that try's reason.
 - A simulated chip's bytes change at the stop, and a stop after a refusal or in the middle of a byte saves the whole bytes that it took. It takes a repeated start as a new transaction, so it answers one that comes after it has saved.
 - If a simulated chip's last block is short, offsets and reads wrap within the bytes that it has.

@@ -135,6 +135,7 @@ fn main() {
 - If it has made its start, it finishes the byte that it has begun, and then makes its stop. A read may take one more byte, since a device sends until a byte is left unacknowledged. Alone on a healthy bus, at the standard speed with a tick of 1 µs, it ends within 300 µs. It still waits for a held clock, for up to `stretch`.
 - A request makes no more tries, and doesn't wait for the chip to save. So the chip may not answer a plain transaction for its write time, but the next request waits for it. To go on with a write, begin it again from `saved`.
 - It fails with `:canceled`, and the usual counts and bytes. But if it would have ended just there anyway, in success or for another reason, that's its outcome. The bytes that a device acknowledged aren't undone, and a chip saves them at the stop.
+- If its stop, or the acknowledgment that it leaves out of a read, meets a rival or a stuck line, it fails for that reason instead. A refusal still keeps its reason, and a request whose try would have been made again still gives `:canceled`.
 - Canceling again, or when nothing is running, does nothing.
 
 `cancel` is a call on the master like any other, so don't let it interrupt a `tick`.
@@ -157,7 +158,7 @@ Rules about an outcome are for plain transactions. **A request's outcome is only
 - A failed write's count is exactly the acknowledgments that were on the wires for that message's bytes. `:no_answer` and `:refused` are reported exactly when they happened.
 
 **Rivals and waiting** (traffic, patience)
-- Once it has sent a one and seen a zero, it pulls neither line for the rest of the transaction, from that very tick. It reports `:lost_arbitration`, though it may report `:canceled` if it lost while ending a canceled read.
+- Once it has sent a one and seen a zero, it pulls neither line for the rest of the transaction, from that very tick. It reports `:lost_arbitration`.
 - The only other time that it reports a loss is when someone else ends a high pulse. So a device that holds the clock, acknowledges or sends a zero is never taken for a rival.
 - It starts only after a stop, or once both lines have been high for `quiet`. It begins to free the data line only once that has been low under a high clock for `quiet`.
 - It reports `:clock_held` only after all of `stretch`, `:bus_busy` only after all of `turn`, and `:data_stuck` only after nine pulses, or all of `quiet` at the stop. Each transaction gets these afresh, except that stuck data is also reported once a restraint's pulses are spent.
@@ -173,17 +174,20 @@ Rules about an outcome are for plain transactions. **A request's outcome is only
 - A device that's stuck for up to nine pulses gets just as many as it needs, and then a start, with no stop in between. It may hold the clock at each, for less than `stretch`. This assumes that you don't cancel, that nothing else moves the wires, and that any restraint has enough pulses left.
 - A tick always returns, and never panics, allocates or frees, in a request too. Beginning and finishing a transaction or a request never panic.
 
-**Requests** (tries, retrying, and the claims in master/request.stet)
+**Requests** (tries, retrying, outcomes, and the claims in master/request.stet)
 - Throughout a request, the pins are just those of a master that's given each try as a plain transaction. So the rules above on pulses, yielding, freeing and restraint hold for every try, and each try ends.
 - Unless it's canceled, a request only gives up on an unanswered first address in a try that started after the write time, whatever a rival did meanwhile. That time is counted as under "Memory chips" above, and not from when the chip really began to save.
 - A failed try is only made again if it started within the write time, and either its first address wasn't answered, or it lost the bus before any byte was acknowledged.
+- A request ends with its last try's reason, or with `:canceled` if it was canceled where it would have gone on. That `finish_request` reports that reason is only tested.
 - Between tries it pauses for a fixed number of ticks, which outlast `pause`. It follows from these rules that every request ends, though no claim says so or gives a bound.
 - A write is split into transactions that hold your bytes once and in order, each at the right address and offset, and none crosses a page. A write or a read that passes the chip's end is refused. Sending those transactions in order, the closing empty write and the splitting of a read are only tested.
 
-**Canceling** (messages, ending, patience, retrying, and the claims on `Master.cancel`)
+**Canceling** (messages, traffic, ending, patience, retrying, outcomes, and the claims on `Master.cancel`)
 - After a cancel, the master begins no start, no address and no byte of a write. In a read, it begins no more acknowledgments. That it finishes the byte under way, and then makes its stop, is only tested.
 - A transaction that hasn't pulled either line ends at the next tick, and pulls neither. So does a request that's pausing between tries. A canceled request makes no more tries.
-- A transaction only reports `:canceled` if it was canceled while it ran. Canceling again, or when nothing is running, changes nothing, and `cancel` never panics or allocates.
+- A transaction only reports `:canceled` if it was canceled while it ran, and either made no start or saw its stop on the wires.
+- So when a request's reason is `:canceled`, every try in which a byte was acknowledged has had its stop. Adding those bytes up into `acknowledged` is only tested.
+- Canceling again, or when nothing is running, changes nothing, and `cancel` never panics or allocates.
 
 ## What's only tested
 - That a cancel ends with a stop once the start has been made, takes at most 300 µs, begins no more freeing pulses, and leaves the next transaction or request working. Also that a failure other than a refusal keeps its reason if it would have come just there anyway. A cancel is tried at every tick of transactions, against the plain model, and at every tick of requests, of freeing a line, and of a transaction that's in step with a rival.

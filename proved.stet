@@ -6,6 +6,7 @@ part laws/ending
 part laws/freeing
 part laws/messages
 part laws/observer
+part laws/outcomes
 part laws/patience
 part laws/pulses
 part laws/reads

@@ -206,3 +206,23 @@ test "the auditor objects to a request that ignores a cancel, or makes one up" {
   var auditor = Auditor { write_ticks: 301, paused: 0, is_canceled }
   expect not audited_tick(edit pair, edit auditor, released)
 }
+
+test "the bystander counts others' pulses, and finds the eighth bit and the acknowledgment" {
+  var master = Master(Timing(1000, [], Patience { quiet: 30us })), bystander = Bystander {}
+  var fault = released, has_pulse = List<Bool>()
+  master.begin([Message.writing(0, [0x08])])
+  while master.is_running() {
+    if not master.pins().data { fault = stuck }
+    expect bystanders_tick(edit master, edit bystander, fault)
+  }
+
+  for _ in 0..5 {
+    for clock in [false, true] {
+      expect bystanders_tick(edit master, edit bystander, Lines { clock, data: false })
+    }
+
+    has_pulse.push(bystander.receiver.cut is some(cut) and bystander.has_pulse_for(cut))
+  }
+
+  expect has_pulse == [true, true, false, true, true]
+}

@@ -32,17 +32,6 @@ fn Auditor.allows(self, outcome: Ending, goes_on: Bool, transactions: Int) -> Bo
       and is_early)
 }
 
-// Returns whether a request that has ended has the right reason, and is at the right transaction.
-fn Auditor.accepts_end(self, master: Master, last_try: Ending) -> Bool {
-  request = master.request else return false
-  if request.step != min(@successes, request.steps.size - 1) { return false }
-  if request.was_called_off {
-    return request.reason() == :canceled and request.steps[request.step].transfer.whole_bytes() == 0
-  }
-
-  request.reason() == if last_try is :failed(failure) { some(failure.reason) } else { none }
-}
-
 // Whatever came before it, and whatever the wires do during it:
 // - After a try whose first address isn't answered, a request goes on exactly if that try started
 //   within the write time. So it only gives up on a chip that has had all of that.
@@ -52,9 +41,6 @@ fn Auditor.accepts_end(self, master: Master, last_try: Ending) -> Bool {
 // - Between two tries it pauses for `pause` ticks.
 // - Once it's canceled, it's called off wherever it would have gone on, and in a pause, at the next
 //   tick. It's called off at no other time.
-// - Its reason is :canceled if it was called off, and otherwise that of its last try.
-// - When it's called off, it only has bytes to count from tries that succeeded. A try only
-//   succeeds, or gives :canceled after its start, if its stop was seen, by `yields_and_counts`.
 //
 // So it ends: each try does, by `ends_in_time`, a try that's made again has used up some of the
 // write time, and only a success renews that.
@@ -105,12 +91,7 @@ fn audited_tick(edit pair: Pair, edit auditor: Auditor, seen: Lines) -> Bool {
   }
 
   if auditor.paused is some(ticks) {
-    if auditor.is_canceled {
-      return was_called_off
-        and pair.master.pins() == released
-        and auditor.accepts_end(pair.master, outcome)
-    }
-
+    if auditor.is_canceled { return was_called_off and pair.master.pins() == released }
     is_over = pair.twin.is_running() or outcome != :not_yet
     if is_over != (ticks + 1 == pair.master.timing.pause) { return false }
     auditor.paused = if is_over { none } else { ticks + 1 }
@@ -126,8 +107,6 @@ fn audited_tick(edit pair: Pair, edit auditor: Auditor, seen: Lines) -> Bool {
       auditor.successes += 1
       auditor.waited = 0
     }
-
-    if not pair.master.is_running() { return auditor.accepts_end(pair.master, outcome) }
   }
 
   // The time doesn't count during a restraint that's left from before the request.
@@ -148,7 +127,6 @@ spec fn is_audited(auditor: Auditor, master: Master) -> Bool {
     and request.step == auditor.successes
     and auditor.has_ever_started == (request.latest_start != :yet_to_come)
     and (master.stage != :pausing or not request.steps[request.step].transfer.messages.is_empty())
-    and (master.stage != :pausing or request.steps[request.step].transfer.whole_bytes() == 0)
     and (auditor.paused is not none) == (master.stage == :pausing)
     and (auditor.paused is not some(ticks) or ticks + 1 + master.wait_left == master.timing.pause)
     and (auditor.started_at is not none) == (master.stage == :transferring)

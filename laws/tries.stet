@@ -67,6 +67,9 @@ fn ending(edit master: Master) -> Ending {
 fn Pair.begin(edit self, errand: Errand) -> Bool {
   proved require @is_alike()
   claim @is_alike() and @master.timing == old @master.timing
+  claim if result {
+    @master.request is some(request) and request.step == 0 and not request.was_called_off
+  }
 
   match errand {
     :writing(chip, offset, bytes) => @master.begin_write(chip, offset, bytes) catch _ {

@@ -61,6 +61,7 @@ pub type Transfer {
   claim if @message < @messages.size { @bytes_done <= @messages[@message].bytes.size }
   claim if @stage == :body { @bytes_done < @messages[@message].bytes.size }
   claim if @stage is :start | :header { @bytes_done == 0 }
+  claim @is_answered or (@message == 0 and @bytes_done == 0 and @stage != :body)
 
 pub fn Transfer.new(take messages: List<Message>) -> Transfer {
   stage: Stage = if messages.is_empty() { :done } else { :start }
@@ -181,13 +182,13 @@ pub fn Transfer.cut_short(edit self) {
   }
 }
 
-// Ends the transfer where it is. If it was already stopping for a refusal or a cancel, that stays
-// the reason, except that a held clock would have ended a canceled one anyway.
+// Ends the transfer where it is. If it was already stopping for a refusal, that stays the reason.
+// A cancel doesn't, since callers take :canceled to mean that nothing else went wrong.
 pub fn Transfer.abandon(edit self, reason: Reason) {
   claim @read_so_far() == (old self).read_so_far()
 
   @bytes_done = @whole_bytes()
-  if @reason is none or (@reason == :canceled and reason == :clock_held) { @reason = reason }
+  if @reason is none or @reason == :canceled { @reason = reason }
   @stage = :done
 }
 

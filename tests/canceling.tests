@@ -211,7 +211,7 @@ test "a cancel's stop that's stuck leaves a restraint, unless a device may be se
   )
 
   var bus = canceled_before(traffic, read_from(sensor, 1, 1) + write(sensor, [0]))
-  expect finish_under(edit bus, data_low) fails Failure { reason: :canceled, .. }
+  expect finish_under(edit bus, data_low) fails Failure { reason: :data_stuck, .. }
   bus.start_recording()
   bus.masters[us].begin(write(sensor, [0]))
   expect finish_under(edit bus, data_low) fails Failure { reason: :data_stuck, .. }
@@ -237,9 +237,15 @@ test "whenever it's canceled in step with a rival, the rival is unharmed or know
   while running.masters[us].is_running() {
     var bus = copy running
     running.tick()
+    has_started = not times_of(bus, :start).is_empty()
     bus.masters[us].cancel()
-    ours = bus.finish(us) catch Failure { reason: :canceled, .. } { none }
     theirs = bus.finish(rival) catch Failure { reason: :lost_arbitration, .. } { none }
+    ours = bus.finish(us) catch failure {
+      is_beaten = has_started and theirs is not none
+      expect failure.reason == if is_beaten { :lost_arbitration } else { :canceled }
+      none
+    }
+
     for received in [ours, theirs] {
       expect received is not some(bytes) or bytes == readings[..if message.is_read { 3 } else { 0 }]
     }
