@@ -107,7 +107,7 @@ An offset of `:one_byte` or `:two_bytes` reaches one *block*, of 256 or 65,536 b
 - Any other failure ends the request at once. Each try is an ordinary transaction, with its own patience and freeing pulses, under any restraint.
 - Between transactions, the master lets a rival in for `pause`, which is part of its `Patience` and is 100 µs by default.
 
-A `RequestFailure` has a `reason`. For a write, it says how many of your bytes were `acknowledged`, and how many are `saved`. A page counts as saved once its stop has reached the wires and the chip has answered since. The chip may have stored more than either count, so write again from `saved` on. For a read, `received` has every whole byte that was read. Both counts, and success itself, trust the acknowledgments on the wires. Any fault that pulls the data low can forge one.
+A `RequestFailure` has a `reason`. For a write, it says how many of your bytes were `acknowledged`, and how many are `saved`. A page counts as saved once its stop has reached the wires and the chip has answered since. After `:canceled`, go on from `acknowledged` (see Canceling, below). After any other failure, the chip may have stored more than either count, or dropped bytes that it acknowledged, so write again from `saved` on. For a read, `received` has every whole byte that was read. Both counts, and success itself, trust the acknowledgments on the wires. Any fault that pulls the data low can forge one.
 
 `Device.memory` starts full of ff, wraps writes within their page and reads within their block, saves at the stop, and ignores a transaction that starts while it's saving. Its bytes are its `registers`. Set `protected_from` to have it refuse data from an offset on. Like any `Device`, it takes a speed and can hold the clock.
 
@@ -133,10 +133,14 @@ fn main() {
 ```
 - If it hasn't touched the wires yet, or is a request between two tries, it ends at the next tick, and moves no pin.
 - If it has made its start, it finishes the byte that it has begun, and then makes its stop. A read may take one more byte, since a device sends until a byte is left unacknowledged. Alone on a healthy bus, at the standard speed with a tick of 1 µs, it ends within 300 µs. It still waits for a held clock, for up to `stretch`.
-- A request makes no more tries, and doesn't wait for the chip to save. So the chip may not answer a plain transaction for its write time, but the next request waits for it. To go on with a write, begin it again from `saved`.
+- A request makes no more tries, and doesn't wait for the chip to save. So the chip may not answer a plain transaction for its write time, but the next request waits for it.
 - It fails with `:canceled`, and the usual counts and bytes. But if it would have ended just there anyway, in success or for another reason, that's its outcome. The bytes that a device acknowledged aren't undone, and a chip saves them at the stop.
 - If its stop, or the acknowledgment that it leaves out of a read, meets a rival or a stuck line, it fails for that reason instead. A refusal still keeps its reason, and a request whose try would have been made again still gives `:canceled`.
 - Canceling again, or when nothing is running, does nothing.
+
+**To go on with a write that gave `:canceled`, begin it again from `acknowledged`,** since the chip saves all of those bytes. Going on from `saved` writes a page twice, and with frequent cancels may wear it out and never get past it. If a canceled write fails for any other reason, go on from `saved`.
+
+**The chip may still be saving even when nothing is left to write,** and an empty request doesn't wait for it. So before you cut its power, wait for its write time, or request a read of a byte.
 
 `cancel` is a call on the master like any other, so don't let it interrupt a `tick`.
 

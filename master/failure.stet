@@ -30,7 +30,8 @@ Failure is Shown {
 // Why a request to a memory chip failed, and how far it got.
 pub data RequestFailure {
   reason: Reason,
-  // How many of a write's bytes the chip acknowledged in all, not counting offsets.
+  // How many of a write's bytes the chip acknowledged in all, not counting offsets. If the reason
+  // is :canceled, the chip saves all of those, so the write can go on from here.
   acknowledged: Size = 0,
   // How many of those are in pages whose stop reached the wires before the chip last answered.
   saved: Size = 0,

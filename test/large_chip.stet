@@ -21,7 +21,7 @@ fn fill(chip: Chip, save_time: Duration, speed: Speed, saves: Size) {
   )
 }
 
-// Cancels a write of the whole chip after two seconds, and then goes on from what was saved.
+// Cancels a write of the whole chip after two seconds, and then goes on from what was acknowledged.
 fn fill_in_two_goes(chip: Chip) {
   var bus = Bus(1000, [Device.memory(chip, 3ms)]), from = 0
   master = bus.add_master()
@@ -30,12 +30,12 @@ fn fill_in_two_goes(chip: Chip) {
   bus.masters[master].begin_write(chip, 0, contents)
   while bus.ticks < 2_000_000 { bus.tick() }
   bus.masters[master].cancel()
-  _ = bus.finish_request(master) catch RequestFailure { reason: :canceled, saved, .. } {
-    from = saved
+  _ = bus.finish_request(master) catch RequestFailure { reason: :canceled, acknowledged, .. } {
+    from = acknowledged
     none
   }
 
-  if from == 0 or bus.ticks > 2_000_300 { panic("it ended at {bus.ticks}, with {from} saved") }
+  if from == 0 or bus.ticks > 2_000_300 { panic("it ended at {bus.ticks}, with {from} written") }
   bus.write_chip(master, chip, from, contents[from..])
   if bus.devices[0].registers != contents { panic("the chip doesn't hold what was written") }
 }

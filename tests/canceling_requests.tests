@@ -1,7 +1,7 @@
 // Canceling a request to a memory chip.
 
 import ../simulator { Bus, Device }
-import ../twowire { Chip, RequestFailure }
+import ../twowire { Chip, Failure, RequestFailure }
 import ./helpers {
   answered, blank, blocked_chip, chip_bus, data_low, expect_to_end_quietly, failure_of, rival,
   small_chip, tick_until, tick_until_just_before, twelve, us, wide_chip, write,
@@ -54,6 +54,17 @@ test "a write that's canceled every 5 ms gets done, if it goes on from what was 
   }
 
   expect bus.read_chip(us, wide_chip, 0, 256) == bytes and bus.devices[0].save_count <= 20
+}
+
+test "a chip can still be saving when a canceled write has nothing left, and a read waits for it" {
+  var bus = chip_bus([Device.memory(small_chip, 3ms)])
+  bus.masters[us].begin_write(small_chip, 0, [1])
+  tick_until(edit bus, "S a0+ 00+ (3)")
+  bus.masters[us].cancel()
+  expect failure_of(edit bus) == RequestFailure { reason: :canceled, acknowledged: 1 }
+  bus.write_chip(us, small_chip, 1, [])
+  expect bus.run(us, write(0x50, [])) fails Failure { reason: :no_answer, .. }
+  expect bus.read_chip(us, small_chip, 0, 1) == [1]
 }
 
 test "a canceled page whose stop is lost to a rival doesn't pass for one that the chip saves" {

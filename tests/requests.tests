@@ -99,22 +99,24 @@ fn canceled(running: Bus) -> (Bus, RequestFailure?) {
   (bus, failure)
 }
 
-test "whenever a write is canceled, its counts are exact, and it can go on from what's saved" {
+test "whenever a write is canceled, its counts are exact, and it can go on from either" {
   (chip, bytes) = (Chip(0x50, 8, 2, each(OffsetWidth.all), 200us), twelve[..3])
   var running = bus_with([Device.memory(chip, 200us)])
   running.masters[us].begin_write(chip, 3, bytes)
   while running.masters[us].is_running() {
     (ended, failure) = canceled(running)
     running.tick()
-    var bus = ended
     (acknowledged, saved) = (failure?.acknowledged else 3, failure?.saved else 3)
-    expect bus.devices[0].registers == blank(3) + bytes[..acknowledged] + blank(5 - acknowledged)
+    expect ended.devices[0].registers == blank(3) + bytes[..acknowledged] + blank(5 - acknowledged)
 
     // Each answer but the first shows that a page is saved.
-    expect saved == [0, 0, 1, 3][answered(bus).size]
-    bus.write_chip(us, chip, 3 + saved, bytes[saved..])
-    expect bus.read_chip(us, chip, 2, 5) == blank(1) + bytes + blank(1)
-    expect_legal_timing(bus)
+    expect saved == [0, 0, 1, 3][answered(ended).size]
+    for from in [saved, acknowledged] {
+      var bus = copy ended
+      bus.write_chip(us, chip, 3 + from, bytes[from..])
+      expect bus.read_chip(us, chip, 2, 5) == blank(1) + bytes + blank(1)
+      expect_legal_timing(bus)
+    }
   }
 }
 
