@@ -4,7 +4,7 @@ import ../simulator { Bus, Device, Holds }
 import ../twowire { Failure, Message, Reason, Unfinished, released, standard }
 import ./helpers {
   blank, bus_with, chip_bus, clock_low, data_low, expect_legal_timing, finish_under, patience,
-  times_of, expect_to_end_quietly, read_from, readings, rival, sensor, tick_until,
+  times_of, expect_to_end_quietly, read_from, readings, rival, sensor, small_chip, tick_until,
   tick_until_just_before, us, write,
 }
 
@@ -92,17 +92,56 @@ test "a write that's canceled while it waits for a rival moves no pin" {
   expect bus.finish(rival) is not none and bus.devices[1].registers == List.filled(99, u8(0))
 }
 
-test "a cancel during the start is followed by the stop" {
-  var bus = canceled_before("S", each(write(sensor, []), [Message.reading(sensor, 1)]))
-  expect failure_on(edit bus) == canceled_at(0, 0)
-  expect bus.trace.decode() == "S P" and bus.lines == released
+// Cancels our transaction just after the tick that next pulls the data, which is for a start.
+fn cancel_in_start(edit bus: Bus) {
+  while bus.masters[us].pins().data { bus.tick() }
+  bus.masters[us].cancel()
+}
+
+test "a start that's canceled is followed by its address" {
+  var bus = sensor_bus()
+  (address, traffic, reason) =
+    each((u8(sensor), "S 90+ P", Reason.canceled), (0x49, "S 92- P", :no_answer))
+  bus.masters[us].begin(write(address, [0, 7]))
+  cancel_in_start(edit bus)
+  expect failure_on(edit bus) == Failure { reason, message: 0, bytes: 0 }
+  expect bus.trace.decode() == traffic and bus.lines == released
+}
+
+test "an empty write that's canceled in its start succeeds" {
+  var bus = canceled_before("S", write(sensor, []))
+  expect bus.finish(us) is not none and bus.trace.decode() == "S 90+ P"
+}
+
+test "a read that's canceled in its repeated start gives back one byte, within 300 µs" {
+  var bus = sensor_bus()
+  size = each(1, 2)
+  bus.masters[us].begin(read_from(sensor, 1, size))
+  tick_until(edit bus, "S 90+ 01+")
+  cancel_in_start(edit bus)
+  began = bus.ticks
+  if size == 1 {
+    expect bus.finish(us) is some(bytes) and bytes == [0x14]
+  } else {
+    expect failure_on(edit bus) == canceled_at(1, 1, [0x14])
+  }
+
+  expect bus.trace.decode() == "S 90+ 01+ S 91+ 14- P" and bus.ticks - began <= 300
+}
+
+test "a start that's canceled doesn't beat a rival that wins on its address" {
+  var bus = chip_bus([Device(sensor, readings), Device.memory(small_chip, 3ms)])
+  bus.masters[us].begin(write(0x50, [0, 7]))
+  bus.masters[rival].begin(write(sensor, [0, 9]))
+  cancel_in_start(edit bus)
+  expect failure_on(edit bus) == Failure { reason: :lost_arbitration, message: 0, bytes: 0 }
+  expect bus.finish(rival) is not none and bus.trace.decode() == "S 90+ 00+ 09+ P"
 }
 
 test "a cancel between two messages fails at the second" {
-  (traffic, ending) = each(("S 90+ 01+", "S 90+ 01+ P"), ("S 90+ 01+ S", "S 90+ 01+ S P"))
-  var bus = canceled_before(traffic, read_from(sensor, 1, 2))
+  var bus = canceled_before("S 90+ 01+", read_from(sensor, 1, 2))
   expect failure_on(edit bus) == canceled_at(1, 0)
-  expect bus.trace.decode() == ending
+  expect bus.trace.decode() == "S 90+ 01+ P"
 }
 
 test "a canceled read leaves the first byte that it can unacknowledged, and keeps it" {
