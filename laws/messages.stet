@@ -13,13 +13,13 @@ fn Observer.due(self, messages: [Message], cancel: Cancel = :not_made) -> Mark? 
   }
 
   if @refusal is not none { return :stop }
-
-  // A device that has begun to send a byte may hold the data low, so there can be no stop in it.
-  if cancel == :binding and @pulse == 0 and not @is_devices_byte() { return :stop }
   message = try messages.get(@starts - 1)
   if @is_address {
     return bit_of(2 * Int(message.address) + if message.is_read { 1 } else { 0 }, @pulse)
   }
+
+  // A device that has begun to send a byte may hold the data low, so there can be no stop in it.
+  if cancel == :binding and @pulse == 0 and not @is_devices_byte() { return :stop }
 
   // A reader acknowledges every byte but the last that it wants.
   if message.is_read and @pulse == 8 {
@@ -54,9 +54,10 @@ table bit_of(byte: Int, pulse: Int) -> Mark {
 // Whatever came before it, and whatever the wires do during it, every start, bit and stop on the
 // pins is the one that's due. So nothing is sent twice, skipped or out of order, nothing but a stop
 // follows a refusal, and a stop with no refusal or cancel comes only after the whole of the last
-// message. After a cancel, there's no start or byte of a write that hadn't begun, and a read ends
-// with the first byte that it can. Once its stop is seen with nothing refused, the transaction has
-// succeeded exactly if all of it was carried, whether it was canceled or not.
+// message. After a cancel, there's no start or byte of a write that hadn't begun, a start that had
+// is followed by its address, and a read ends with the first byte that it can. Once its stop is
+// seen with nothing refused, the transaction has succeeded exactly if all of it was carried,
+// whether it was canceled or not.
 pub fn carries_the_messages(
   timing: Timing,
   earlier: [Call],
@@ -157,7 +158,6 @@ spec fn heeds(master: Master, observer: Observer, cancel: Cancel) -> Bool {
   if not master.is_running() { return true }
   master.is_canceled == (cancel != :not_made) and match transfer.stage {
     :start => not is_binding
-    :header => not is_binding or transfer.pulse > 0
     :body => if transfer.is_reading() {
       transfer.pulse < 8
         or is_cut
@@ -167,7 +167,7 @@ spec fn heeds(master: Master, observer: Observer, cancel: Cancel) -> Bool {
       not is_binding or transfer.pulse > 0
     }
     :stop => not is_cut or (is_binding and not observer.is_devices_byte())
-    :done => true
+    :header | :done => true
   }
 }
 

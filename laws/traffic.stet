@@ -12,6 +12,7 @@ part of proved
 // - A refusal is reported exactly when there was one, and says whether it was of the address.
 // - It succeeds exactly when its stop was seen on the wires, and nothing was refused, unless it
 //   was canceled and says so. `carries_the_messages` shows when it does that after a stop.
+// - It never follows a start with a stop before it has sent a whole address.
 // - It only says that it was canceled if it made no start, or its stop was seen on the wires.
 pub fn yields_and_counts(
   timing: Timing,
@@ -35,6 +36,7 @@ pub fn yields_and_counts(
     }
 
     _ = observed_tick(edit master, edit observer, instant.seen)
+    if observer.is_stopping and observer.is_address { return false }
     if (observer.was_outvoted or observer.is_stopping) and master.pins() != released {
       return false
     }
@@ -145,8 +147,8 @@ spec fn agrees(observer: Observer, master: Master) -> Bool {
             and observer.pulse == transfer.pulse
             and observer.is_read == is_read
           :stop => observer.starts > 0
-            and observer.pulse == 0
-            and (transfer.reason == :canceled or (has_started and is_between_bytes))
+            and is_between_bytes
+            and (transfer.reason == :canceled or has_started)
           :done => false
         }
     }

@@ -38,10 +38,6 @@ fn model(
 ) -> (Text, Outcome) {
   var traffic = "", received = List<u8>(), pulses_left = canceled_after
   for message, request in requests {
-    if pulses_left <= 0 {
-      return ("{traffic}S P", Outcome { reason: :canceled, message, received })
-    }
-
     pulses_left -= 9
     (chip, direction) = match request {
       :put(to, _) => (to, 0)
