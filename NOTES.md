@@ -1,7 +1,7 @@
 # Notes
 
 ## Open questions
-1. Is a stop straight after a start all right for your devices? A cancel that comes during a start or a repeated start ends as soon as it can, so no address follows, and the traffic is `S P`. I²C calls that a void message and doesn't allow it, though many devices take it. Sending the address first would cost about 100 µs, and for a read, another 100 µs and a byte taken from the device.
+None.
 
 ## Rules that must always hold
 1. The master never makes a clock pulse, high or low, shorter than the slowest attached device allows, however long a device holds the clock.
@@ -18,6 +18,8 @@
 12. Every request ends, with one outcome, and the rules on pulses, yielding, freeing and short ticks hold throughout it.
 13. A cancel only affects what was running when it was made, and that still gives exactly one outcome.
 14. Whatever is canceled ends, and on a healthy bus, the next transaction or request works.
+15. When a write request gives `:canceled`, every page that it counts as acknowledged has had its stop on the wires.
+16. The master never follows its start with a stop before it has sent an address.
 
 ## Other rules
 - The bus is I²C, with 7-bit addresses.

@@ -132,7 +132,7 @@ fn main() {
 }
 ```
 - If it hasn't touched the wires yet, or is a request between two tries, it ends at the next tick, and moves no pin.
-- If it has made its start, it finishes the byte that it has begun, and then makes its stop. A read may take one more byte, since a device sends until a byte is left unacknowledged. Alone on a healthy bus, at the standard speed with a tick of 1 µs, it ends within 300 µs. It still waits for a held clock, for up to `stretch`.
+- If it has made its start, it finishes the byte that it has begun, and then makes its stop. A start or a repeated start that's under way is followed by its whole address. A read may take one more byte, since a device that has answered sends until a byte is left unacknowledged. Alone on a healthy bus, at the standard speed with a tick of 1 µs, it ends within 300 µs. It still waits for a held clock, for up to `stretch`.
 - A request makes no more tries, and doesn't wait for the chip to save. So the chip may not answer a plain transaction for its write time, but the next request waits for it.
 - It fails with `:canceled`, and the usual counts and bytes. But if it would have ended just there anyway, in success or for another reason, that's its outcome. The bytes that a device acknowledged aren't undone, and a chip saves them at the stop.
 - If its stop, or the acknowledgment that it leaves out of a read, meets a rival or a stuck line, it fails for that reason instead. A refusal still keeps its reason, and a request whose try would have been made again still gives `:canceled`.
@@ -187,7 +187,7 @@ Rules about an outcome are for plain transactions. **A request's outcome is only
 - A write is split into transactions that hold your bytes once and in order, each at the right address and offset, and none crosses a page. A write or a read that passes the chip's end is refused. Sending those transactions in order, the closing empty write and the splitting of a read are only tested.
 
 **Canceling** (messages, traffic, ending, patience, retrying, outcomes, and the claims on `Master.cancel`)
-- After a cancel, the master begins no start, no address and no byte of a write. In a read, it begins no more acknowledgments. That it finishes the byte under way, and then makes its stop, is only tested.
+- After a cancel, the master begins no start and no byte of a write. In a read, it begins no more acknowledgments. It never follows a start with a stop before it has sent a whole address. That it finishes the address or the byte under way, and then makes its stop, is only tested.
 - A transaction that hasn't pulled either line ends at the next tick, and pulls neither. So does a request that's pausing between tries. A canceled request makes no more tries.
 - A transaction only reports `:canceled` if it was canceled while it ran, and either made no start or saw its stop on the wires.
 - So when a request's reason is `:canceled`, every try in which a byte was acknowledged has had its stop. Adding those bytes up into `acknowledged` is only tested.

@@ -109,6 +109,7 @@ spec fn agrees(observer: Observer, master: Master) -> Bool {
       or (observer.refusal is not none and transfer.stage == :stop)
       or is_cut_short(transfer))
     and (transfer.reason != :canceled or master.is_canceled)
+    and not (observer.is_stopping and observer.is_address)
     and (not observer.was_outvoted
       or (master.stage == :ended and transfer.reason == :lost_arbitration))
     and (transfer.reason != :lost_arbitration or observer.saw_a_rival())

@@ -171,7 +171,8 @@ pub fn Transfer.cut_short(edit self) {
   claim @symbols_left() <= was.symbols_left()
   claim @read_so_far() == was.read_so_far() and @bits_so_far() == was.bits_so_far()
 
-  if @stage is :stop | :done { return }
+  // I²C forbids a stop straight after a start, so an address always goes out whole.
+  if @stage is :header | :stop | :done { return }
   if @is_reading() and @reason is none {
     // The device goes on sending until one of its bytes is left unacknowledged.
     has_more = @bytes_done + 1 < @messages[@message].bytes.size

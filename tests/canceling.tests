@@ -239,7 +239,7 @@ test "a canceled write whose stop is stuck says so" {
   }
 }
 
-test "a cancel's stop that's stuck leaves a restraint, unless a device may be sending" {
+test "a cancel's ending that's stuck leaves a restraint, unless a device may be sending" {
   (traffic, pulses) = each(
     ("S", 1),
     ("S 90+", 1),
@@ -250,7 +250,11 @@ test "a cancel's stop that's stuck leaves a restraint, unless a device may be se
   )
 
   var bus = canceled_before(traffic, read_from(sensor, 1, 1) + write(sensor, [0]))
-  expect finish_under(edit bus, data_low) fails Failure { reason: :data_stuck, .. }
+
+  // After a start, it's the address's first bit that meets the fault.
+  expected: Reason = if traffic.ends_with("S") { :lost_arbitration } else { :data_stuck }
+  while bus.masters[us].is_running() { bus.tick(data_low) }
+  expect failure_on(edit bus).reason == expected
   bus.start_recording()
   bus.masters[us].begin(write(sensor, [0]))
   expect finish_under(edit bus, data_low) fails Failure { reason: :data_stuck, .. }
