@@ -3,7 +3,7 @@
 import ../simulator { Bus, Device, Holds }
 import ../twowire { Chip, Lines, Patience, RequestFailure, released, standard }
 import ./helpers {
-  answered, blank, chip_bus, clock_low, data_low, failure_of, small_chip, twelve, us,
+  answered, blank, chip_bus, clock_low, data_low, failure_of, small_chip, tick_until, twelve, us,
 }
 
 // Returns a bus on which our write has got this far into its second page.
@@ -70,6 +70,17 @@ test "a chip that begins to save as a fault goes, during the next request, is wa
   bus.masters[us].begin_read(small_chip, 6, 5)
   for _ in 0..each(0, 1, 500, 990) { bus.tick(data_low) }
   expect bus.finish_request(us) is some(bytes) and bytes == [1, 2, 3, 4, 0xff]
+}
+
+test "a chip that begins to save as a fault goes is waited for by a master that was reset" {
+  var bus = chip_bus([Device.memory(small_chip, 5ms)])
+  bus.masters[us].begin_write(small_chip, 0, [1, 2])
+  tick_until(edit bus, "S a0+ 00+ 01+ 02+")
+  expect failure_of(edit bus, data_low)?.reason == :data_stuck
+  bus.reset_master(us)
+  bus.masters[us].begin_read(small_chip, 0, 2)
+  for _ in 0..500 { bus.tick(data_low) }
+  expect bus.finish_request(us) is some(bytes) and bytes == [1, 2]
 }
 
 const tiny_chip = Chip(0x50, 8, 2, :one_byte, 200us)

@@ -3,8 +3,8 @@
 import ../simulator { Bus, Device }
 import ../twowire { Chip, Message, Patience, RequestFailure, Speed }
 import ./helpers {
-  answered, blank, chip_bus, expect_legal_timing, failure_of, rival, small_chip, tick_until, twelve,
-  us, write,
+  answered, blank, chip_bus, expect_legal_timing, failure_of, readings, rival, sensor, small_chip,
+  tick_until, twelve, us, write,
 }
 
 // Returns a bus on which our write has been begun. The chip's neighbors beat it and lose to it.
@@ -40,6 +40,17 @@ test "a try that loses before it's answered is made again" {
   expect failure_of(edit bus) is none and bus.finish(rival) is not none
   expect answered(bus)[..2] == ["S 40+ 00+ 55+ P", "S a0+ 06+ 01+ 02+ P"]
   expect bus.devices[0].save_count == 3 and bus.devices[1].registers == [0x55]
+}
+
+test "a request that has waited behind a rival for longer than the write time is tried again" {
+  var bus = chip_bus([Device.memory(small_chip, 3ms), Device(sensor, readings)])
+  bus.masters[rival].begin([Message.reading(sensor, 60)])
+  tick_until(edit bus, "S 91+")
+  bus.masters[us].begin_read(small_chip, 0, 2)
+  expect bus.finish(rival) is some(bytes) and bytes == readings + blank(56)
+  expect bus.run(rival, [Message.reading(sensor, 1)]) == [0xff]
+  expect bus.finish_request(us) is some(bytes) and bytes == [0xff, 0xff]
+  expect answered(bus)[1..] == ["S 91+ ff- P", "S a0+ 00+ S a1+ ff+ ff- P"]
 }
 
 test "a loss in the offset ends the request" {

@@ -77,7 +77,11 @@ test "a missing chip is given up on just after the write time" {
     ..,
   }
 
-  expect 5000 <= bus.ticks <= 5500
+  expect 5000 <= bus.ticks - times_of(bus, :start)[0] <= 5500
+
+  bus = chip_bus([])
+  expect bus.read_chip(us, small_chip, 0, 2) fails RequestFailure { reason: :no_answer, .. }
+  expect 5000 <= bus.ticks - times_of(bus, :start)[0] <= 5500
 }
 
 test "a chip that takes exactly its write time is waited for" {
