@@ -6,9 +6,9 @@ part of proved
 data Auditor {
   // The fewest ticks that outlast the chip's write time.
   write_ticks: Int,
-  // The ticks since the latest transaction that succeeded, or since the request was begun.
-  waited: Int = 0,
+  // Whether this transaction's first try has started, and the ticks since it did.
   has_ever_started: Bool = false,
+  waited: Int = 0,
   // What `waited` was when this try started.
   started_at: Int? = none,
   successes: Int = 0,
@@ -32,7 +32,8 @@ fn Auditor.allows(self, outcome: Ending, goes_on: Bool, transactions: Int) -> Bo
       and is_early)
 }
 
-// Whatever came before it, and whatever the wires do during it:
+// For each transaction, the write time counts from the start of its first try. Whatever came before
+// a request, and whatever the wires do during it:
 // - After a try whose first address isn't answered, a request goes on exactly if that try started
 //   within the write time. So it only gives up on a chip that has had all of that.
 // - The only other failure that it goes on after is a loss before any byte was acknowledged, in a
@@ -105,12 +106,12 @@ fn audited_tick(edit pair: Pair, edit auditor: Auditor, seen: Lines) -> Bool {
     auditor.paused = 0
     if outcome is :received(_) {
       auditor.successes += 1
+      auditor.has_ever_started = false
       auditor.waited = 0
     }
   }
 
-  // The time doesn't count during a restraint that's left from before the request.
-  if auditor.has_ever_started or pair.twin.restraint is none { auditor.waited += 1 }
+  if auditor.has_ever_started { auditor.waited += 1 }
   true
 }
 
@@ -123,6 +124,7 @@ spec fn is_audited(auditor: Auditor, master: Master) -> Bool {
     and auditor.is_canceled == master.is_canceled
     and not request.was_called_off
     and auditor.waited >= 0
+    and (auditor.has_ever_started or auditor.waited == 0)
     and request.write_left == max(auditor.write_ticks - auditor.waited, 0)
     and request.step == auditor.successes
     and auditor.has_ever_started == (request.latest_start != :yet_to_come)

@@ -3,7 +3,8 @@
 import ../simulator { Bus, Device, Holds }
 import ../twowire { Chip, Lines, Patience, RequestFailure, released, standard }
 import ./helpers {
-  answered, blank, chip_bus, clock_low, data_low, failure_of, small_chip, tick_until, twelve, us,
+  answered, blank, chip_bus, clock_low, data_low, failure_of, rival, small_chip, tick_until, twelve,
+  us,
 }
 
 // Returns a bus on which our write has got this far into its second page.
@@ -157,6 +158,29 @@ test "whenever the data sticks in a read that's then canceled, :canceled comes w
     bus.masters[us].cancel()
     failure = failure_of(edit bus, data_low) else continue
     expect failure.reason != :canceled or failure.received == blank(failure.received.size)
+  }
+}
+
+test "whenever a fault that held back a write's stop goes, any master waits for the chip" {
+  chip = Chip(0x50, 8, 2, :one_byte, 500us)
+  var faulty = Bus(2500, [Device.memory(chip, 500us)])
+  for _ in [us, rival] { _ = faulty.add_master() }
+  faulty.start_recording()
+  (writer, is_reset) = each((us, false), (us, true), (rival, false))
+  faulty.masters[writer].begin_write(chip, 0, [1, 2])
+  tick_until(edit faulty, "S a0+ 00+ 01+ 02+")
+  while faulty.masters[writer].is_running() { faulty.tick(data_low) }
+  expect faulty.finish_request(writer) fails RequestFailure { reason: :data_stuck, .. }
+  if is_reset { faulty.reset_master(us) }
+  faulty.masters[us].begin_read(chip, 0, 2)
+  while faulty.masters[us].is_running() {
+    var bus = copy faulty
+    faulty.tick(data_low)
+    bus.tick()
+
+    // The fault may have outlasted the freeing pulses.
+    if not bus.masters[us].is_running() { continue }
+    expect bus.finish_request(us) is some(bytes) and bytes == bus.devices[0].registers[..2]
   }
 }
 

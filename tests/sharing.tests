@@ -4,7 +4,7 @@ import ../simulator { Bus, Device }
 import ../twowire { Chip, Message, Patience, RequestFailure, Speed }
 import ./helpers {
   answered, blank, chip_bus, expect_legal_timing, failure_of, readings, rival, sensor, small_chip,
-  tick_until, twelve, us, write,
+  tick_until, times_of, twelve, us, write,
 }
 
 // Returns a bus on which our write has been begun. The chip's neighbors beat it and lose to it.
@@ -119,6 +119,18 @@ test "whenever a rival comes, a chip that takes all of its write time is waited 
     written = failure?.acknowledged else 2
     expect bus.devices[0].registers == blank(7) + twelve[..written] + blank(9 - written)
   }
+}
+
+test "however long a request waits for a rival, its tries go on for just the write time" {
+  var bus = chip_bus([Device(sensor, readings)])
+  bus.masters[rival].begin([Message.reading(sensor, each(1..=12))])
+  tick_until(edit bus, "S")
+  bus.start_recording()
+  write_us = each(0, 300, 1000)
+  chip = Chip(0x50, 256, 8, :one_byte, 1us * write_us)
+  expect bus.read_chip(us, chip, 0, 1) fails RequestFailure { reason: :no_answer, .. }
+  starts = times_of(bus, :start)
+  expect starts.count(start => start - starts[0] > write_us) == 1
 }
 
 test "two masters can fill two chips at once" {
