@@ -45,6 +45,7 @@ None.
 - A transaction whose stop doesn't reach the wires fails, with the counts that it had reached. If it was stopping for a refusal, that stays the reason.
 - Masters that send the very same message at once can both succeed, and the device sees it once.
 - A request's try starts when the master pulls the data for its start, and not when it begins to wait for its turn. An address is answered once its acknowledgment's pulse has ended.
+- A transaction's first try never counts as starting after the write time, so even a chip whose write time is 0 gets a second.
 - A try that isn't answered is made again even if its stop fails. A read's second address isn't waited for.
 - A write can fail with all of its bytes saved, if its closing empty write is answered and then loses its stop.
 - The pause between a request's transactions always outlasts the wait before a start, so that a rival with the same timing gets in even on a very slow bus. There's none before a request's first try or after its last, and it doesn't use up `turn`.

@@ -103,7 +103,7 @@ On your own pins, call `master.begin_write(chip, offset, bytes)` or `master.begi
 An offset of `:one_byte` or `:two_bytes` reaches one *block*, of 256 or 65,536 bytes, and block n answers at the address plus n. `Chip` fails with `BadChip` unless the page size is a power of two no larger than a block, the size is one or more whole pages, and every block's address fits seven bits. A request that passes the chip's end fails with `PastTheEnd` as you begin it, and an empty one succeeds. Neither touches the wires.
 
 - A write makes one transaction for each page, and then an empty write, so success means that everything is saved. A read makes one for each block.
-- If a transaction's first address isn't answered, or the bus is lost before that answer, it's tried again. The last try is the first that starts after the write time has passed. That counts from the end of the previous answered transaction, or from when the request was begun. If it's begun during a restraint, it counts from when that ends.
+- If a transaction's first address isn't answered, or the bus is lost before that answer, it's tried again. The last try is the first that starts after the write time has passed. For each transaction, that counts from the start of its first try.
 - Any other failure ends the request at once. Each try is an ordinary transaction, with its own patience and freeing pulses, under any restraint.
 - Between transactions, the master lets a rival in for `pause`, which is part of its `Patience` and is 100 µs by default.
 

@@ -201,7 +201,7 @@ fn Master.step_request(edit self) {
     @wait_left = @timing.pause
   }
 
-  request.count_tick(@restraint is not none)
+  request.count_tick()
   if @stage != :pausing { return }
   if @is_canceled {
     request.call_off()

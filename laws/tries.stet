@@ -68,7 +68,11 @@ fn Pair.begin(edit self, errand: Errand) -> Bool {
   proved require @is_alike()
   claim @is_alike() and @master.timing == old @master.timing
   claim if result {
-    @master.request is some(request) and request.step == 0 and not request.was_called_off
+    @master.request is some(request)
+      and request.step == 0
+      and not request.was_called_off
+      and request.latest_start == :yet_to_come
+      and request.write_left == request.write_ticks
   }
 
   match errand {

@@ -19,7 +19,7 @@ pub type ChipBytes = Size where it <= 128 * 65_536
 // One of a request's transactions, and how many of the caller's bytes those before it write.
 pub data Step { transfer: Transfer, written_before: ChipBytes = 0 }
 
-// Whether a try started before the write time had passed, or after.
+// Whether a transaction's latest try started before the write time had passed, or after.
 pub type Start = yet_to_come | early | late
 
 // Every transaction is built beforehand, so that no tick has to allocate. The master borrows each
@@ -149,17 +149,17 @@ pub fn Request.end_try(edit self, edit transfer: Transfer) -> Bool {
   if reason is not none or @step + 1 == @steps.size { return false }
   @step += 1
   @write_left = @write_ticks
+  @latest_start = :yet_to_come
   true
 }
 
 // Has it fail in place of its next try, whatever became of the last.
 pub fn Request.call_off(edit self) { @was_called_off = true }
 
-// A restraint from before the request means that a write may have been left without its stop. If a
-// fault holds the data low, its end will make that stop, and the chip only begins to save then.
-pub fn Request.count_tick(edit self, is_restrained: Bool) {
-  if is_restrained and @latest_start == :yet_to_come { return }
-  if @write_left > 0 { @write_left -= 1 }
+// The write time counts from the start of a transaction's first try, since the chip may have begun
+// to save at any time up to then. The end of a fault that holds the data low is a stop, for one.
+pub fn Request.count_tick(edit self) {
+  if @latest_start != :yet_to_come and @write_left > 0 { @write_left -= 1 }
 }
 
 // Why it failed, once it has ended.

@@ -92,7 +92,7 @@ test "a request that's canceled in or after an unanswered try doesn't give that 
 test "a request that's canceled in its last try gives that try's reason" {
   var bus = chip_bus([])
   bus.masters[us].begin_read(Chip(0x50, 256, 8, :one_byte, 0s), 0, 1)
-  tick_until_just_before(edit bus, "S a0-")
+  tick_until_just_before(edit bus, "S a0- P S a0-")
   bus.masters[us].cancel()
   expect failure_of(edit bus) == RequestFailure { reason: :no_answer }
 }

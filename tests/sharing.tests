@@ -62,6 +62,9 @@ test "a loss in the offset ends the request" {
 
 test "a last try that loses gives its reason" {
   var bus = writing_bus(0s, Chip(0x50, 256, 8, :one_byte, 500us))
+
+  // The rival beats the first try, outlasts the write time, and beats the second too.
+  _ = bus.run(rival, [Message.reading(0x20, 6)])
   bus.masters[rival].begin(write(0x20, []))
   expect failure_of(edit bus) == RequestFailure { reason: :lost_arbitration }
 }

@@ -97,9 +97,9 @@ test "the last try is the first that starts after the write time" {
     var bus = chip_bus([Device.memory(chip, 1s)])
     expect bus.write_chip(us, chip, 0, [1]) fails RequestFailure { reason: :no_answer, .. }
 
-    // A transaction ends in the tick after its stop.
-    ended = times_of(bus, :stop)[0] + 1
-    expect times_of(bus, :start).count(start => start - ended > micros) == 1
+    // The first start is the page's, and the rest are tries of the closing empty write.
+    starts = times_of(bus, :start)
+    expect starts.count(start => start - starts[1] > micros) == 1
   }
 }
 
