@@ -26,6 +26,8 @@ pub fn allows_for_strays(timing: Timing, calls: [Call]) -> Bool {
   var master = Master(timing), bystander = Bystander {}
   for call in calls {
     invariant is_consistent(master) and keeps_track(bystander.receiver, master)
+
+    // The master counts the pulses as the bystander does, which is how it knows when one is safe.
     invariant counts_alike(bystander, master)
 
     match call {
