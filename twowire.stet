@@ -122,7 +122,8 @@ fn Master.begin_transaction(edit self) {
 }
 
 // Has the coming ticks end the running transaction or request as soon as they can. It fails with
-// :canceled, unless it would have ended just there anyway. With nothing running, this does nothing.
+// :canceled, unless it would have ended just there anyway, or its ending meets a rival or a stuck
+// line. With nothing running, this does nothing.
 pub fn Master.cancel(edit self) {
   claim if not (old self).is_running() or old @is_canceled { identical(self, old self) }
   claim @pins() == (old self).pins()
