@@ -1,7 +1,9 @@
 // Canceling a plain transaction.
 
 import ../simulator { Bus, Device, Holds }
-import ../twowire { Failure, Message, Reason, Unfinished, released, standard }
+import ../twowire {
+  Failure, Lines, Master, Message, Patience, Reason, Timing, Unfinished, released, standard,
+}
 import ./helpers {
   blank, bus_with, chip_bus, clock_low, data_low, expect_legal_timing, finish_under, patience,
   times_of, expect_to_end_quietly, read_from, readings, rival, sensor, small_chip, tick_until,
@@ -201,6 +203,28 @@ test "a wait that's canceled just before it would have failed keeps that reason"
 
   reasons.dedup()
   expect reasons == [:canceled, reason]
+}
+
+// Begins a write on wires whose clock changes at every tick, and cancels it after this many ticks.
+// Returns how it failed, and how many ticks it took.
+fn canceled_on_a_busy_bus(canceled_after: Int?) -> (Failure, Int) {
+  var master = Master(Timing(1000, [standard], Patience { turn: 2ms })), ticks = 0
+  master.begin(write(sensor, [0, 7]))
+  while master.is_running() {
+    if ticks == canceled_after { master.cancel() }
+    expect master.tick(Lines { clock: ticks % 2 == 1, data: true }) == released
+    ticks += 1
+  }
+
+  _ = master.finish() catch failure { return (failure, ticks) }
+  panic("the write didn't fail")
+}
+
+test "a wait for a busy bus that's canceled just before it would have failed keeps that reason" {
+  (failure, ticks) = canceled_on_a_busy_bus(none)
+  expect failure == Failure { reason: :bus_busy, message: 0, bytes: 0 }
+  expect canceled_on_a_busy_bus(ticks - 1) == (failure, ticks)
+  expect canceled_on_a_busy_bus(ticks - 2) == (canceled_at(0, 0), ticks - 1)
 }
 
 test "whenever freeing a line is canceled, no more pulses begin, and the next one frees it" {

@@ -1,10 +1,11 @@
 // Harm that the master can't prevent. The README warns of each, and these keep its words true.
 
 import ../simulator { Bus, Device }
-import ../twowire { Failure, Message, Patience }
+import ../twowire { Failure, Message, Patience, RequestFailure }
 import ./controller { Controller, Pace }
 import ./helpers {
-  bus_with, data_low, finish_under, patience, rival, shared_bus_with, tick_until, us, write,
+  blank, bus_with, chip_bus, clock_low, data_low, failure_of, finish_under, patience, read_from,
+  readings, rival, sensor, shared_bus_with, small_chip, tick_until, us, write,
 }
 
 test "if a fault holds the data low in a write, a reset master's or a rival's pulses write zeros" {
@@ -81,4 +82,127 @@ test "a device that's holding the clock when a transaction begins uses up its tu
   bus.reset_master(us)
   expect bus.run(us, [Message.reading(0x50, 1)]) fails Failure { reason: :bus_busy, .. }
   expect bus.run(us, [Message.reading(0x50, 1)]) == [2]
+}
+
+test "a brief fault can forge an acknowledgment, so that a refused write succeeds" {
+  var bus = chip_bus([Device.memory(small_chip, 3ms)])
+  bus.devices[0].protected_from = 1
+  bus.masters[us].begin_write(small_chip, 0, [1, 2])
+  tick_until(edit bus, "S a0+ 00+ 01+ (8)")
+  for _ in 0..12 { bus.tick(data_low) }
+  expect failure_of(edit bus) is none
+  expect bus.devices[0].registers == [1] + blank(255)
+}
+
+test "a brief fault can forge a bit of a read that succeeds" {
+  var bus = chip_bus([Device.memory(small_chip, 3ms)])
+  bus.masters[us].begin_read(small_chip, 0, 2)
+  tick_until(edit bus, "S a0+ 00+ S a1+")
+  for _ in 0..12 { bus.tick(data_low) }
+  expect bus.finish_request(us) is some(bytes) and bytes == [0x7f, 0xff]
+}
+
+test "pulses that are forced under a fault write outside a request's range" {
+  var bus = chip_bus([Device.memory(small_chip, 3ms)])
+  bus.masters[us].begin_write(small_chip, 6, [1, 2])
+  tick_until(edit bus, "S a0+ 06+ 01+ 02+")
+  expect failure_of(edit bus, data_low)
+    == RequestFailure { reason: :data_stuck, acknowledged: 2, saved: 0 }
+  for _ in 0..3 {
+    bus.reset_master(us)
+    bus.masters[us].begin_read(small_chip, 0, 1)
+    expect failure_of(edit bus, data_low) == RequestFailure { reason: :data_stuck }
+  }
+
+  for _ in 0..10 { bus.tick() }
+  expect bus.devices[0].registers == [0, 0, 0, 0xff, 0xff, 0xff, 1, 2] + blank(248)
+}
+
+test "a clock that bounces after it has cut off a write makes the device store ones" {
+  var bus = chip_bus([Device(sensor, readings)])
+  bus.masters[us].begin(write(sensor, [0, 7]))
+  tick_until(edit bus, "S 90+ 00+ 07+")
+  expect finish_under(edit bus, clock_low) fails Failure {
+    reason: :clock_held,
+    message: 0,
+    bytes: 2,
+    ..,
+  }
+
+  for _ in 0..20 {
+    for _ in 0..5 { bus.tick() }
+    for _ in 0..5 { bus.tick(clock_low) }
+  }
+
+  expect bus.devices[0].registers == [7, 0xff, 0xff, 0x28]
+}
+
+test "freeing pulses under a fault that began on an idle bus are a general call" {
+  var bus = chip_bus([Device(sensor, readings), Device(0, [1, 2, 3, 4])])
+  for _ in 0..5 { bus.tick() }
+  for _ in 0..6 {
+    bus.masters[us].begin([Message.reading(sensor, 1)])
+    expect finish_under(edit bus, data_low) fails Failure {
+      reason: :data_stuck,
+      message: 0,
+      bytes: 0,
+      ..,
+    }
+  }
+
+  expect bus.devices[0].registers == readings and bus.devices[1].registers == [0, 0, 0, 0]
+}
+
+test "a long write shuts out a rival's request to the same chip" {
+  var bus = chip_bus([Device.memory(small_chip, 3ms)])
+  bus.masters[us].begin_write(small_chip, 0, List.filled(256, u8(1)))
+  tick_until(edit bus, "S a0+")
+  expect bus.read_chip(rival, small_chip, 0, 2) fails RequestFailure { reason: :no_answer, .. }
+  expect failure_of(edit bus) is none
+  expect bus.read_chip(rival, small_chip, 0, 2) == [1, 1]
+}
+
+test "a cancel's stop saves a write that a repeated start would have dropped" {
+  var bus = chip_bus([Device.memory(small_chip, 3ms)])
+  bus.masters[us].begin(write(0x50, [0, 7]) + [Message.reading(0x50, 1)])
+  tick_until(edit bus, "S a0+ 00+ (3)")
+  var uncanceled = copy bus
+  expect uncanceled.finish(us) is not none and uncanceled.devices[0].registers == blank(256)
+  bus.masters[us].cancel()
+  expect bus.finish(us) fails Failure { reason: :canceled, .. }
+  expect bus.devices[0].registers == [7] + blank(255)
+}
+
+test "a spike between two ticks can lose a write that succeeds" {
+  var bus = Bus(1000, [Device.memory(small_chip, 3ms)])
+  _ = bus.add_master(tick_ns: 5000)
+  for _ in 0..2000 { bus.tick() }
+  bus.start_recording()
+  bus.masters[us].begin_write(small_chip, 0, [1, 2])
+
+  // That's just as the master lets go of the data for its stop.
+  for _ in 0..750 { bus.tick() }
+  bus.tick(clock_low)
+  expect failure_of(edit bus) is none
+  expect bus.trace.decode() == "S a0+ 00+ 01+ 02+ (1) S a0+ P"
+  expect bus.devices[0].registers == blank(256)
+}
+
+test "a start that's lost to a clock fault after a reset leaves the bus stuck until the next" {
+  var bus = chip_bus([Device(sensor, readings)])
+  bus.masters[us].begin([Message.reading(sensor, 1)])
+  tick_until(edit bus, "S (7)")
+  bus.reset_master(us)
+  bus.masters[us].begin(write(sensor, []))
+  var ahead = copy bus
+  while ahead.masters[us].pins().data { ahead.tick() }
+  while bus.ticks + 1 < ahead.ticks { bus.tick() }
+  for _ in 0..10 { bus.tick(clock_low) }
+  expect bus.finish(us) fails Failure { reason: :lost_arbitration, .. }
+  for _ in 0..9 {
+    expect bus.run(us, write(sensor, [])) fails Failure { reason: :data_stuck, .. }
+  }
+
+  bus.reset_master(us)
+  expect bus.run(us, read_from(sensor, 0, 4)) == readings
 }
