@@ -5,9 +5,9 @@ import ../twowire {
   Failure, Lines, Master, Message, Patience, Reason, Timing, Unfinished, released, standard,
 }
 import ./helpers {
-  blank, bus_with, chip_bus, clock_low, data_low, expect_legal_timing, finish_under, patience,
-  times_of, expect_to_end_quietly, read_from, readings, rival, sensor, small_chip, tick_until,
-  tick_until_just_before, us, write,
+  blank, bus_with, chip_bus, clock_low, data_low, expect_legal_timing, expect_to_end_quietly,
+  patience, read_from, readings, rival, sensor, small_chip, tick_to_end, tick_until,
+  tick_until_just_before, times_of, transaction_failure, us, write,
 }
 
 fn sensor_bus() -> Bus { chip_bus([Device(sensor, readings)]) }
@@ -25,12 +25,6 @@ fn canceled_at(message: Size, bytes: Size, take received: List<u8> = []) -> Fail
   Failure { reason: :canceled, message, bytes, received }
 }
 
-// Ticks until our transaction ends, which it has to do by failing.
-fn failure_on(edit bus: Bus) -> Failure {
-  _ = bus.finish(us) catch failure { return failure }
-  panic("the transaction didn't fail")
-}
-
 test "a write that's canceled before its first tick moves no pin, and can be begun again" {
   var bus = sensor_bus()
   for _ in 0..each(0, 2000) { bus.tick() }
@@ -38,7 +32,7 @@ test "a write that's canceled before its first tick moves no pin, and can be beg
   bus.masters[us].cancel()
   bus.masters[us].cancel()
   expect_to_end_quietly(edit bus)
-  expect failure_on(edit bus) == canceled_at(0, 0)
+  expect transaction_failure(edit bus) == canceled_at(0, 0)
   expect bus.finish(us) is none
   _ = bus.run(us, write(sensor, [0, 1, 2, 3]))
   expect bus.trace.decode() == "S 90+ 00+ 01+ 02+ 03+ P"
@@ -47,7 +41,7 @@ test "a write that's canceled before its first tick moves no pin, and can be beg
 test "a canceled write stops after the byte that it has begun" {
   var bus = canceled_before(each("S 90+ 00+ (1)", "S 90+ 00+ 01+"), write(sensor, [0, 1, 2, 3]))
   expect bus.masters[us].begin([]) fails Unfinished {}
-  expect failure_on(edit bus) == canceled_at(0, 2)
+  expect transaction_failure(edit bus) == canceled_at(0, 2)
   expect bus.trace.decode() == "S 90+ 00+ 01+ P"
   expect bus.devices[0].registers == [0x01, 0x14, 0x1e, 0x28]
 }
@@ -60,11 +54,11 @@ test "a write that's canceled in its last byte succeeds" {
 
 test "a write that's canceled as it's turned down keeps that reason" {
   var bus = canceled_before("S 92-", write(0x49, [0, 1, 2, 3]))
-  expect failure_on(edit bus) == Failure { reason: :no_answer, message: 0, bytes: 0 }
+  expect transaction_failure(edit bus) == Failure { reason: :no_answer, message: 0, bytes: 0 }
   expect bus.trace.decode() == "S 92- P"
 
   bus = canceled_before("S 90+ 04-", write(sensor, [4, 1]))
-  expect failure_on(edit bus) == Failure { reason: :refused, message: 0, bytes: 0 }
+  expect transaction_failure(edit bus) == Failure { reason: :refused, message: 0, bytes: 0 }
 }
 
 test "a cancel with nothing running does nothing" {
@@ -72,7 +66,7 @@ test "a cancel with nothing running does nothing" {
   bus.masters[us].cancel()
   expect bus.finish(us) is none
   bus.masters[us].begin(read_from(sensor, 1, 2))
-  while bus.masters[us].is_running() { bus.tick() }
+  tick_to_end(edit bus)
   bus.masters[us].cancel()
   expect bus.finish(us) is some(bytes) and bytes == [0x14, 0x1e]
 
@@ -90,7 +84,7 @@ test "a write that's canceled while it waits for a rival moves no pin" {
   for _ in 0..1000 { bus.tick() }
   bus.masters[us].cancel()
   expect_to_end_quietly(edit bus)
-  expect failure_on(edit bus) == canceled_at(0, 0)
+  expect transaction_failure(edit bus) == canceled_at(0, 0)
   expect bus.finish(rival) is not none and bus.devices[1].registers == List.filled(99, u8(0))
 }
 
@@ -106,7 +100,7 @@ test "a start that's canceled is followed by its address" {
     each((u8(sensor), "S 90+ P", Reason.canceled), (0x49, "S 92- P", :no_answer))
   bus.masters[us].begin(write(address, [0, 7]))
   cancel_in_start(edit bus)
-  expect failure_on(edit bus) == Failure { reason, message: 0, bytes: 0 }
+  expect transaction_failure(edit bus) == Failure { reason, message: 0, bytes: 0 }
   expect bus.trace.decode() == traffic and bus.lines == released
 }
 
@@ -125,7 +119,7 @@ test "a read that's canceled in its repeated start gives back one byte, within 3
   if size == 1 {
     expect bus.finish(us) is some(bytes) and bytes == [0x14]
   } else {
-    expect failure_on(edit bus) == canceled_at(1, 1, [0x14])
+    expect transaction_failure(edit bus) == canceled_at(1, 1, [0x14])
   }
 
   expect bus.trace.decode() == "S 90+ 01+ S 91+ 14- P" and bus.ticks - began <= 300
@@ -136,23 +130,24 @@ test "a start that's canceled doesn't beat a rival that wins on its address" {
   bus.masters[us].begin(write(0x50, [0, 7]))
   bus.masters[rival].begin(write(sensor, [0, 9]))
   cancel_in_start(edit bus)
-  expect failure_on(edit bus) == Failure { reason: :lost_arbitration, message: 0, bytes: 0 }
+  expect transaction_failure(edit bus)
+    == Failure { reason: :lost_arbitration, message: 0, bytes: 0 }
   expect bus.finish(rival) is not none and bus.trace.decode() == "S 90+ 00+ 09+ P"
 }
 
 test "a cancel between two messages fails at the second" {
   var bus = canceled_before("S 90+ 01+", read_from(sensor, 1, 2))
-  expect failure_on(edit bus) == canceled_at(1, 0)
+  expect transaction_failure(edit bus) == canceled_at(1, 0)
   expect bus.trace.decode() == "S 90+ 01+ P"
 }
 
 test "a canceled read leaves the first byte that it can unacknowledged, and keeps it" {
   var bus = canceled_before(each("S (1)", "S 91+", "S 91+ (8)"), [Message.reading(sensor, 3)])
-  expect failure_on(edit bus) == canceled_at(0, 1, [0x0a])
+  expect transaction_failure(edit bus) == canceled_at(0, 1, [0x0a])
   expect bus.trace.decode() == "S 91+ 0a- P"
 
   bus = canceled_before("S 91+ 0a+", [Message.reading(sensor, 3)])
-  expect failure_on(edit bus) == canceled_at(0, 2, [0x0a, 0x14])
+  expect transaction_failure(edit bus) == canceled_at(0, 2, [0x0a, 0x14])
   expect bus.trace.decode() == "S 91+ 0a+ 14- P"
 }
 
@@ -166,7 +161,7 @@ test "a canceled transaction waits for a held clock, and then stops" {
   bus.masters[us].begin(write(sensor, [0, 1, 2, 3]))
   tick_until(edit bus, "S 90+ 00+ (3)")
   bus.masters[us].cancel()
-  expect failure_on(edit bus) == canceled_at(0, 2)
+  expect transaction_failure(edit bus) == canceled_at(0, 2)
   expect bus.trace.decode() == "S 90+ 00+ 01+ P"
   expect_legal_timing(bus)
 }
@@ -183,8 +178,8 @@ test "a clock that's held for too long ends it just as it would have anyway" {
     bus.tick(clock_low)
   }
 
-  failure = failure_on(edit bus)
-  expect failure == failure_on(edit plain) and failure.reason == :clock_held
+  failure = transaction_failure(edit bus)
+  expect failure == transaction_failure(edit plain) and failure?.reason == :clock_held
   expect bus.ticks == plain.ticks
 }
 
@@ -196,8 +191,8 @@ test "a wait that's canceled just before it would have failed keeps that reason"
     var bus = copy running
     running.tick(fault)
     bus.masters[us].cancel()
-    while bus.masters[us].is_running() { bus.tick(fault) }
-    reasons.push(failure_on(edit bus).reason)
+    failure = transaction_failure(edit bus, fault) else panic("the transaction didn't fail")
+    reasons.push(failure.reason)
     expect reasons.last() == reason or reasons.last() == :canceled
   }
 
@@ -240,7 +235,7 @@ test "whenever freeing a line is canceled, no more pulses begin, and the next on
     pulses = times_of(bus, :clock_fell)
     running.tick()
     bus.masters[us].cancel()
-    expect failure_on(edit bus) == canceled_at(0, 0)
+    expect transaction_failure(edit bus) == canceled_at(0, 0)
     expect times_of(bus, :clock_fell) == pulses and times_of(bus, :start).is_empty()
     expect bus.run(us, read_from(sensor, 0, 2)) == [0, 0x14]
     expect_legal_timing(bus)
@@ -255,12 +250,8 @@ test "a canceled write whose stop is stuck says so" {
   tick_until(edit bus, "S 90+")
   for _ in 0..150 { bus.tick(data_low) }
   bus.masters[us].cancel()
-  expect finish_under(edit bus, data_low) fails Failure {
-    reason: :data_stuck,
-    message: 0,
-    bytes: 2,
-    ..,
-  }
+  expect transaction_failure(edit bus, data_low)
+    == Failure { reason: :data_stuck, message: 0, bytes: 2 }
 }
 
 test "a cancel's ending that's stuck leaves a restraint, unless a device may be sending" {
@@ -277,11 +268,10 @@ test "a cancel's ending that's stuck leaves a restraint, unless a device may be 
 
   // After a start, it's the address's first bit that meets the fault.
   expected: Reason = if traffic.ends_with("S") { :lost_arbitration } else { :data_stuck }
-  while bus.masters[us].is_running() { bus.tick(data_low) }
-  expect failure_on(edit bus).reason == expected
+  expect transaction_failure(edit bus, data_low)?.reason == expected
   bus.start_recording()
   bus.masters[us].begin(write(sensor, [0]))
-  expect finish_under(edit bus, data_low) fails Failure { reason: :data_stuck, .. }
+  expect transaction_failure(edit bus, data_low)?.reason == :data_stuck
   expect times_of(bus, :clock_fell).size == pulses
   expect bus.run(us, read_from(sensor, 0, 4)) == readings
 }

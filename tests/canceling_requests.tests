@@ -3,8 +3,8 @@
 import ../simulator { Bus, Device }
 import ../twowire { Chip, Failure, RequestFailure }
 import ./helpers {
-  answered, blank, blocked_chip, chip_bus, data_low, expect_to_end_quietly, failure_of, rival,
-  small_chip, tick_until, tick_until_just_before, twelve, us, wide_chip, write,
+  answered, blank, blocked_chip, chip_bus, data_low, expect_to_end_quietly, request_failure, rival,
+  small_chip, tick_to_end, tick_until, tick_until_just_before, twelve, us, wide_chip, write,
 }
 
 // Returns a bus on which our write has been begun. The chip's neighbor beats it.
@@ -24,7 +24,8 @@ test "a write that's canceled after a page makes no more tries, and a read waits
   tick_until(edit bus, "S a0+ 06+ 01+ 02+ P")
   cancel_after(edit bus, 50)
   expect_to_end_quietly(edit bus)
-  expect failure_of(edit bus) == RequestFailure { reason: :canceled, acknowledged: 2, saved: 0 }
+  expect request_failure(edit bus)
+    == RequestFailure { reason: :canceled, acknowledged: 2, saved: 0 }
   expect bus.finish_request(us) is none
   expect bus.trace.decode() == "S a0+ 06+ 01+ 02+ P"
   expect bus.read_chip(us, small_chip, 6, 3) == [1, 2, 0xff]
@@ -35,7 +36,8 @@ test "a canceled write can be taken up again from what was saved" {
   while bus.devices[0].save_count < 2 { bus.tick() }
   cancel_after(edit bus, 49)  // The chip saw the stop a tick after it.
   expect_to_end_quietly(edit bus)
-  expect failure_of(edit bus) == RequestFailure { reason: :canceled, acknowledged: 10, saved: 2 }
+  expect request_failure(edit bus)
+    == RequestFailure { reason: :canceled, acknowledged: 10, saved: 2 }
   bus.write_chip(us, small_chip, 8, twelve[2..])
   expect bus.devices[0].registers == blank(6) + twelve + blank(238)
 }
@@ -48,7 +50,7 @@ test "a write that's canceled every 5 ms gets done, if it goes on from what was 
     expect rounds <= 20
     bus.masters[us].begin_write(wide_chip, done, bytes[done..])
     cancel_after(edit bus, 5000)
-    failure = failure_of(edit bus) else break
+    failure = request_failure(edit bus) else break
     expect failure.reason == :canceled
     done += failure.acknowledged
   }
@@ -61,7 +63,7 @@ test "a chip can still be saving when a canceled write has nothing left, and a r
   bus.masters[us].begin_write(small_chip, 0, [1])
   tick_until(edit bus, "S a0+ 00+ (3)")
   bus.masters[us].cancel()
-  expect failure_of(edit bus) == RequestFailure { reason: :canceled, acknowledged: 1 }
+  expect request_failure(edit bus) == RequestFailure { reason: :canceled, acknowledged: 1 }
   bus.write_chip(us, small_chip, 1, [])
   expect bus.run(us, write(0x50, [])) fails Failure { reason: :no_answer, .. }
   expect bus.read_chip(us, small_chip, 0, 1) == [1]
@@ -74,7 +76,7 @@ test "a canceled page whose stop is lost to a rival doesn't pass for one that th
   bus.masters[rival].begin(write(0x50, [6, 1, 2]) + write(0x20, []))
   tick_until(edit bus, "S a0+ 06+ (3)")
   bus.masters[us].cancel()
-  failure = failure_of(edit bus)
+  failure = request_failure(edit bus)
   expect bus.finish(rival) is not none and bus.devices[0].registers == blank(256)
   expect failure == RequestFailure { reason: :lost_arbitration, acknowledged: 1 }
 }
@@ -85,7 +87,8 @@ test "a request that's canceled in or after an unanswered try doesn't give that 
   (traffic, ticks) = each(("S a0- P", 50), ("S (1)", 0))
   tick_until(edit bus, traffic)
   cancel_after(edit bus, ticks)
-  expect failure_of(edit bus) == RequestFailure { reason: :canceled, acknowledged: 0, saved: 0 }
+  expect request_failure(edit bus)
+    == RequestFailure { reason: :canceled, acknowledged: 0, saved: 0 }
   expect bus.trace.decode() == "S a0- P"
 }
 
@@ -94,7 +97,7 @@ test "a request that's canceled in its last try gives that try's reason" {
   bus.masters[us].begin_read(Chip(0x50, 256, 8, :one_byte, 0s), 0, 1)
   tick_until_just_before(edit bus, "S a0- P S a0-")
   bus.masters[us].cancel()
-  expect failure_of(edit bus) == RequestFailure { reason: :no_answer }
+  expect request_failure(edit bus) == RequestFailure { reason: :no_answer }
 }
 
 test "a canceled try that loses before it's answered isn't made again" {
@@ -102,7 +105,7 @@ test "a canceled try that loses before it's answered isn't made again" {
   bus.masters[rival].begin(write(0x20, [0, 0x55]))
   tick_until_just_before(edit bus, "S")
   cancel_after(edit bus, 1)
-  expect failure_of(edit bus) == RequestFailure { reason: :canceled }
+  expect request_failure(edit bus) == RequestFailure { reason: :canceled }
   expect bus.finish(rival) is not none and bus.trace.decode() == "S 40+ 00+ 55+ P"
 }
 
@@ -110,7 +113,8 @@ test "a write that's canceled within a page has the chip save what it acknowledg
   var bus = writing_bus(0s)
   tick_until(edit bus, "S a0+ 06+ 01+ 02+ P S a0+ 08+ 03+ (3)")
   bus.masters[us].cancel()
-  expect failure_of(edit bus) == RequestFailure { reason: :canceled, acknowledged: 4, saved: 2 }
+  expect request_failure(edit bus)
+    == RequestFailure { reason: :canceled, acknowledged: 4, saved: 2 }
   expect bus.read_chip(us, small_chip, 6, 5) == [1, 2, 3, 4, 0xff]
 }
 
@@ -120,7 +124,7 @@ test "a canceled write only succeeds if its closing empty write was under way" {
   is_closing = each(false, true)
   tick_until(edit bus, if is_closing { "S a0+ 00+ 01+ P S (1)" } else { "S a0+ 00+ 01+" })
   bus.masters[us].cancel()
-  expect failure_of(edit bus)
+  expect request_failure(edit bus)
     == if is_closing { none } else { RequestFailure { reason: :canceled, acknowledged: 1 } }
 }
 
@@ -132,7 +136,8 @@ test "a canceled read keeps the blocks and the bytes that it has read" {
   (traffic, size) = each((first, 2), ("{first} S a2+ 00+ S a3+ 03+ (2)", 4))
   tick_until(edit bus, traffic)
   bus.masters[us].cancel()
-  expect failure_of(edit bus) == RequestFailure { reason: :canceled, received: copy twelve[..size] }
+  expect request_failure(edit bus)
+    == RequestFailure { reason: :canceled, received: copy twelve[..size] }
   expect answered(bus).size == size / 2
 }
 
@@ -142,20 +147,20 @@ test "a cancel doesn't hide that a read's bytes came from a stuck line" {
   tick_until(edit bus, "S a0+ 00+ S a1+ ff+")
   for _ in 0..350 { bus.tick(data_low) }
   bus.masters[us].cancel()
-  expect failure_of(edit bus, data_low)
+  expect request_failure(edit bus, data_low)
     == RequestFailure { reason: :lost_arbitration, received: [0xff, 0, 0, 0, 0] }
 }
 
 test "a cancel leaves a request that has ended alone, and the next one too" {
   var bus = writing_bus()
-  while bus.masters[us].is_running() { bus.tick() }
+  tick_to_end(edit bus)
   cancel_after(edit bus, 0)
   bus.tick()
-  expect failure_of(edit bus) is none
+  expect request_failure(edit bus) is none
 
   bus.masters[us].begin_write(small_chip, 0, [])
   bus.masters[us].cancel()
   bus.tick()
-  expect failure_of(edit bus) is none
+  expect request_failure(edit bus) is none
   expect bus.read_chip(us, small_chip, 6, 12) == twelve
 }

@@ -3,8 +3,8 @@
 import ../simulator { Bus, Device, Holds }
 import ../twowire { Chip, Lines, Patience, RequestFailure, released, standard }
 import ./helpers {
-  answered, blank, chip_bus, clock_low, data_low, failure_of, rival, small_chip, tick_until, twelve,
-  us,
+  answered, blank, chip_bus, clock_low, data_low, request_failure, rival, small_chip, tick_until,
+  twelve, us,
 }
 
 // Returns a bus on which our write has got this far into its second page.
@@ -36,12 +36,12 @@ fn pulses_under(edit bus: Bus, fault: Lines) -> Int {
 
 test "a page whose stop is stuck isn't saved, and later requests share one freeing pulse" {
   var bus = bus_in_second_page("09+ 0a+", 3ms)
-  expect failure_of(edit bus, data_low)
+  expect request_failure(edit bus, data_low)
     == RequestFailure { reason: :data_stuck, acknowledged: 10, saved: 2 }
   for pulses in [1, 0, 0] {
     bus.masters[us].begin_write(small_chip, 6, twelve)
     expect pulses_under(edit bus, data_low) == pulses
-    expect failure_of(edit bus) == RequestFailure { reason: :data_stuck }
+    expect request_failure(edit bus) == RequestFailure { reason: :data_stuck }
   }
 
   bus.write_chip(us, small_chip, 6, twelve)
@@ -53,7 +53,7 @@ test "a try has its own nine pulses, and stuck data isn't tried again" {
   bus.masters[us].begin_write(small_chip, 6, twelve)
   while answered(bus).is_empty() or bus.devices[0].save_count == 0 { bus.tick() }
   expect pulses_under(edit bus, data_low) == 9
-  expect failure_of(edit bus) == RequestFailure { reason: :data_stuck, acknowledged: 2 }
+  expect request_failure(edit bus) == RequestFailure { reason: :data_stuck, acknowledged: 2 }
 }
 
 test "a try that a fault cuts off in its address is made again, under the restraint" {
@@ -61,12 +61,12 @@ test "a try that a fault cuts off in its address is made again, under the restra
   bus.masters[us].begin_write(small_chip, 6, twelve)
   while bus.lines.clock { bus.tick() }
   expect pulses_under(edit bus, data_low) == 1
-  expect failure_of(edit bus) == RequestFailure { reason: :data_stuck }
+  expect request_failure(edit bus) == RequestFailure { reason: :data_stuck }
 }
 
 test "a chip that begins to save as a fault goes, during the next request, is waited for" {
   var bus = bus_in_second_page("08+ 03+ 04+", 5ms)
-  expect failure_of(edit bus, data_low)
+  expect request_failure(edit bus, data_low)
     == RequestFailure { reason: :lost_arbitration, acknowledged: 4, saved: 2 }
   bus.masters[us].begin_read(small_chip, 6, 5)
   for _ in 0..each(0, 1, 500, 990) { bus.tick(data_low) }
@@ -77,7 +77,7 @@ test "a chip that begins to save as a fault goes is waited for by a master that 
   var bus = chip_bus([Device.memory(small_chip, 5ms)])
   bus.masters[us].begin_write(small_chip, 0, [1, 2])
   tick_until(edit bus, "S a0+ 00+ 01+ 02+")
-  expect failure_of(edit bus, data_low)?.reason == :data_stuck
+  expect request_failure(edit bus, data_low)?.reason == :data_stuck
   bus.reset_master(us)
   bus.masters[us].begin_read(small_chip, 0, 2)
   for _ in 0..500 { bus.tick(data_low) }
@@ -104,12 +104,12 @@ test "whenever a line sticks low, the write ends, what's saved is in the chip, a
   while healthy.masters[us].is_running() {
     var bus = copy healthy
     healthy.tick()
-    saved = failure_of(edit bus, fault)?.saved else bytes.size
+    saved = request_failure(edit bus, fault)?.saved else bytes.size
     expect bus.masters[us].pins() == released
     expect bus.devices[0].registers[3..3 + saved] == bytes[..saved]
     for _ in 0..2 {
       bus.masters[us].begin_write(tiny_chip, 3, bytes)
-      expect failure_of(edit bus, fault)?.saved == 0
+      expect request_failure(edit bus, fault)?.saved == 0
     }
 
     bus.write_chip(us, tiny_chip, 3, bytes)
@@ -125,7 +125,7 @@ test "whenever a line is pulled low for a moment, what's saved is in the chip" {
     var bus = copy healthy
     healthy.tick()
     for _ in 0..ticks { bus.tick(fault) }
-    saved = failure_of(edit bus)?.saved else bytes.size
+    saved = request_failure(edit bus)?.saved else bytes.size
     expect bus.devices[0].registers[3..3 + saved] == bytes[..saved]
   }
 }
@@ -139,7 +139,7 @@ test "whenever a line sticks as a write is canceled, :canceled means that the ch
     healthy.tick()
     bus.masters[us].cancel()
     for _ in 0..delay { bus.tick() }
-    failure = failure_of(edit bus, fault) else continue
+    failure = request_failure(edit bus, fault) else continue
     if failure.reason != :canceled { continue }
     kept = bytes[..failure.acknowledged]
     expect bus.devices[0].registers == blank(3) + kept + blank(5 - kept.size)
@@ -156,7 +156,7 @@ test "whenever the data sticks in a read that's then canceled, :canceled comes w
     healthy.tick()
     for _ in 0..delay { bus.tick(data_low) }
     bus.masters[us].cancel()
-    failure = failure_of(edit bus, data_low) else continue
+    failure = request_failure(edit bus, data_low) else continue
     expect failure.reason != :canceled or failure.received == blank(failure.received.size)
   }
 }

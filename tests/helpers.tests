@@ -1,7 +1,7 @@
 import ../simulator { Bus, Device }
 import ../twowire {
-  Address, Chip, Edge, Lines, Message, Patience, ReadSize, RequestFailure, Speed, fast, fast_plus,
-  released, standard,
+  Address, Chip, Edge, Failure, Lines, Message, Patience, ReadSize, RequestFailure, Speed, fast,
+  fast_plus, released, standard,
 }
 
 // The masters' positions on a bus.
@@ -110,15 +110,22 @@ pub fn times_of(bus: Bus, edge: Edge) -> List<Int> {
   times
 }
 
-// Ticks until our transaction ends, while a fault does this to the wires.
-pub fn finish_under(edit bus: Bus, fault: Lines) -> List<u8>? {
+// Ticks until our transaction or request ends, while a fault does this to the wires.
+pub fn tick_to_end(edit bus: Bus, fault: Lines = released) {
   while bus.masters[us].is_running() { bus.tick(fault) }
-  bus.masters[us].finish()
 }
 
-// The same for our request, which gives none if it succeeds.
-pub fn failure_of(edit bus: Bus, fault: Lines = released) -> RequestFailure? {
-  while bus.masters[us].is_running() { bus.tick(fault) }
+// Ticks until our transaction ends, and returns its failure, or none if it succeeds.
+pub fn transaction_failure(edit bus: Bus, fault: Lines = released) -> Failure? {
+  tick_to_end(edit bus, fault)
+  outcome = bus.masters[us].finish() catch failure { return failure }
+  expect outcome is not none
+  none
+}
+
+// Ticks until our request ends, and returns its failure, or none if it succeeds.
+pub fn request_failure(edit bus: Bus, fault: Lines = released) -> RequestFailure? {
+  tick_to_end(edit bus, fault)
   outcome = bus.masters[us].finish_request() catch failure { return failure }
   expect outcome is not none
   none

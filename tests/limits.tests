@@ -4,8 +4,8 @@ import ../simulator { Bus, Device }
 import ../twowire { Failure, Message, Patience, RequestFailure }
 import ./controller { Controller, Pace }
 import ./helpers {
-  blank, bus_with, chip_bus, clock_low, data_low, failure_of, finish_under, patience, read_from,
-  readings, rival, sensor, shared_bus_with, small_chip, tick_until, us, write,
+  blank, bus_with, chip_bus, clock_low, data_low, patience, read_from, readings, request_failure,
+  rival, sensor, shared_bus_with, small_chip, tick_until, transaction_failure, us, write,
 }
 
 test "if a fault holds the data low in a write, a reset master's or a rival's pulses write zeros" {
@@ -13,7 +13,8 @@ test "if a fault holds the data low in a write, a reset master's or a rival's pu
   master = each(us, rival)
   bus.masters[us].begin(write(0x50, [0, 7]))
   tick_until(edit bus, "S a0+ 00+ 07+")
-  expect finish_under(edit bus, data_low) fails Failure { reason: :data_stuck, bytes: 2, .. }
+  expect transaction_failure(edit bus, data_low)
+    == Failure { reason: :data_stuck, message: 0, bytes: 2 }
   for _ in 0..2 {
     if master == us { bus.reset_master(us) }
     bus.masters[master].begin(write(0x50, [0, 7]))
@@ -90,7 +91,7 @@ test "a brief fault can forge an acknowledgment, so that a refused write succeed
   bus.masters[us].begin_write(small_chip, 0, [1, 2])
   tick_until(edit bus, "S a0+ 00+ 01+ (8)")
   for _ in 0..12 { bus.tick(data_low) }
-  expect failure_of(edit bus) is none
+  expect request_failure(edit bus) is none
   expect bus.devices[0].registers == [1] + blank(255)
 }
 
@@ -106,12 +107,12 @@ test "pulses that are forced under a fault write outside a request's range" {
   var bus = chip_bus([Device.memory(small_chip, 3ms)])
   bus.masters[us].begin_write(small_chip, 6, [1, 2])
   tick_until(edit bus, "S a0+ 06+ 01+ 02+")
-  expect failure_of(edit bus, data_low)
+  expect request_failure(edit bus, data_low)
     == RequestFailure { reason: :data_stuck, acknowledged: 2, saved: 0 }
   for _ in 0..3 {
     bus.reset_master(us)
     bus.masters[us].begin_read(small_chip, 0, 1)
-    expect failure_of(edit bus, data_low) == RequestFailure { reason: :data_stuck }
+    expect request_failure(edit bus, data_low) == RequestFailure { reason: :data_stuck }
   }
 
   for _ in 0..10 { bus.tick() }
@@ -122,12 +123,8 @@ test "a clock that bounces after it has cut off a write makes the device store o
   var bus = chip_bus([Device(sensor, readings)])
   bus.masters[us].begin(write(sensor, [0, 7]))
   tick_until(edit bus, "S 90+ 00+ 07+")
-  expect finish_under(edit bus, clock_low) fails Failure {
-    reason: :clock_held,
-    message: 0,
-    bytes: 2,
-    ..,
-  }
+  expect transaction_failure(edit bus, clock_low)
+    == Failure { reason: :clock_held, message: 0, bytes: 2 }
 
   for _ in 0..20 {
     for _ in 0..5 { bus.tick() }
@@ -142,12 +139,8 @@ test "freeing pulses under a fault that began on an idle bus are a general call"
   for _ in 0..5 { bus.tick() }
   for _ in 0..6 {
     bus.masters[us].begin([Message.reading(sensor, 1)])
-    expect finish_under(edit bus, data_low) fails Failure {
-      reason: :data_stuck,
-      message: 0,
-      bytes: 0,
-      ..,
-    }
+    expect transaction_failure(edit bus, data_low)
+      == Failure { reason: :data_stuck, message: 0, bytes: 0 }
   }
 
   expect bus.devices[0].registers == readings and bus.devices[1].registers == [0, 0, 0, 0]
@@ -158,7 +151,7 @@ test "a long write shuts out a rival's request to the same chip" {
   bus.masters[us].begin_write(small_chip, 0, List.filled(256, u8(1)))
   tick_until(edit bus, "S a0+")
   expect bus.read_chip(rival, small_chip, 0, 2) fails RequestFailure { reason: :no_answer, .. }
-  expect failure_of(edit bus) is none
+  expect request_failure(edit bus) is none
   expect bus.read_chip(rival, small_chip, 0, 2) == [1, 1]
 }
 
@@ -183,7 +176,7 @@ test "a spike between two ticks can lose a write that succeeds" {
   // That's just as the master lets go of the data for its stop.
   for _ in 0..750 { bus.tick() }
   bus.tick(clock_low)
-  expect failure_of(edit bus) is none
+  expect request_failure(edit bus) is none
   expect bus.trace.decode() == "S a0+ 00+ 01+ 02+ (1) S a0+ P"
   expect bus.devices[0].registers == blank(256)
 }

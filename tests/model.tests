@@ -3,7 +3,7 @@
 import ../simulator { Bus, Device, Holds, Saves }
 import ../twowire { Failure, Lines, Master, Message, Reason, fast, released, standard }
 import ./controller { Controller, Pace }
-import ./helpers { bus_with, expect_legal_timing, patience, times_of, us }
+import ./helpers { bus_with, expect_legal_timing, times_of, us }
 import ./players { LateMaster, longest_gap }
 
 // With so few choices, rivals often agree for a while, and writes often run out of room.

@@ -3,7 +3,7 @@
 import ../simulator { Bus, Device }
 import ../twowire { PastTheEnd, RequestFailure, Unfinished }
 import ./helpers {
-  answered, blocked_chip, chip_bus, clock_low, failure_of, small_chip, tick_until, twelve, us,
+  answered, blocked_chip, chip_bus, clock_low, request_failure, small_chip, tick_until, twelve, us,
   wide_chip,
 }
 
@@ -60,7 +60,7 @@ test "a failed read gives every whole byte that it read, from all its blocks" {
   bus.masters[us].begin_read(blocked_chip, 0x1fe, 4)
   expect bus.masters[us].begin_read(blocked_chip, 0, 1) fails Unfinished {}
   tick_until(edit bus, traffic)
-  expect failure_of(edit bus, clock_low) == RequestFailure { reason: :clock_held, received }
+  expect request_failure(edit bus, clock_low) == RequestFailure { reason: :clock_held, received }
 }
 
 test "a read isn't tried again if its second address goes unanswered" {
@@ -68,6 +68,6 @@ test "a read isn't tried again if its second address goes unanswered" {
   bus.masters[us].begin_read(small_chip, 0, 1)
   tick_until(edit bus, "S a0+ 00+")
   bus.devices.clear()
-  expect failure_of(edit bus) == RequestFailure { reason: :no_answer }
+  expect request_failure(edit bus) == RequestFailure { reason: :no_answer }
   expect bus.trace.decode() == "S a0+ 00+ S a1- P"
 }

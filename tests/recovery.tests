@@ -1,8 +1,8 @@
 import ../simulator { Bus, Device, Holds, Saves }
 import ../twowire { Failure, Message, TickNs, released, standard }
 import ./helpers {
-  bus_with, clock_low, data_low, expect_legal_timing, finish_under, patience, read_from, rival,
-  tick_until, us, write,
+  bus_with, clock_low, data_low, expect_legal_timing, patience, read_from, rival, tick_until,
+  transaction_failure, us, write,
 }
 
 // The worst case: the device has yet to acknowledge its address and send eight zeros.
@@ -40,7 +40,7 @@ test "a transaction has all nine pulses, even if the one before it used some" {
   expect bus.finish(us) is not none
   bus.start_recording()
   bus.masters[us].begin(write(0x50, []))
-  expect finish_under(edit bus, data_low) fails Failure { reason: :data_stuck, .. }
+  expect transaction_failure(edit bus, data_low)?.reason == :data_stuck
   expect bus.trace.changes.count(change => not change.lines.clock) == 9
 }
 
@@ -101,7 +101,8 @@ test "a line that never comes free gets nine pulses for each transaction, and no
   var bus = bus_with([Device(0x50, [1])])
   for attempt in 1..=2 {
     bus.masters[us].begin(write(0x50, [0, 2]))
-    expect finish_under(edit bus, data_low) fails Failure { reason: :data_stuck, bytes: 0, .. }
+    expect transaction_failure(edit bus, data_low)
+      == Failure { reason: :data_stuck, message: 0, bytes: 0 }
     expect bus.trace.changes.count(change => not change.lines.clock) == 9 * attempt
     expect bus.masters[us].pins() == released
   }
@@ -122,5 +123,5 @@ test "a clock that's held while the line is being freed is reported as held" {
   var bus = stuck_bus()
   bus.masters[us].begin(write(0x50, []))
   while bus.lines.clock { bus.tick() }
-  expect finish_under(edit bus, clock_low) fails Failure { reason: :clock_held, .. }
+  expect transaction_failure(edit bus, clock_low)?.reason == :clock_held
 }

@@ -3,7 +3,7 @@
 import ../simulator { Bus, Device, Holds }
 import ../twowire { Chip, OffsetWidth, PastTheEnd, Patience, RequestFailure, fast }
 import ./helpers {
-  answered, blank, bus_with, expect_legal_timing, expect_to_end_quietly, failure_of, times_of,
+  answered, blank, bus_with, expect_legal_timing, expect_to_end_quietly, request_failure, times_of,
   twelve, us,
 }
 
@@ -91,7 +91,7 @@ fn canceled(running: Bus) -> (Bus, RequestFailure?) {
   bus.masters[us].cancel()
   is_between_tries = (times_of(bus, :stop).last() else 0) >= (times_of(bus, :start).last() else 0)
   if is_between_tries { expect_to_end_quietly(edit bus) }
-  failure = failure_of(edit bus)
+  failure = request_failure(edit bus)
   expect failure is none or failure?.reason == :canceled
   expect bus.ticks - running.ticks <= 300
   expect times_of(bus, :stop).size
@@ -150,7 +150,7 @@ test "a refused write counts the bytes before the refusal, and the pages before 
   bus.devices[0].protected_from = offset + accepted
   bus.masters[us].begin_write(chip, offset, bytes)
   saved = max(accepted - (offset + accepted) % chip.page_size, 0)
-  expect failure_of(edit bus)
+  expect request_failure(edit bus)
     == if accepted < bytes.size {
       RequestFailure { reason: :refused, acknowledged: accepted, saved }
     } else {

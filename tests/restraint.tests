@@ -3,8 +3,8 @@
 import ../simulator { Bus, Device, Holds, Saves }
 import ../twowire { Failure, Lines, Message, released, standard }
 import ./helpers {
-  bus_with, clock_low, data_low, finish_under, read_from, rival, shared_bus_with, tick_until, us,
-  write,
+  bus_with, clock_low, data_low, read_from, rival, shared_bus_with, tick_until, transaction_failure,
+  us, write,
 }
 
 const contents: List<u8> = [0x11, 0x22, 0x33, 0x44, 0x55, 0x66, 0x77, 0x88]
@@ -45,7 +45,8 @@ fn read_back(edit bus: Bus) -> List<u8> { bus.run(us, read_from(0x50, 0, 8)) }
 
 test "retries after a fault at the stop store nothing" {
   var bus = bus_at("S a0+ 00+ 07+", write(0x50, [0, 7]), each(Saves.all))
-  expect finish_under(edit bus, data_low) fails Failure { reason: :data_stuck, bytes: 2, .. }
+  expect transaction_failure(edit bus, data_low)
+    == Failure { reason: :data_stuck, message: 0, bytes: 2 }
   pulses = retries(edit bus)
   expect read_back(edit bus) == [7] + contents[1..]
   expect pulses == [1, 0, 0]
@@ -53,12 +54,8 @@ test "retries after a fault at the stop store nothing" {
 
 test "retries after a fault at a read's repeated start store nothing" {
   var bus = bus_at("S a0+ 02+", read_from(0x50, 2, 2))
-  expect finish_under(edit bus, data_low) fails Failure {
-    reason: :lost_arbitration,
-    message: 1,
-    bytes: 0,
-    ..,
-  }
+  expect transaction_failure(edit bus, data_low)
+    == Failure { reason: :lost_arbitration, message: 1, bytes: 0 }
 
   pulses = retries(edit bus)
   expect read_back(edit bus) == contents
@@ -67,21 +64,24 @@ test "retries after a fault at a read's repeated start store nothing" {
 
 test "retries after a fault in a byte's seventh bit don't complete the byte" {
   var bus = bus_at("S a0+ 00+ (6)", write(0x50, [0, 7]))
-  expect finish_under(edit bus, data_low) fails Failure { reason: :lost_arbitration, bytes: 1, .. }
+  expect transaction_failure(edit bus, data_low)
+    == Failure { reason: :lost_arbitration, message: 0, bytes: 1 }
   expect retries(edit bus) == [1, 0, 0]
   expect read_back(edit bus) == contents
 }
 
 test "retries after a fault in a byte's eighth bit store just that byte, as the wires had it" {
   var bus = bus_at("S a0+ 00+ (7)", write(0x50, [0, 7]))
-  expect finish_under(edit bus, data_low) fails Failure { reason: :lost_arbitration, bytes: 1, .. }
+  expect transaction_failure(edit bus, data_low)
+    == Failure { reason: :lost_arbitration, message: 0, bytes: 1 }
   expect retries(edit bus) == [2, 0, 0]
   expect read_back(edit bus) == [6] + contents[1..]
 }
 
 test "retries after a fault that turns a read's address into a write's store nothing" {
   var bus = bus_at("S (7)", [Message.reading(0x50, 2)])
-  expect finish_under(edit bus, data_low) fails Failure { reason: :lost_arbitration, bytes: 0, .. }
+  expect transaction_failure(edit bus, data_low)
+    == Failure { reason: :lost_arbitration, message: 0, bytes: 0 }
   expect retries(edit bus) == [2, 0, 0]
   expect read_back(edit bus) == contents
 }
@@ -109,7 +109,8 @@ test "a write that times out before a byte is acknowledged is freed by one pulse
 
 test "one idle tick with both lines high ends the restraint" {
   var bus = bus_at("S a0+ 00+ 07+", write(0x50, [0, 7]))
-  expect finish_under(edit bus, data_low) fails Failure { reason: :data_stuck, bytes: 2, .. }
+  expect transaction_failure(edit bus, data_low)
+    == Failure { reason: :data_stuck, message: 0, bytes: 2 }
   expect retries(edit bus) == [1, 0, 0]
   bus.tick()
   expect bus.lines == released
@@ -119,7 +120,8 @@ test "one idle tick with both lines high ends the restraint" {
 
 test "a transaction that sees the restraint end has nine pulses, counting those that it made" {
   var bus = bus_at("S a0+ 00+ 07+", write(0x50, [0, 7]))
-  expect finish_under(edit bus, data_low) fails Failure { reason: :data_stuck, bytes: 2, .. }
+  expect transaction_failure(edit bus, data_low)
+    == Failure { reason: :data_stuck, message: 0, bytes: 2 }
   bus.masters[us].begin(write(0x50, []))
   while bus.lines.clock { bus.tick(data_low) }
   while bus.lines != released { bus.tick() }
@@ -128,7 +130,7 @@ test "a transaction that sees the restraint end has nine pulses, counting those 
 
 test "data that's high under a low clock doesn't end the restraint" {
   var bus = bus_at("S a0+ 00+ 07+", write(0x50, [0, 7]))
-  expect finish_under(edit bus, clock_low) fails Failure { reason: :clock_held, .. }
+  expect transaction_failure(edit bus, clock_low)?.reason == :clock_held
   for _ in 0..3 { bus.tick(clock_low) }
   expect retries(edit bus) == [1, 0, 0]
 }
@@ -144,13 +146,13 @@ test "a read has no restraint from its address's eighth bit up to the next start
   )
 
   var bus = bus_at(traffic, [Message.reading(0x50, 1), Message.reading(0x50, 1)])
-  expect finish_under(edit bus, data_low) fails Failure { .. }
+  expect transaction_failure(edit bus, data_low) is not none
   expect retries(edit bus) == pulses
 }
 
 test "a refused write whose stop fails is cut off too" {
   var bus = bus_at("S a0+ 08-", write(0x50, [8]))
-  expect finish_under(edit bus, data_low) fails Failure { reason: :refused, .. }
+  expect transaction_failure(edit bus, data_low)?.reason == :refused
   expect retries(edit bus) == [1, 0, 0]
 }
 
@@ -175,19 +177,13 @@ fn each_busy_bus() -> Bus {
   bus
 }
 
-// Runs our transaction under a fault, and returns its failure, unless the fault came too late.
-fn failure_under(edit bus: Bus, fault: Lines) -> Failure? {
-  _ = finish_under(edit bus, fault) catch failure { return failure }
-  none
-}
-
 test "whenever the data sticks low, retries store only the byte under way, and then the bus works" {
   var healthy = each_busy_bus()
   while healthy.masters[us].pins().data { healthy.tick() }
   while healthy.masters[us].is_running() {
     var bus = copy healthy
     healthy.tick()
-    failure = failure_under(edit bus, data_low) else continue
+    failure = transaction_failure(edit bus, data_low) else continue
     before = copy bus.devices[0].registers
     under_way = if failure.message == 0 and failure.bytes is 1..=2 { failure.bytes } else { -1 }
     for _ in 0..3 {
@@ -200,12 +196,8 @@ test "whenever the data sticks low, retries store only the byte under way, and t
       }
 
       bus.masters[us].begin(write(0x50, [0, 7]))
-      expect finish_under(edit bus, data_low) fails Failure {
-        reason: :data_stuck,
-        message: 0,
-        bytes: 0,
-        ..,
-      }
+      expect transaction_failure(edit bus, data_low)
+        == Failure { reason: :data_stuck, message: 0, bytes: 0 }
     }
   }
 }
@@ -213,13 +205,13 @@ test "whenever the data sticks low, retries store only the byte under way, and t
 test "at whichever tick of a retry the fault goes, the next transaction works" {
   traffic = each("S (7)", "S a0+ 00+ (6)", "S a0+ 00+ (7)", "S a0+ 00+ 07+", "S a0+ 00+ 07+ S (7)")
   var bus = bus_at(traffic, write(0x50, [0, 7]) + [Message.reading(0x50, 1)])
-  expect failure_under(edit bus, data_low) is not none
+  expect transaction_failure(edit bus, data_low) is not none
   for _ in 0..2 {
     bus.masters[us].begin(write(0x50, []))
     while bus.masters[us].is_running() {
       bus.tick(data_low)
       var mended = copy bus
-      _ = failure_under(edit mended, released)
+      _ = transaction_failure(edit mended)
       expect read_back(edit mended)[1..] == contents[1..]
     }
 
@@ -232,7 +224,7 @@ test "whenever the clock is held for too long, the next transaction frees the li
   while healthy.masters[us].is_running() {
     var bus = copy healthy
     healthy.tick()
-    _ = failure_under(edit bus, clock_low)
+    _ = transaction_failure(edit bus, clock_low)
 
     // A device sees the last of that transaction a tick later.
     bus.tick(clock_low)

@@ -1,8 +1,8 @@
 import ../simulator { Bus, Device }
 import ../twowire { Failure, Message, released }
 import ./helpers {
-  bus_with, data_low, expect_legal_timing, finish_under, patience, read_from, rival, tick_until, us,
-  write,
+  bus_with, data_low, expect_legal_timing, patience, read_from, rival, tick_until,
+  transaction_failure, us, write,
 }
 
 // Two masters that start in the same tick. Each test runs with equal and with unequal timers.
@@ -85,17 +85,14 @@ test "a data line that sticks low can't pass for a successful read of zeros" {
   var bus = bus_with([Device(0x50, [0xff])])
   bus.masters[us].begin([Message.reading(0x50, 1)])
   tick_until(edit bus, "S a1+")
-  expect finish_under(edit bus, data_low) fails Failure {
-    reason: :lost_arbitration,
-    message: 0,
-    bytes: 1,
-    received: [0],
-  }
+  expect transaction_failure(edit bus, data_low)
+    == Failure { reason: :lost_arbitration, message: 0, bytes: 1, received: [0] }
 }
 
 test "a data line that stays low at the stop is reported as stuck" {
   var bus = bus_with([Device(0x50, [0])])
   bus.masters[us].begin(write(0x50, [0]))
   tick_until(edit bus, "S a0+ 00+")
-  expect finish_under(edit bus, data_low) fails Failure { reason: :data_stuck, bytes: 1, .. }
+  expect transaction_failure(edit bus, data_low)
+    == Failure { reason: :data_stuck, message: 0, bytes: 1 }
 }

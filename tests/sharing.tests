@@ -3,8 +3,8 @@
 import ../simulator { Bus, Device }
 import ../twowire { Chip, Message, Patience, RequestFailure, Speed }
 import ./helpers {
-  answered, blank, chip_bus, expect_legal_timing, failure_of, readings, rival, sensor, small_chip,
-  tick_until, times_of, twelve, us, write,
+  answered, blank, chip_bus, expect_legal_timing, readings, request_failure, rival, sensor,
+  small_chip, tick_until, times_of, twelve, us, write,
 }
 
 // Returns a bus on which our write has been begun. The chip's neighbors beat it and lose to it.
@@ -18,7 +18,7 @@ test "a waiting rival gets in after the first page, and may keep the bus beyond 
   var bus = writing_bus(each(3ms, 5ms))
   tick_until(edit bus, "S a0+")
   bus.masters[rival].begin(write(0x68, List.filled(100, u8(0))))
-  expect failure_of(edit bus) is none and bus.finish(rival) is not none
+  expect request_failure(edit bus) is none and bus.finish(rival) is not none
   expect bus.trace.decode().starts_with("S a0+ 06+ 01+ 02+ P S d0+ 00+")
   expect bus.devices[0].registers == blank(6) + twelve + blank(238)
   expect_legal_timing(bus)
@@ -30,14 +30,14 @@ test "a rival gets in on a bus that's too slow for the pause" {
   bus.masters[us].begin_write(small_chip, 0, [1])
   while bus.lines.clock { bus.tick() }
   bus.masters[rival].begin(write(0x68, []))
-  expect failure_of(edit bus) is none
+  expect request_failure(edit bus) is none
   expect bus.trace.decode() == "S a0+ 00+ 01+ P S d0+ P S a0+ P"
 }
 
 test "a try that loses before it's answered is made again" {
   var bus = writing_bus()
   bus.masters[rival].begin(write(0x20, [0, 0x55]))
-  expect failure_of(edit bus) is none and bus.finish(rival) is not none
+  expect request_failure(edit bus) is none and bus.finish(rival) is not none
   expect answered(bus)[..2] == ["S 40+ 00+ 55+ P", "S a0+ 06+ 01+ 02+ P"]
   expect bus.devices[0].save_count == 3 and bus.devices[1].registers == [0x55]
 }
@@ -56,7 +56,7 @@ test "a request that has waited behind a rival for longer than the write time is
 test "a loss in the offset ends the request" {
   var bus = writing_bus()
   bus.masters[rival].begin(write(0x50, [0, 0x55]))
-  expect failure_of(edit bus) == RequestFailure { reason: :lost_arbitration }
+  expect request_failure(edit bus) == RequestFailure { reason: :lost_arbitration }
   expect bus.finish(rival) is not none and bus.devices[0].registers == [0x55] + blank(255)
 }
 
@@ -66,13 +66,13 @@ test "a last try that loses gives its reason" {
   // The rival beats the first try, outlasts the write time, and beats the second too.
   _ = bus.run(rival, [Message.reading(0x20, 6)])
   bus.masters[rival].begin(write(0x20, []))
-  expect failure_of(edit bus) == RequestFailure { reason: :lost_arbitration }
+  expect request_failure(edit bus) == RequestFailure { reason: :lost_arbitration }
 }
 
 test "a try that starts in time isn't the last, however long the rival that beats it goes on" {
   var bus = writing_bus()
   bus.masters[rival].begin([Message.reading(0x20, 100)])
-  expect failure_of(edit bus) is none and bus.finish(rival) is not none
+  expect request_failure(edit bus) is none and bus.finish(rival) is not none
 }
 
 test "an empty write that's answered and then loses its stop has saved everything" {
@@ -81,7 +81,7 @@ test "an empty write that's answered and then loses its stop has saved everythin
   tick_until(edit bus, "S a0+ 00+ 01+ P")
   for _ in 0..102 { bus.tick() }
   bus.masters[rival].begin(write(0x50, [0]))
-  expect failure_of(edit bus)
+  expect request_failure(edit bus)
     == RequestFailure { reason: :lost_arbitration, acknowledged: 1, saved: 1 }
 }
 
@@ -100,7 +100,7 @@ test "each try has all of its turn, and one that never gets it ends the request"
     bus.tick()
   }
 
-  expect failure_of(edit bus)
+  expect request_failure(edit bus)
     == if size == 15 { none } else { RequestFailure { reason: :bus_busy, acknowledged: 2 } }
 }
 
@@ -114,7 +114,7 @@ test "whenever a rival comes, a chip that takes all of its write time is waited 
     var bus = copy alone
     alone.tick()
     bus.masters[rival].begin([Message.reading(0x20, size)])
-    failure = failure_of(edit bus)
+    failure = request_failure(edit bus)
     expect bus.finish(rival) is not none
 
     // The rival wins if it starts together with a try, and that may be a last one.
@@ -142,7 +142,7 @@ test "two masters can fill two chips at once" {
   bus.masters[us].begin_write(small_chip, 6, twelve)
   for _ in 0..each(0, 1500, 4000) { bus.tick() }
   bus.masters[rival].begin_write(other, 3, twelve)
-  expect failure_of(edit bus) is none and bus.finish_request(rival) is not none
+  expect request_failure(edit bus) is none and bus.finish_request(rival) is not none
   expect bus.read_chip(us, other, 3, 12) == twelve
   expect bus.read_chip(rival, small_chip, 6, 12) == twelve
   expect_legal_timing(bus)

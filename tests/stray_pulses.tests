@@ -3,8 +3,8 @@
 import ../simulator { Bus, Device }
 import ../twowire { Failure, Message }
 import ./helpers {
-  chip_bus, clock_low, data_low, finish_under, read_from, readings, rival, sensor, shared_bus_with,
-  tick_until, us, write,
+  chip_bus, clock_low, data_low, read_from, readings, rival, sensor, shared_bus_with, tick_until,
+  transaction_failure, us, write,
 }
 
 // Has a master try while the data is held low, and returns how many pulses it made.
@@ -27,7 +27,7 @@ test "the bus works once a fault has gone, after retries by us and by a rival th
   bus.masters[us].begin(ours)
   bus.masters[rival].begin(theirs)
   tick_until(edit bus, "S 90+")
-  expect finish_under(edit bus, data_low) fails Failure { reason: :lost_arbitration, .. }
+  expect transaction_failure(edit bus, data_low)?.reason == :lost_arbitration
   expect bus.finish(rival) fails Failure { reason: :lost_arbitration, .. }
   for _ in 0..each(1, 50) {
     _ = retry(edit bus, us, ours)
@@ -45,7 +45,7 @@ test "the bus works once a fault has gone that pulled the clock after our retry"
   var bus = chip_bus([Device(sensor, readings)])
   bus.masters[us].begin(ours)
   tick_until(edit bus, "S 90+")
-  expect finish_under(edit bus, data_low) fails Failure { reason: :lost_arbitration, .. }
+  expect transaction_failure(edit bus, data_low)?.reason == :lost_arbitration
   expect retry(edit bus, us, ours) == 1
   for _ in 0..10 { bus.tick(data_low.joined(clock_low)) }
   _ = bus.run(us, ours)
@@ -68,7 +68,7 @@ fn cut_off_after(zeros: Zeros, is_in_step: Bool) -> Bus {
   bus.masters[us].begin(ours)
   bus.masters[rival].begin(if is_in_step { ours } else { [Message.reading(sensor, 1)] })
   tick_until(edit bus, "S 90+")
-  expect finish_under(edit bus, data_low) fails Failure { .. }
+  expect transaction_failure(edit bus, data_low) is not none
   expect bus.masters[rival].finish() fails Failure { .. }
   bus
 }
@@ -115,7 +115,7 @@ test "a fault that begins under a high clock is a start, and a general call afte
   bus.masters[us].begin(write(sensor, [0, 0xff]))
   tick_until(edit bus, "S 90+ 00+ (3)")
   while not bus.lines.clock { bus.tick() }
-  expect finish_under(edit bus, data_low) fails Failure { reason: :lost_arbitration, .. }
+  expect transaction_failure(edit bus, data_low)?.reason == :lost_arbitration
   expect retry(edit bus, us, write(sensor, [])) == 1
   for _ in 0..each(1..=20) { stray_pulse(edit bus) }
   expect_to_recover(bus)

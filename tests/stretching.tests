@@ -1,6 +1,6 @@
 import ../simulator { Bus, Device, Holds }
 import ../twowire { Failure, Message, released }
-import ./helpers { bus_with, clock_low, finish_under, read_from, tick_until, us, write }
+import ./helpers { bus_with, clock_low, read_from, tick_until, transaction_failure, us, write }
 
 test "the limit is on each hold of the clock, and not on their total" {
   var bus = bus_with([Device(0x50, [1, 2, 3], stretch_ticks: 1000)])
@@ -25,7 +25,8 @@ test "a write that's cut off by a held clock reports the bytes that were acknowl
   var bus = bus_with([Device(0x50, [0, 0, 0])])
   bus.masters[us].begin(write(0x50, [0, 7, 8, 9]))
   tick_until(edit bus, "S a0+ 00+ 07+ (5)")
-  expect finish_under(edit bus, clock_low) fails Failure { reason: :clock_held, bytes: 2, .. }
+  expect transaction_failure(edit bus, clock_low)
+    == Failure { reason: :clock_held, message: 0, bytes: 2 }
   expect bus.devices[0].registers == [7, 0, 0]
 }
 
@@ -33,14 +34,16 @@ test "a write isn't a success until its stop is on the wires" {
   var bus = bus_with([Device(0x50, [0])])
   bus.masters[us].begin(write(0x50, [0, 7]))
   tick_until(edit bus, "S a0+ 00+ 07+")
-  expect finish_under(edit bus, clock_low) fails Failure { reason: :clock_held, bytes: 2, .. }
+  expect transaction_failure(edit bus, clock_low)
+    == Failure { reason: :clock_held, message: 0, bytes: 2 }
 }
 
 test "a refusal stays the reason when the stop after it fails too" {
   var bus = bus_with([Device(0x50, [0])])
   bus.masters[us].begin(write(0x50, [0, 7, 8]))
   tick_until(edit bus, "S a0+ 00+ 07+ 08-")
-  expect finish_under(edit bus, clock_low) fails Failure { reason: :refused, bytes: 2, .. }
+  expect transaction_failure(edit bus, clock_low)
+    == Failure { reason: :refused, message: 0, bytes: 2 }
 }
 
 test "a device is waited for wherever it holds the clock" {

@@ -2,8 +2,8 @@ import ../simulator { Bus, Device }
 import ../twowire { Failure, Patience, released }
 import ./controller { Controller, Pace }
 import ./helpers {
-  bus_with, clock_low, expect_legal_timing, finish_under, read_from, rival, shared_bus_with,
-  tick_until, us, write,
+  bus_with, clock_low, expect_legal_timing, read_from, rival, shared_bus_with, tick_until,
+  transaction_failure, us, write,
 }
 
 test "a master waits for a rival's stop, and then only briefly" {
@@ -68,6 +68,6 @@ test "a master with no patience for its turn can still use a free bus" {
 test "a clock that's low from the beginning is reported as held" {
   var bus = bus_with([Device(0x50, [1])])
   bus.masters[us].begin(write(0x50, []))
-  expect finish_under(edit bus, clock_low) fails Failure { reason: :clock_held, .. }
+  expect transaction_failure(edit bus, clock_low)?.reason == :clock_held
   expect bus.trace.decode() == "" and bus.masters[us].pins() == released
 }

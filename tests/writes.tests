@@ -3,8 +3,8 @@
 import ../simulator { Bus, Device }
 import ../twowire { Chip, PastTheEnd, Patience, RequestFailure, Unfinished }
 import ./helpers {
-  answered, blank, blocked_chip, chip_bus, expect_legal_timing, failure_of, small_chip, times_of,
-  twelve, us, wide_chip, write,
+  answered, blank, blocked_chip, chip_bus, expect_legal_timing, request_failure, small_chip,
+  times_of, twelve, us, wide_chip, write,
 }
 
 test "a write is split at each page, and ends once the last is saved" {
@@ -53,7 +53,7 @@ test "a refusal ends the request, which counts no offset among its bytes" {
   var bus = chip_bus([Device.memory(chip, 3ms)])
   bus.devices[0].protected_from = first
   bus.masters[us].begin_write(chip, 6, twelve)
-  expect failure_of(edit bus) == RequestFailure { reason: :refused, acknowledged, saved }
+  expect request_failure(edit bus) == RequestFailure { reason: :refused, acknowledged, saved }
 }
 
 test "a chip that's slower than its write time is given up on just after it" {
