@@ -1,10 +1,10 @@
 // Requests to a memory chip, while a fault pulls a line low or the master is reset.
 
 import ../simulator { Bus, Device, Holds }
-import ../twowire { Chip, Lines, Patience, RequestFailure, released, standard }
+import ../twowire { Chip, Patience, RequestFailure, released, standard }
 import ./helpers {
-  answered, blank, chip_bus, clock_low, data_low, request_failure, rival, small_chip, tick_until,
-  twelve, us,
+  answered, blank, chip_bus, clock_low, count_pulses, data_low, request_failure, rival, small_chip,
+  tick_until, twelve, us,
 }
 
 // Returns a bus on which our write has got this far into its second page.
@@ -22,25 +22,13 @@ fn bus_in_second_page(traffic: Str, save_time: Duration) -> Bus {
   bus
 }
 
-// Ticks until our request ends, and returns how many pulses it made.
-fn pulses_under(edit bus: Bus, fault: Lines) -> Int {
-  var pulses = 0
-  while bus.masters[us].is_running() {
-    before = bus.masters[us].pins()
-    bus.tick(fault)
-    if before.clock and not bus.masters[us].pins().clock { pulses += 1 }
-  }
-
-  pulses
-}
-
 test "a page whose stop is stuck isn't saved, and later requests share one freeing pulse" {
   var bus = bus_in_second_page("09+ 0a+", 3ms)
   expect request_failure(edit bus, data_low)
     == RequestFailure { reason: :data_stuck, acknowledged: 10, saved: 2 }
   for pulses in [1, 0, 0] {
     bus.masters[us].begin_write(small_chip, 6, twelve)
-    expect pulses_under(edit bus, data_low) == pulses
+    expect count_pulses(edit bus, :end, data_low) == pulses
     expect request_failure(edit bus) == RequestFailure { reason: :data_stuck }
   }
 
@@ -52,7 +40,7 @@ test "a try has its own nine pulses, and stuck data isn't tried again" {
   var bus = chip_bus([Device.memory(small_chip, 3ms)])
   bus.masters[us].begin_write(small_chip, 6, twelve)
   while answered(bus).is_empty() or bus.devices[0].save_count == 0 { bus.tick() }
-  expect pulses_under(edit bus, data_low) == 9
+  expect count_pulses(edit bus, :end, data_low) == 9
   expect request_failure(edit bus) == RequestFailure { reason: :data_stuck, acknowledged: 2 }
 }
 
@@ -60,7 +48,7 @@ test "a try that a fault cuts off in its address is made again, under the restra
   var bus = chip_bus([Device.memory(small_chip, 3ms)])
   bus.masters[us].begin_write(small_chip, 6, twelve)
   while bus.lines.clock { bus.tick() }
-  expect pulses_under(edit bus, data_low) == 1
+  expect count_pulses(edit bus, :end, data_low) == 1
   expect request_failure(edit bus) == RequestFailure { reason: :data_stuck }
 }
 

@@ -131,6 +131,41 @@ pub fn request_failure(edit bus: Bus, fault: Lines = released) -> RequestFailure
   none
 }
 
+pub type Until = start | end
+
+// Ticks until a master's transaction or request ends, or else until it pulls the data for a start,
+// and returns how many pulses it made. Those before a start are its freeing pulses.
+pub fn count_pulses(
+  edit bus: Bus,
+  until: Until,
+  fault: Lines = released,
+  master: Size = us,
+) -> Int {
+  var pulses = 0
+  while bus.masters[master].is_running() {
+    before = bus.masters[master].pins()
+    if until == :start and not before.data { break }
+    bus.tick(fault)
+    if before.clock and not bus.masters[master].pins().clock { pulses += 1 }
+  }
+
+  pulses
+}
+
+// Has a master try while the data is held low, and returns how many freeing pulses it made.
+pub fn retry_while_stuck(edit bus: Bus, master: Size, take messages: List<Message>) -> Int {
+  bus.masters[master].begin(messages)
+  pulses = count_pulses(edit bus, :start, data_low, master)
+  expect bus.masters[master].finish() fails Failure {
+    reason: :data_stuck,
+    message: 0,
+    bytes: 0,
+    ..,
+  }
+
+  pulses
+}
+
 // Ticks until the next tick would make the wires carry this much, with the clock just fallen.
 pub fn tick_until_just_before(edit bus: Bus, traffic: Str) {
   var ahead = copy bus

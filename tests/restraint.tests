@@ -1,10 +1,10 @@
 // The freeing pulses that follow a transaction that was cut off.
 
 import ../simulator { Bus, Device, Holds, Saves }
-import ../twowire { Failure, Lines, Message, released, standard }
+import ../twowire { Failure, Message, released, standard }
 import ./helpers {
-  bus_with, clock_low, data_low, read_from, rival, shared_bus_with, tick_until, transaction_failure,
-  us, write,
+  bus_with, clock_low, count_pulses, data_low, read_from, retry_while_stuck, rival, shared_bus_with,
+  tick_until, transaction_failure, us, write,
 }
 
 const contents: List<u8> = [0x11, 0x22, 0x33, 0x44, 0x55, 0x66, 0x77, 0x88]
@@ -17,25 +17,11 @@ fn bus_at(traffic: Str, take messages: List<Message>, saves: Saves = :each_byte)
   bus
 }
 
-// Ticks until our transaction starts or ends, and returns how many pulses it made.
-fn freeing_pulses(edit bus: Bus, fault: Lines = released) -> Int {
-  var pulses = 0
-  while bus.masters[us].is_running() and bus.masters[us].pins().data {
-    before = bus.masters[us].pins()
-    bus.tick(fault)
-    if before.clock and not bus.masters[us].pins().clock { pulses += 1 }
-  }
-
-  pulses
-}
-
 // Tries three more times while the data is held low, and returns the pulses that each try made.
 fn retries(edit bus: Bus) -> List<Int> {
   var pulses = List<Int>()
   for _ in 0..3 {
-    bus.masters[us].begin(write(0x50, [0, 7]))
-    pulses.push(freeing_pulses(edit bus, data_low))
-    expect bus.masters[us].finish() fails Failure { reason: :data_stuck, message: 0, bytes: 0, .. }
+    pulses.push(retry_while_stuck(edit bus, us, write(0x50, [0, 7])))
   }
 
   pulses
@@ -91,7 +77,7 @@ test "a read that times out before its address is acknowledged is freed by nine 
   expect bus.run(us, [Message.reading(0x50, 1)]) fails Failure { reason: :clock_held, .. }
   bus.devices[0].stretch_ticks = 0
   bus.masters[us].begin(read_from(0x50, 0, 2))
-  expect freeing_pulses(edit bus) == 9
+  expect count_pulses(edit bus, :start) == 9
   expect bus.finish(us) is some(bytes) and bytes == [0, 0x22]
 }
 
@@ -103,7 +89,7 @@ test "a write that times out before a byte is acknowledged is freed by one pulse
   expect bus.finish(us) fails Failure { reason: :clock_held, bytes: 1, .. }
   bus.devices[0].stretch_ticks = 0
   bus.masters[us].begin(read_from(0x50, 0, 2))
-  expect freeing_pulses(edit bus) == 1
+  expect count_pulses(edit bus, :start) == 1
   expect bus.finish(us) is some(bytes) and bytes == [0, 7]
 }
 
@@ -125,7 +111,7 @@ test "a transaction that sees the restraint end has nine pulses, counting those 
   bus.masters[us].begin(write(0x50, []))
   while bus.lines.clock { bus.tick(data_low) }
   while bus.lines != released { bus.tick() }
-  expect freeing_pulses(edit bus, data_low) == 8
+  expect count_pulses(edit bus, :start, data_low) == 8
 }
 
 test "data that's high under a low clock doesn't end the restraint" {
@@ -195,9 +181,7 @@ test "whenever the data sticks low, retries store only the byte under way, and t
         expect byte == before[at] or is_sent or at == under_way
       }
 
-      bus.masters[us].begin(write(0x50, [0, 7]))
-      expect transaction_failure(edit bus, data_low)
-        == Failure { reason: :data_stuck, message: 0, bytes: 0 }
+      _ = retry_while_stuck(edit bus, us, write(0x50, [0, 7]))
     }
   }
 }

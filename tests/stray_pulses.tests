@@ -3,22 +3,8 @@
 import ../simulator { Bus, Device }
 import ../twowire { Failure, Message }
 import ./helpers {
-  chip_bus, clock_low, data_low, read_from, readings, rival, sensor, shared_bus_with, tick_until,
-  transaction_failure, us, write,
-}
-
-// Has a master try while the data is held low, and returns how many pulses it made.
-fn retry(edit bus: Bus, master: Size, take messages: List<Message>) -> Int {
-  var pulses = 0
-  bus.masters[master].begin(messages)
-  while bus.masters[master].is_running() {
-    before = bus.masters[master].pins()
-    bus.tick(data_low)
-    if before.clock and not bus.masters[master].pins().clock { pulses += 1 }
-  }
-
-  expect bus.finish(master) fails Failure { reason: :data_stuck, message: 0, bytes: 0, .. }
-  pulses
+  chip_bus, clock_low, data_low, read_from, readings, retry_while_stuck, rival, sensor,
+  shared_bus_with, tick_until, transaction_failure, us, write,
 }
 
 test "the bus works once a fault has gone, after retries by us and by a rival that had lost" {
@@ -30,8 +16,8 @@ test "the bus works once a fault has gone, after retries by us and by a rival th
   expect transaction_failure(edit bus, data_low)?.reason == :lost_arbitration
   expect bus.finish(rival) fails Failure { reason: :lost_arbitration, .. }
   for _ in 0..each(1, 50) {
-    _ = retry(edit bus, us, ours)
-    _ = retry(edit bus, rival, theirs)
+    _ = retry_while_stuck(edit bus, us, ours)
+    _ = retry_while_stuck(edit bus, rival, theirs)
   }
 
   expect bus.devices[0].registers == readings
@@ -46,7 +32,7 @@ test "the bus works once a fault has gone that pulled the clock after our retry"
   bus.masters[us].begin(ours)
   tick_until(edit bus, "S 90+")
   expect transaction_failure(edit bus, data_low)?.reason == :lost_arbitration
-  expect retry(edit bus, us, ours) == 1
+  expect retry_while_stuck(edit bus, us, ours) == 1
   for _ in 0..10 { bus.tick(data_low.joined(clock_low)) }
   _ = bus.run(us, ours)
   expect bus.devices[0].registers == [0x0a, 0x14, 0x07, 0x28]
@@ -86,7 +72,7 @@ test "after any stray pulses, two masters' retries store no further byte, and th
   for strays in [each(0..=10), each(0..=9)] {
     for _ in 0..strays { stray_pulse(edit bus) }
     before = copy bus.devices[0].registers
-    for master in [us, rival, us] { _ = retry(edit bus, master, write(sensor, [])) }
+    for master in [us, rival, us] { _ = retry_while_stuck(edit bus, master, write(sensor, [])) }
     expect bus.devices[0].registers[1..] == before[1..]
   }
 
@@ -95,19 +81,19 @@ test "after any stray pulses, two masters' retries store no further byte, and th
 
 test "once its own pulses are spent, a master only makes another to end an acknowledgment" {
   var bus = cut_off_after(0, false)
-  expect retry(edit bus, us, write(sensor, [])) == 1
+  expect retry_while_stuck(edit bus, us, write(sensor, [])) == 1
   for _ in 0..each(1..=20) { stray_pulse(edit bus) }
   is_acknowledging = bus.trace.decode().ends_with("(8)")
-  expect retry(edit bus, us, write(sensor, [])) == if is_acknowledging { 1 } else { 0 }
-  expect retry(edit bus, us, write(sensor, [])) == 0
+  expect retry_while_stuck(edit bus, us, write(sensor, [])) == if is_acknowledging { 1 } else { 0 }
+  expect retry_while_stuck(edit bus, us, write(sensor, [])) == 0
 }
 
 test "stray pulses leave a master its own, unless that would complete a byte" {
   var bus = cut_off_after(0, false)
   for _ in 0..each(1..=20) { stray_pulse(edit bus) }
   is_in_eighth_bit = bus.trace.decode().ends_with("(7)")
-  expect retry(edit bus, us, write(sensor, [])) == if is_in_eighth_bit { 0 } else { 1 }
-  expect retry(edit bus, us, write(sensor, [])) == 0
+  expect retry_while_stuck(edit bus, us, write(sensor, [])) == if is_in_eighth_bit { 0 } else { 1 }
+  expect retry_while_stuck(edit bus, us, write(sensor, [])) == 0
 }
 
 test "a fault that begins under a high clock is a start, and a general call after it is ended" {
@@ -116,7 +102,7 @@ test "a fault that begins under a high clock is a start, and a general call afte
   tick_until(edit bus, "S 90+ 00+ (3)")
   while not bus.lines.clock { bus.tick() }
   expect transaction_failure(edit bus, data_low)?.reason == :lost_arbitration
-  expect retry(edit bus, us, write(sensor, [])) == 1
+  expect retry_while_stuck(edit bus, us, write(sensor, [])) == 1
   for _ in 0..each(1..=20) { stray_pulse(edit bus) }
   expect_to_recover(bus)
 }

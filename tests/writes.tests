@@ -104,9 +104,9 @@ test "the last try is the first that starts after the write time" {
 }
 
 test "there's a pause between transactions, which can be changed" {
-  (patience, gap) = each((Patience {}, 103), (Patience { pause: 2ms }, 2003))
+  (waits, gap) = each((Patience {}, 103), (Patience { pause: 2ms }, 2003))
   var bus = Bus(1000, [Device.memory(small_chip, 3ms)])
-  _ = bus.add_master(patience)
+  _ = bus.add_master(waits)
   bus.start_recording()
   bus.write_chip(us, small_chip, 6, twelve)
   stops = times_of(bus, :stop)
