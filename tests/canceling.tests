@@ -5,12 +5,12 @@ import ../twowire {
   Failure, Lines, Master, Message, Patience, Reason, Timing, Unfinished, released, standard,
 }
 import ./helpers {
-  blank, bus_with, chip_bus, clock_low, data_low, expect_legal_timing, expect_to_end_quietly,
-  patience, read_from, readings, rival, sensor, small_chip, tick_to_end, tick_until,
+  blank, bus_with, clock_low, data_low, default_waits, expect_legal_timing, expect_to_end_quietly,
+  read_from, readings, rival, sensor, short_waits, small_chip, tick_to_end, tick_until,
   tick_until_just_before, times_of, transaction_failure, us, write,
 }
 
-fn sensor_bus() -> Bus { chip_bus([Device(sensor, readings)]) }
+fn sensor_bus() -> Bus { bus_with([Device(sensor, readings)], default_waits) }
 
 // Returns a bus on which our transaction was canceled just before the tick that ends this traffic.
 fn canceled_before(traffic: Str, take messages: List<Message>) -> Bus {
@@ -77,7 +77,7 @@ test "a cancel with nothing running does nothing" {
 }
 
 test "a write that's canceled while it waits for a rival moves no pin" {
-  var bus = chip_bus([Device(sensor, readings), Device(0x68, blank(99))])
+  var bus = bus_with([Device(sensor, readings), Device(0x68, blank(99))], default_waits, masters: 2)
   bus.masters[rival].begin(write(0x68, List.filled(100, u8(0))))
   tick_until(edit bus, "S d0+")
   bus.masters[us].begin(write(sensor, [0, 1, 2, 3]))
@@ -126,7 +126,8 @@ test "a read that's canceled in its repeated start gives back one byte, within 3
 }
 
 test "a start that's canceled doesn't beat a rival that wins on its address" {
-  var bus = chip_bus([Device(sensor, readings), Device.memory(small_chip, 3ms)])
+  var bus =
+    bus_with([Device(sensor, readings), Device.memory(small_chip, 3ms)], default_waits, masters: 2)
   bus.masters[us].begin(write(0x50, [0, 7]))
   bus.masters[rival].begin(write(sensor, [0, 9]))
   cancel_in_start(edit bus)
@@ -157,7 +158,7 @@ test "a read that's canceled once its last byte has to come succeeds" {
 }
 
 test "a canceled transaction waits for a held clock, and then stops" {
-  var bus = chip_bus([Device(sensor, readings, standard, 5000, each(Holds.all))])
+  var bus = bus_with([Device(sensor, readings, standard, 5000, each(Holds.all))], default_waits)
   bus.masters[us].begin(write(sensor, [0, 1, 2, 3]))
   tick_until(edit bus, "S 90+ 00+ (3)")
   bus.masters[us].cancel()
@@ -279,8 +280,8 @@ test "a cancel's ending that's stuck leaves a restraint, unless a device may be 
 test "whenever it's canceled in step with a rival, the rival is unharmed or knows that it lost" {
   var running = Bus(1000, [Device(sensor, readings)])
   (our_tick, their_tick) = each((u32(1000), u32(1000)), (1000, 3000), (3000, 1000))
-  _ = running.add_master(patience, our_tick)
-  _ = running.add_master(patience, their_tick)
+  _ = running.add_master(short_waits, our_tick)
+  _ = running.add_master(short_waits, their_tick)
   for _ in 0..300 { running.tick() }
   running.start_recording()
 

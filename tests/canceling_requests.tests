@@ -3,15 +3,9 @@
 import ../simulator { Bus, Device }
 import ../twowire { Chip, Failure, RequestFailure }
 import ./helpers {
-  answered, blank, blocked_chip, chip_bus, data_low, expect_to_end_quietly, request_failure, rival,
-  small_chip, tick_to_end, tick_until, tick_until_just_before, twelve, us, wide_chip, write,
-}
-
-// Returns a bus on which our write has been begun. The chip's neighbor beats it.
-fn writing_bus(save_time: Duration = 3ms) -> Bus {
-  var bus = chip_bus([Device.memory(small_chip, save_time), Device(0x20, [0])])
-  bus.masters[us].begin_write(small_chip, 6, twelve)
-  bus
+  answered, blank, blocked_chip, bus_with, data_low, default_waits, expect_to_end_quietly,
+  request_failure, rival, small_chip, tick_to_end, tick_until, tick_until_just_before, twelve, us,
+  wide_chip, write, writing_bus,
 }
 
 fn cancel_after(edit bus: Bus, ticks: Size) {
@@ -44,7 +38,7 @@ test "a canceled write can be taken up again from what was saved" {
 
 test "a write that's canceled every 5 ms gets done, if it goes on from what was acknowledged" {
   bytes = List.filled_by(256, at => u8(at))
-  var bus = chip_bus([Device.memory(wide_chip, 3ms)]), done = 0, rounds = 0
+  var bus = bus_with([Device.memory(wide_chip, 3ms)], default_waits), done = 0, rounds = 0
   while done < bytes.size {
     rounds += 1
     expect rounds <= 20
@@ -59,7 +53,7 @@ test "a write that's canceled every 5 ms gets done, if it goes on from what was 
 }
 
 test "a chip can still be saving when a canceled write has nothing left, and a read waits for it" {
-  var bus = chip_bus([Device.memory(small_chip, 3ms)])
+  var bus = bus_with([Device.memory(small_chip, 3ms)], default_waits)
   bus.masters[us].begin_write(small_chip, 0, [1])
   tick_until(edit bus, "S a0+ 00+ (3)")
   bus.masters[us].cancel()
@@ -82,7 +76,7 @@ test "a canceled page whose stop is lost to a rival doesn't pass for one that th
 }
 
 test "a request that's canceled in or after an unanswered try doesn't give that try's reason" {
-  var bus = chip_bus([])
+  var bus = bus_with([], default_waits)
   bus.masters[us].begin_write(small_chip, 6, twelve)
   (traffic, ticks) = each(("S a0- P", 50), ("S (1)", 0))
   tick_until(edit bus, traffic)
@@ -93,7 +87,7 @@ test "a request that's canceled in or after an unanswered try doesn't give that 
 }
 
 test "a request that's canceled in its last try gives that try's reason" {
-  var bus = chip_bus([])
+  var bus = bus_with([], default_waits)
   bus.masters[us].begin_read(Chip(0x50, 256, 8, :one_byte, 0s), 0, 1)
   tick_until_just_before(edit bus, "S a0- P S a0-")
   bus.masters[us].cancel()
@@ -119,7 +113,7 @@ test "a write that's canceled within a page has the chip save what it acknowledg
 }
 
 test "a canceled write only succeeds if its closing empty write was under way" {
-  var bus = chip_bus([Device.memory(small_chip, 0s)])
+  var bus = bus_with([Device.memory(small_chip, 0s)], default_waits)
   bus.masters[us].begin_write(small_chip, 0, [1])
   is_closing = each(false, true)
   tick_until(edit bus, if is_closing { "S a0+ 00+ 01+ P S (1)" } else { "S a0+ 00+ 01+" })
@@ -129,7 +123,7 @@ test "a canceled write only succeeds if its closing empty write was under way" {
 }
 
 test "a canceled read keeps the blocks and the bytes that it has read" {
-  var bus = chip_bus([Device.memory(blocked_chip, 3ms)])
+  var bus = bus_with([Device.memory(blocked_chip, 3ms)], default_waits)
   bus.devices[0].registers = blank(0xfe) + twelve + blank(0x6f6)
   bus.masters[us].begin_read(blocked_chip, 0xfe, 12)
   first = "S a0+ fe+ S a1+ 01+ 02- P"
@@ -142,7 +136,7 @@ test "a canceled read keeps the blocks and the bytes that it has read" {
 }
 
 test "a cancel doesn't hide that a read's bytes came from a stuck line" {
-  var bus = chip_bus([Device.memory(small_chip, 3ms)])
+  var bus = bus_with([Device.memory(small_chip, 3ms)], default_waits)
   bus.masters[us].begin_read(small_chip, 0, 16)
   tick_until(edit bus, "S a0+ 00+ S a1+ ff+")
   for _ in 0..350 { bus.tick(data_low) }

@@ -3,13 +3,13 @@
 import ../simulator { Bus, Device, Holds }
 import ../twowire { Chip, Patience, RequestFailure, released, standard }
 import ./helpers {
-  answered, blank, chip_bus, clock_low, count_pulses, data_low, request_failure, rival, small_chip,
-  tick_until, twelve, us,
+  answered, blank, bus_with, clock_low, count_pulses, data_low, default_waits, request_failure,
+  rival, small_chip, tick_until, twelve, us,
 }
 
 // Returns a bus on which our write has got this far into its second page.
 fn bus_in_second_page(traffic: Str, save_time: Duration) -> Bus {
-  var bus = chip_bus([Device.memory(small_chip, save_time)])
+  var bus = bus_with([Device.memory(small_chip, save_time)], default_waits)
   bus.masters[us].begin_write(small_chip, 6, twelve)
   while not bus.trace.decode().ends_with(traffic) {
     before = bus.lines
@@ -37,7 +37,7 @@ test "a page whose stop is stuck isn't saved, and later requests share one freei
 }
 
 test "a try has its own nine pulses, and stuck data isn't tried again" {
-  var bus = chip_bus([Device.memory(small_chip, 3ms)])
+  var bus = bus_with([Device.memory(small_chip, 3ms)], default_waits)
   bus.masters[us].begin_write(small_chip, 6, twelve)
   while answered(bus).is_empty() or bus.devices[0].save_count == 0 { bus.tick() }
   expect count_pulses(edit bus, :end, data_low) == 9
@@ -45,7 +45,7 @@ test "a try has its own nine pulses, and stuck data isn't tried again" {
 }
 
 test "a try that a fault cuts off in its address is made again, under the restraint" {
-  var bus = chip_bus([Device.memory(small_chip, 3ms)])
+  var bus = bus_with([Device.memory(small_chip, 3ms)], default_waits)
   bus.masters[us].begin_write(small_chip, 6, twelve)
   while bus.lines.clock { bus.tick() }
   expect count_pulses(edit bus, :end, data_low) == 1
@@ -62,7 +62,7 @@ test "a chip that begins to save as a fault goes, during the next request, is wa
 }
 
 test "a chip that begins to save as a fault goes is waited for by a master that was reset" {
-  var bus = chip_bus([Device.memory(small_chip, 5ms)])
+  var bus = bus_with([Device.memory(small_chip, 5ms)], default_waits)
   bus.masters[us].begin_write(small_chip, 0, [1, 2])
   tick_until(edit bus, "S a0+ 00+ 01+ 02+")
   expect request_failure(edit bus, data_low)?.reason == :data_stuck
@@ -151,9 +151,7 @@ test "whenever the data sticks in a read that's then canceled, :canceled comes w
 
 test "whenever a fault that held back a write's stop goes, any master waits for the chip" {
   chip = Chip(0x50, 8, 2, :one_byte, 500us)
-  var faulty = Bus(2500, [Device.memory(chip, 500us)])
-  for _ in [us, rival] { _ = faulty.add_master() }
-  faulty.start_recording()
+  var faulty = bus_with([Device.memory(chip, 500us)], default_waits, masters: 2, tick_ns: 2500)
   (writer, is_reset) = each((us, false), (us, true), (rival, false))
   faulty.masters[writer].begin_write(chip, 0, [1, 2])
   tick_until(edit faulty, "S a0+ 00+ 01+ 02+")

@@ -1,7 +1,7 @@
 import ../simulator { Bus, Device }
 import ../twowire {
-  Address, Chip, Edge, Failure, Lines, Message, Patience, ReadSize, RequestFailure, Speed, fast,
-  fast_plus, released, standard,
+  Address, Chip, Edge, Failure, Lines, Message, Patience, ReadSize, RequestFailure, Speed, TickNs,
+  fast, fast_plus, released, standard,
 }
 
 // The masters' positions on a bus.
@@ -12,7 +12,8 @@ pub const clock_low = Lines { clock: false, data: true }
 pub const data_low = Lines { clock: true, data: false }
 
 // Short waits keep the tests quick.
-pub const patience = Patience { stretch: 1ms, quiet: 100us, turn: 20ms }
+pub const short_waits = Patience { stretch: 1ms, quiet: 100us, turn: 20ms }
+pub const default_waits = Patience {}
 
 pub const sensor = 0x48
 pub const readings: List<u8> = [0x0a, 0x14, 0x1e, 0x28]
@@ -25,17 +26,29 @@ pub const twelve: List<u8> = [1, 2, 3, 4, 5, 6, 7, 8, 9, 10, 11, 12]
 
 pub fn blank(size: Size) -> List<u8> { List.filled(size, u8(0xff)) }
 
-// A bus that ticks each microsecond, with one master, and is being recorded.
-pub fn bus_with(take devices: List<Device>) -> Bus {
-  var bus = Bus(1000, devices)
-  _ = bus.add_master(patience)
+// Returns a bus that's being recorded. We're its first master, and a second is the rival.
+pub fn bus_with(
+  take devices: List<Device>,
+  patience: Patience = short_waits,
+  masters: Size = 1,
+  tick_ns: TickNs = 1000,
+) -> Bus {
+  var bus = Bus(tick_ns, devices)
+  for _ in 0..masters { _ = bus.add_master(patience) }
   bus.start_recording()
   bus
 }
 
-pub fn shared_bus_with(take devices: List<Device>) -> Bus {
-  var bus = bus_with(devices)
-  _ = bus.add_master(patience)
+// Returns a bus on which we've begun a request to write twelve bytes at offset 6. A rival that
+// addresses the device at 0x20 beats us, and one that addresses the device at 0x68 loses.
+pub fn writing_bus(save_time: Duration = 3ms, chip: Chip = small_chip) -> Bus {
+  devices: List<Device> = [
+    Device.memory(chip, save_time),
+    Device(0x20, [0]),
+    Device(0x68, blank(99)),
+  ]
+  var bus = bus_with(devices, default_waits, masters: 2)
+  bus.masters[us].begin_write(chip, 6, twelve)
   bus
 }
 
@@ -84,14 +97,6 @@ pub fn tick_until(edit bus: Bus, traffic: Str) {
     expect bus.trace.decode().size <= traffic.size + " (8)".size
     bus.tick()
   }
-}
-
-// A bus like `bus_with`'s, but whose masters have the default patience.
-pub fn chip_bus(take devices: List<Device>) -> Bus {
-  var bus = Bus(1000, devices)
-  for _ in [us, rival] { _ = bus.add_master() }
-  bus.start_recording()
-  bus
 }
 
 // The recorded transactions, leaving out those whose first address wasn't answered.

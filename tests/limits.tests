@@ -4,12 +4,12 @@ import ../simulator { Bus, Device }
 import ../twowire { Failure, Message, Patience, RequestFailure }
 import ./controller { Controller, Pace }
 import ./helpers {
-  blank, bus_with, chip_bus, clock_low, data_low, patience, read_from, readings, request_failure,
-  rival, sensor, shared_bus_with, small_chip, tick_until, transaction_failure, us, write,
+  blank, bus_with, clock_low, data_low, default_waits, read_from, readings, request_failure, rival,
+  sensor, short_waits, small_chip, tick_until, transaction_failure, us, write,
 }
 
 test "if a fault holds the data low in a write, a reset master's or a rival's pulses write zeros" {
-  var bus = shared_bus_with([Device(0x50, [1, 2, 3, 4])])
+  var bus = bus_with([Device(0x50, [1, 2, 3, 4])], masters: 2)
   master = each(us, rival)
   bus.masters[us].begin(write(0x50, [0, 7]))
   tick_until(edit bus, "S a0+ 00+ 07+")
@@ -45,8 +45,8 @@ test "another device that sticks during the restraint has to wait for a reset" {
 
 test "a rival in step that's reset between two ticks can make a pulse that spoils a read" {
   var bus = Bus(1000, [Device(0x50, [0x12, 0x34])])
-  _ = bus.add_master(patience, 4000)
-  _ = bus.add_master(patience)
+  _ = bus.add_master(short_waits, 4000)
+  _ = bus.add_master(short_waits)
   for _ in 0..300 { bus.tick() }
   bus.start_recording()
   for master in [us, rival] { bus.masters[master].begin([Message.reading(0x50, 2)]) }
@@ -75,9 +75,7 @@ test "a stop is missed if a rival starts before the next tick, however long its 
 }
 
 test "a device that's holding the clock when a transaction begins uses up its turn" {
-  var bus = Bus(1000, [Device(0x50, [1, 2], stretch_ticks: 500)])
-  _ = bus.add_master(Patience { turn: 100us })
-  bus.start_recording()
+  var bus = bus_with([Device(0x50, [1, 2], stretch_ticks: 500)], Patience { turn: 100us })
   bus.masters[us].begin([Message.reading(0x50, 1)])
   tick_until(edit bus, "S a1+")
   bus.reset_master(us)
@@ -86,7 +84,7 @@ test "a device that's holding the clock when a transaction begins uses up its tu
 }
 
 test "a brief fault can forge an acknowledgment, so that a refused write succeeds" {
-  var bus = chip_bus([Device.memory(small_chip, 3ms)])
+  var bus = bus_with([Device.memory(small_chip, 3ms)], default_waits)
   bus.devices[0].protected_from = 1
   bus.masters[us].begin_write(small_chip, 0, [1, 2])
   tick_until(edit bus, "S a0+ 00+ 01+ (8)")
@@ -96,7 +94,7 @@ test "a brief fault can forge an acknowledgment, so that a refused write succeed
 }
 
 test "a brief fault can forge a bit of a read that succeeds" {
-  var bus = chip_bus([Device.memory(small_chip, 3ms)])
+  var bus = bus_with([Device.memory(small_chip, 3ms)], default_waits)
   bus.masters[us].begin_read(small_chip, 0, 2)
   tick_until(edit bus, "S a0+ 00+ S a1+")
   for _ in 0..12 { bus.tick(data_low) }
@@ -104,7 +102,7 @@ test "a brief fault can forge a bit of a read that succeeds" {
 }
 
 test "pulses that are forced under a fault write outside a request's range" {
-  var bus = chip_bus([Device.memory(small_chip, 3ms)])
+  var bus = bus_with([Device.memory(small_chip, 3ms)], default_waits)
   bus.masters[us].begin_write(small_chip, 6, [1, 2])
   tick_until(edit bus, "S a0+ 06+ 01+ 02+")
   expect request_failure(edit bus, data_low)
@@ -120,7 +118,7 @@ test "pulses that are forced under a fault write outside a request's range" {
 }
 
 test "a clock that bounces after it has cut off a write makes the device store ones" {
-  var bus = chip_bus([Device(sensor, readings)])
+  var bus = bus_with([Device(sensor, readings)], default_waits)
   bus.masters[us].begin(write(sensor, [0, 7]))
   tick_until(edit bus, "S 90+ 00+ 07+")
   expect transaction_failure(edit bus, clock_low)
@@ -135,7 +133,7 @@ test "a clock that bounces after it has cut off a write makes the device store o
 }
 
 test "freeing pulses under a fault that began on an idle bus are a general call" {
-  var bus = chip_bus([Device(sensor, readings), Device(0, [1, 2, 3, 4])])
+  var bus = bus_with([Device(sensor, readings), Device(0, [1, 2, 3, 4])], default_waits)
   for _ in 0..5 { bus.tick() }
   for _ in 0..6 {
     bus.masters[us].begin([Message.reading(sensor, 1)])
@@ -147,7 +145,7 @@ test "freeing pulses under a fault that began on an idle bus are a general call"
 }
 
 test "a long write shuts out a rival's request to the same chip" {
-  var bus = chip_bus([Device.memory(small_chip, 3ms)])
+  var bus = bus_with([Device.memory(small_chip, 3ms)], default_waits, masters: 2)
   bus.masters[us].begin_write(small_chip, 0, List.filled(256, u8(1)))
   tick_until(edit bus, "S a0+")
   expect bus.read_chip(rival, small_chip, 0, 2) fails RequestFailure { reason: :no_answer, .. }
@@ -156,7 +154,7 @@ test "a long write shuts out a rival's request to the same chip" {
 }
 
 test "a cancel's stop saves a write that a repeated start would have dropped" {
-  var bus = chip_bus([Device.memory(small_chip, 3ms)])
+  var bus = bus_with([Device.memory(small_chip, 3ms)], default_waits)
   bus.masters[us].begin(write(0x50, [0, 7]) + [Message.reading(0x50, 1)])
   tick_until(edit bus, "S a0+ 00+ (3)")
   var uncanceled = copy bus
@@ -182,7 +180,7 @@ test "a spike between two ticks can lose a write that succeeds" {
 }
 
 test "a start that's lost to a clock fault after a reset leaves the bus stuck until the next" {
-  var bus = chip_bus([Device(sensor, readings)])
+  var bus = bus_with([Device(sensor, readings)], default_waits)
   bus.masters[us].begin([Message.reading(sensor, 1)])
   tick_until(edit bus, "S (7)")
   bus.reset_master(us)

@@ -1,10 +1,10 @@
 // The simulated memory chip, as plain transactions find it.
 
-import ../simulator { Bus, Device, Holds }
+import ../simulator { Device, Holds }
 import ../twowire { Chip, Failure, Message, Speed }
 import ./helpers {
-  blank, blocked_chip, bus_with, expect_legal_timing, read_from, small_chip, twelve, us, wide_chip,
-  write,
+  blank, blocked_chip, bus_with, default_waits, expect_legal_timing, read_from, small_chip, twelve,
+  us, wide_chip, write,
 }
 
 test "a write wraps within its page" {
@@ -47,9 +47,7 @@ test "a write that has no data, or meets a start, saves nothing" {
 
 test "a transaction that starts during a save is ignored, though its address comes after it" {
   tick_ns = each(u32(1000), 2500)
-  var bus = Bus(tick_ns, [Device.memory(small_chip, 3ms)])
-  _ = bus.add_master()
-  bus.start_recording()
+  var bus = bus_with([Device.memory(small_chip, 3ms)], default_waits, tick_ns: tick_ns)
   _ = bus.run(us, write(0x50, [0, 1]))
   (gap, is_answered) = each((3_000_000 / tick_ns - 1, false), (3_000_000 / tick_ns, true))
 

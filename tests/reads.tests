@@ -3,12 +3,12 @@
 import ../simulator { Bus, Device }
 import ../twowire { PastTheEnd, RequestFailure, Unfinished }
 import ./helpers {
-  answered, blocked_chip, chip_bus, clock_low, request_failure, small_chip, tick_until, twelve, us,
-  wide_chip,
+  answered, blocked_chip, bus_with, clock_low, default_waits, request_failure, small_chip,
+  tick_until, twelve, us, wide_chip,
 }
 
 test "a read takes no notice of pages" {
-  var bus = chip_bus([Device.memory(small_chip, 3ms)])
+  var bus = bus_with([Device.memory(small_chip, 3ms)], default_waits)
   bus.write_chip(us, small_chip, 6, twelve)
   bus.start_recording()
   expect bus.read_chip(us, small_chip, 5, 14) == [0xff] + twelve + [0xff]
@@ -17,7 +17,7 @@ test "a read takes no notice of pages" {
 
 // Returns a bus whose chip has four bytes around the end of its second block.
 fn blocked_bus() -> Bus {
-  var bus = chip_bus([Device.memory(blocked_chip, 3ms)])
+  var bus = bus_with([Device.memory(blocked_chip, 3ms)], default_waits)
   bus.write_chip(us, blocked_chip, 0x1fe, [0xaa, 0xbb, 0xcc, 0xdd])
   bus.start_recording()
   bus
@@ -30,7 +30,7 @@ test "a read is split at each block" {
 }
 
 test "a read past the end is refused and an empty one succeeds, with no pin moved" {
-  var bus = chip_bus([Device.memory(wide_chip, 3ms)])
+  var bus = bus_with([Device.memory(wide_chip, 3ms)], default_waits)
   expect bus.read_chip(us, wide_chip, 0x7fff, each(2, 1 << 56)) fails PastTheEnd {}
   expect bus.read_chip(us, wide_chip, 0x8001, 0) fails PastTheEnd {}
   expect bus.read_chip(us, wide_chip, 0x7fff, 0).is_empty() and bus.ticks == 0
@@ -40,7 +40,7 @@ test "a read past the end is refused and an empty one succeeds, with no pin move
 }
 
 test "a read waits for the chip to save what a refused write left" {
-  var bus = chip_bus([Device.memory(small_chip, 3ms)])
+  var bus = bus_with([Device.memory(small_chip, 3ms)], default_waits)
   bus.devices[0].protected_from = 0x0c
   expect bus.write_chip(us, small_chip, 6, twelve) fails RequestFailure { reason: :refused, .. }
   bus.start_recording()
@@ -64,7 +64,7 @@ test "a failed read gives every whole byte that it read, from all its blocks" {
 }
 
 test "a read isn't tried again if its second address goes unanswered" {
-  var bus = chip_bus([Device.memory(small_chip, 3ms)])
+  var bus = bus_with([Device.memory(small_chip, 3ms)], default_waits)
   bus.masters[us].begin_read(small_chip, 0, 1)
   tick_until(edit bus, "S a0+ 00+")
   bus.devices.clear()

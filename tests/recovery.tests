@@ -1,15 +1,13 @@
 import ../simulator { Bus, Device, Holds, Saves }
 import ../twowire { Failure, Message, TickNs, released, standard }
 import ./helpers {
-  bus_with, clock_low, data_low, expect_legal_timing, patience, read_from, rival, tick_until,
+  bus_with, clock_low, data_low, expect_legal_timing, read_from, rival, short_waits, tick_until,
   transaction_failure, us, write,
 }
 
 // The worst case: the device has yet to acknowledge its address and send eight zeros.
 fn stuck_bus(tick_ns: TickNs = 1000) -> Bus {
-  var bus = Bus(tick_ns, [Device(0x50, [0, 0x42])])
-  _ = bus.add_master(patience)
-  bus.start_recording()
+  var bus = bus_with([Device(0x50, [0, 0x42])], tick_ns: tick_ns)
   bus.masters[us].begin([Message.reading(0x50, 1)])
   tick_until(edit bus, "S (8)")
   bus.reset_master(us)
@@ -46,7 +44,7 @@ test "a transaction has all nine pulses, even if the one before it used some" {
 
 test "two masters can free the line together" {
   var bus = stuck_bus()
-  _ = bus.add_master(patience)
+  _ = bus.add_master(short_waits)
   for _ in 0..200 { bus.tick() }
   for master in [us, rival] { bus.masters[master].begin(write(0x50, [1, 7])) }
   expect bus.finish(us) is not none and bus.finish(rival) is not none

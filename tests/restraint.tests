@@ -3,8 +3,8 @@
 import ../simulator { Bus, Device, Holds, Saves }
 import ../twowire { Failure, Message, released, standard }
 import ./helpers {
-  bus_with, clock_low, count_pulses, data_low, read_from, retry_while_stuck, rival, shared_bus_with,
-  tick_until, transaction_failure, us, write,
+  bus_with, clock_low, count_pulses, data_low, read_from, retry_while_stuck, rival, tick_until,
+  transaction_failure, us, write,
 }
 
 const contents: List<u8> = [0x11, 0x22, 0x33, 0x44, 0x55, 0x66, 0x77, 0x88]
@@ -218,7 +218,7 @@ test "whenever the clock is held for too long, the next transaction frees the li
 }
 
 test "after a loss, whenever the winner is reset, the next transaction frees the line" {
-  var bus = shared_bus_with([Device(0x50, [0, 0, 0x33])])
+  var bus = bus_with([Device(0x50, [0, 0, 0x33])], masters: 2)
   bus.masters[us].begin(each(write(0x51, []), write(0x50, [1]), write(0x50, [0, 0x80])))
   bus.masters[rival].begin(write(0x50, [0, 0]) + [Message.reading(0x50, 1)])
   expect bus.finish(us) fails Failure { reason: :lost_arbitration, .. }

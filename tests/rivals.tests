@@ -1,7 +1,7 @@
 import ../simulator { Bus, Device }
 import ../twowire { Failure, Message, released }
 import ./helpers {
-  bus_with, data_low, expect_legal_timing, patience, read_from, rival, tick_until,
+  bus_with, data_low, expect_legal_timing, read_from, rival, short_waits, tick_until,
   transaction_failure, us, write,
 }
 
@@ -9,8 +9,8 @@ import ./helpers {
 fn race(take ours: List<Message>, take theirs: List<Message>) -> Bus {
   var bus = Bus(1000, [Device(0x50, [1, 2, 3]), Device(0x51, [4])])
   (our_tick, their_tick) = each((u32(1000), u32(1000)), (1000, 3000), (3000, 1000))
-  _ = bus.add_master(patience, our_tick)
-  _ = bus.add_master(patience, their_tick)
+  _ = bus.add_master(short_waits, our_tick)
+  _ = bus.add_master(short_waits, their_tick)
   bus.start_recording()
   for _ in 0..300 { bus.tick() }
   bus.masters[us].begin(ours)

@@ -3,15 +3,8 @@
 import ../simulator { Bus, Device }
 import ../twowire { Chip, Message, Patience, RequestFailure, Speed }
 import ./helpers {
-  answered, blank, chip_bus, expect_legal_timing, readings, request_failure, rival, sensor,
-  small_chip, tick_until, times_of, twelve, us, write,
-}
-
-// Returns a bus on which our write has been begun. The chip's neighbors beat it and lose to it.
-fn writing_bus(save_time: Duration = 3ms, chip: Chip = small_chip) -> Bus {
-  var bus = chip_bus([Device.memory(chip, save_time), Device(0x20, [0]), Device(0x68, blank(99))])
-  bus.masters[us].begin_write(chip, 6, twelve)
-  bus
+  answered, blank, bus_with, default_waits, expect_legal_timing, readings, request_failure, rival,
+  sensor, small_chip, tick_until, times_of, twelve, us, write, writing_bus,
 }
 
 test "a waiting rival gets in after the first page, and may keep the bus beyond the write time" {
@@ -26,7 +19,8 @@ test "a waiting rival gets in after the first page, and may keep the bus beyond 
 
 test "a rival gets in on a bus that's too slow for the pause" {
   slow = Speed { low_ns: 300_000, high_ns: 200_000, period_ns: 500_000 }
-  var bus = chip_bus([Device.memory(small_chip, 3ms, slow), Device(0x68, [0])])
+  var bus =
+    bus_with([Device.memory(small_chip, 3ms, slow), Device(0x68, [0])], default_waits, masters: 2)
   bus.masters[us].begin_write(small_chip, 0, [1])
   while bus.lines.clock { bus.tick() }
   bus.masters[rival].begin(write(0x68, []))
@@ -43,7 +37,8 @@ test "a try that loses before it's answered is made again" {
 }
 
 test "a request that has waited behind a rival for longer than the write time is tried again" {
-  var bus = chip_bus([Device.memory(small_chip, 3ms), Device(sensor, readings)])
+  var bus =
+    bus_with([Device.memory(small_chip, 3ms), Device(sensor, readings)], default_waits, masters: 2)
   bus.masters[rival].begin([Message.reading(sensor, 60)])
   tick_until(edit bus, "S 91+")
   bus.masters[us].begin_read(small_chip, 0, 2)
@@ -76,7 +71,7 @@ test "a try that starts in time isn't the last, however long the rival that beat
 }
 
 test "an empty write that's answered and then loses its stop has saved everything" {
-  var bus = chip_bus([Device.memory(small_chip, 0s)])
+  var bus = bus_with([Device.memory(small_chip, 0s)], default_waits, masters: 2)
   bus.masters[us].begin_write(small_chip, 0, [1])
   tick_until(edit bus, "S a0+ 00+ 01+ P")
   for _ in 0..102 { bus.tick() }
@@ -125,7 +120,7 @@ test "whenever a rival comes, a chip that takes all of its write time is waited 
 }
 
 test "however long a request waits for a rival, its tries go on for just the write time" {
-  var bus = chip_bus([Device(sensor, readings)])
+  var bus = bus_with([Device(sensor, readings)], default_waits, masters: 2)
   bus.masters[rival].begin([Message.reading(sensor, each(1..=12))])
   tick_until(edit bus, "S")
   bus.start_recording()
@@ -138,7 +133,8 @@ test "however long a request waits for a rival, its tries go on for just the wri
 
 test "two masters can fill two chips at once" {
   other = Chip(0x51, 256, 8, :one_byte, 5ms)
-  var bus = chip_bus([Device.memory(small_chip, 3ms), Device.memory(other, 2ms)])
+  var bus =
+    bus_with([Device.memory(small_chip, 3ms), Device.memory(other, 2ms)], default_waits, masters: 2)
   bus.masters[us].begin_write(small_chip, 6, twelve)
   for _ in 0..each(0, 1500, 4000) { bus.tick() }
   bus.masters[rival].begin_write(other, 3, twelve)

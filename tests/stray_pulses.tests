@@ -3,13 +3,13 @@
 import ../simulator { Bus, Device }
 import ../twowire { Failure, Message }
 import ./helpers {
-  chip_bus, clock_low, data_low, read_from, readings, retry_while_stuck, rival, sensor,
-  shared_bus_with, tick_until, transaction_failure, us, write,
+  bus_with, clock_low, data_low, default_waits, read_from, readings, retry_while_stuck, rival,
+  sensor, tick_until, transaction_failure, us, write,
 }
 
 test "the bus works once a fault has gone, after retries by us and by a rival that had lost" {
   (ours, theirs) = (write(sensor, [2, 7]), write(0x49, [0, 9]))
-  var bus = chip_bus([Device(sensor, readings), Device(0x49, [0])])
+  var bus = bus_with([Device(sensor, readings), Device(0x49, [0])], default_waits, masters: 2)
   bus.masters[us].begin(ours)
   bus.masters[rival].begin(theirs)
   tick_until(edit bus, "S 90+")
@@ -28,7 +28,7 @@ test "the bus works once a fault has gone, after retries by us and by a rival th
 
 test "the bus works once a fault has gone that pulled the clock after our retry" {
   ours = write(sensor, [2, 7])
-  var bus = chip_bus([Device(sensor, readings)])
+  var bus = bus_with([Device(sensor, readings)], default_waits)
   bus.masters[us].begin(ours)
   tick_until(edit bus, "S 90+")
   expect transaction_failure(edit bus, data_low)?.reason == :lost_arbitration
@@ -49,7 +49,7 @@ type Zeros = Int where 0 <= it <= 8
 // Returns a bus on which a fault has cut off our write to register 0, after this many of its bits,
 // or at the stop. The rival either was in step with us, or had lost in its address.
 fn cut_off_after(zeros: Zeros, is_in_step: Bool) -> Bus {
-  var bus = shared_bus_with([Device(sensor, readings)])
+  var bus = bus_with([Device(sensor, readings)], masters: 2)
   ours = write(sensor, [0, u8(0x80 >> zeros)])
   bus.masters[us].begin(ours)
   bus.masters[rival].begin(if is_in_step { ours } else { [Message.reading(sensor, 1)] })
@@ -97,7 +97,7 @@ test "stray pulses leave a master its own, unless that would complete a byte" {
 }
 
 test "a fault that begins under a high clock is a start, and a general call after it is ended" {
-  var bus = shared_bus_with([Device(sensor, readings), Device(0, [1])])
+  var bus = bus_with([Device(sensor, readings), Device(0, [1])], masters: 2)
   bus.masters[us].begin(write(sensor, [0, 0xff]))
   tick_until(edit bus, "S 90+ 00+ (3)")
   while not bus.lines.clock { bus.tick() }

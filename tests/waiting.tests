@@ -2,12 +2,12 @@ import ../simulator { Bus, Device }
 import ../twowire { Failure, Patience, released }
 import ./controller { Controller, Pace }
 import ./helpers {
-  bus_with, clock_low, expect_legal_timing, read_from, rival, shared_bus_with, tick_until,
-  transaction_failure, us, write,
+  bus_with, clock_low, expect_legal_timing, read_from, rival, tick_until, transaction_failure, us,
+  write,
 }
 
 test "a master waits for a rival's stop, and then only briefly" {
-  var bus = shared_bus_with([Device(0x50, [1, 2], stretch_ticks: 300)])
+  var bus = bus_with([Device(0x50, [1, 2], stretch_ticks: 300)], masters: 2)
   bus.masters[rival].begin(read_from(0x50, 0, 1))
   tick_until(edit bus, "S")
   expect bus.run(us, read_from(0x50, 1, 1)) == [2]
@@ -17,7 +17,7 @@ test "a master waits for a rival's stop, and then only briefly" {
 }
 
 test "a master that wakes during a rival's run of ones doesn't take it for a free bus" {
-  var bus = shared_bus_with([Device(0x50, [0, 0])])
+  var bus = bus_with([Device(0x50, [0, 0])], masters: 2)
   bus.masters[rival].begin(write(0x50, [0, 0xff, 0xff]))
   tick_until(edit bus, "S a0+ 00+")
   for _ in 0..each(0..12) { bus.tick() }
@@ -43,7 +43,7 @@ test "a rival whose high pulses are nearly as long as the default quiet isn't br
 }
 
 test "a rival that vanishes without a stop doesn't keep the bus" {
-  var bus = shared_bus_with([Device(0x50, [1])])
+  var bus = bus_with([Device(0x50, [1])], masters: 2)
   bus.masters[rival].begin(write(0x50, [0, 0xff]))
   tick_until(edit bus, "S a0+ 00+ (3)")
   bus.reset_master(rival)
@@ -51,7 +51,7 @@ test "a rival that vanishes without a stop doesn't keep the bus" {
 }
 
 test "a master gives up when its turn never comes, without disturbing the rival" {
-  var bus = shared_bus_with([Device(0x50, List.filled(300, u8(5)))])
+  var bus = bus_with([Device(0x50, List.filled(300, u8(5)))], masters: 2)
   bus.masters[rival].begin(read_from(0x50, 0, 300))
   tick_until(edit bus, "S")
   expect bus.run(us, write(0x50, [0, 1])) fails Failure { reason: :bus_busy, bytes: 0, .. }

@@ -1,6 +1,6 @@
-import ../simulator { Bus, Device, Holds }
+import ../simulator { Device, Holds }
 import ../twowire { Speed, fast, fast_plus, standard }
-import ./helpers { bus_with, data_sheet, expect_legal_timing, patience, read_from, us, write }
+import ./helpers { bus_with, data_sheet, default_waits, expect_legal_timing, read_from, us, write }
 
 test "the wires carry just what was asked for" {
   var bus = bus_with([Device(0x50, [0, 0x12, 0x34])])
@@ -23,9 +23,8 @@ test "a slow device that's never addressed still sets the pace" {
 
 test "no pulse is too short, wherever in it a device lets go of the clock" {
   speed = each(standard, fast, fast_plus, Speed { low_ns: 100, high_ns: 7000, period_ns: 0 })
-  var bus = Bus(each(u32(130), 500, 1000, 3000), [Device(0x50, [1, 2], speed)])
-  _ = bus.add_master()
-  bus.start_recording()
+  tick_ns = each(u32(130), 500, 1000, 3000)
+  var bus = bus_with([Device(0x50, [1, 2], speed)], default_waits, tick_ns: tick_ns)
   bus.devices[0].stretch_ticks = each(0, 1, 2, 5, 6, 7, 50)
   bus.devices[0].holds = each(Holds.all)
   expect bus.run(us, read_from(0x50, 0, 2)) == [1, 2]
@@ -39,9 +38,8 @@ test "the named speeds are those of the I²C specification" {
 
 // A coarse tick rounds every pulse up, which hides one that's a little short.
 test "no pulse is too short when the tick is fine" {
-  var bus = Bus(each(u32(10), 100), [Device(0x50, [1, 2], each(standard, fast, fast_plus))])
-  _ = bus.add_master(patience)
-  bus.start_recording()
+  speed = each(standard, fast, fast_plus)
+  var bus = bus_with([Device(0x50, [1, 2], speed)], tick_ns: each(u32(10), 100))
   for _ in 0..2 { expect bus.run(us, read_from(0x50, 0, 2)) == [1, 2] }
   expect_legal_timing(bus)
 }

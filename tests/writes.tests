@@ -1,14 +1,14 @@
 // Requests to write to a memory chip that has the bus to itself.
 
-import ../simulator { Bus, Device }
+import ../simulator { Device }
 import ../twowire { Chip, PastTheEnd, Patience, RequestFailure, Unfinished }
 import ./helpers {
-  answered, blank, blocked_chip, chip_bus, expect_legal_timing, request_failure, small_chip,
-  times_of, twelve, us, wide_chip, write,
+  answered, blank, blocked_chip, bus_with, default_waits, expect_legal_timing, request_failure,
+  small_chip, times_of, twelve, us, wide_chip, write,
 }
 
 test "a write is split at each page, and ends once the last is saved" {
-  var bus = chip_bus([Device.memory(small_chip, 3ms)])
+  var bus = bus_with([Device.memory(small_chip, 3ms)], default_waits)
   bus.write_chip(us, small_chip, 6, twelve)
   expect answered(bus) == [
     "S a0+ 06+ 01+ 02+ P",
@@ -23,7 +23,7 @@ test "a write is split at each page, and ends once the last is saved" {
 }
 
 test "each page goes to its block's address, and the empty write to the last page's" {
-  var bus = chip_bus([Device.memory(blocked_chip, 3ms)])
+  var bus = bus_with([Device.memory(blocked_chip, 3ms)], default_waits)
   bus.write_chip(us, blocked_chip, 0x1fe, [0xaa, 0xbb, 0xcc, 0xdd])
   expect answered(bus) == ["S a2+ fe+ aa+ bb+ P", "S a4+ 00+ cc+ dd+ P", "S a4+ P"]
   bus.start_recording()
@@ -32,13 +32,13 @@ test "each page goes to its block's address, and the empty write to the last pag
 }
 
 test "a two-byte offset goes high byte first" {
-  var bus = chip_bus([Device.memory(wide_chip, 3ms)])
+  var bus = bus_with([Device.memory(wide_chip, 3ms)], default_waits)
   bus.write_chip(us, wide_chip, 0x13f, [0xaa, 0xbb])
   expect answered(bus) == ["S a0+ 01+ 3f+ aa+ P", "S a0+ 01+ 40+ bb+ P", "S a0+ P"]
 }
 
 test "a write past the end is refused and an empty one succeeds, with no pin moved" {
-  var bus = chip_bus([Device.memory(wide_chip, 3ms)])
+  var bus = bus_with([Device.memory(wide_chip, 3ms)], default_waits)
   expect bus.write_chip(us, wide_chip, 0x7fff, [1, 2]) fails PastTheEnd {}
   expect bus.write_chip(us, wide_chip, each(0x8001, 1 << 56), []) fails PastTheEnd {}
   bus.write_chip(us, wide_chip, each(0x7fff, 0x8000), [])
@@ -50,14 +50,14 @@ test "a write past the end is refused and an empty one succeeds, with no pin mov
 test "a refusal ends the request, which counts no offset among its bytes" {
   chip = Chip(0x50, 256, 8, each(:one_byte, :two_bytes), 5ms)
   (first, acknowledged, saved) = each((0x0c, 6, 2), (0, 0, 0), (7, 1, 0), (0x10, 10, 10))
-  var bus = chip_bus([Device.memory(chip, 3ms)])
+  var bus = bus_with([Device.memory(chip, 3ms)], default_waits)
   bus.devices[0].protected_from = first
   bus.masters[us].begin_write(chip, 6, twelve)
   expect request_failure(edit bus) == RequestFailure { reason: :refused, acknowledged, saved }
 }
 
 test "a chip that's slower than its write time is given up on just after it" {
-  var bus = chip_bus([Device.memory(small_chip, 8ms)])
+  var bus = bus_with([Device.memory(small_chip, 8ms)], default_waits)
   expect bus.write_chip(us, small_chip, 6, twelve) fails RequestFailure {
     reason: :no_answer,
     acknowledged: 2,
@@ -69,7 +69,7 @@ test "a chip that's slower than its write time is given up on just after it" {
 }
 
 test "a missing chip is given up on just after the write time" {
-  var bus = chip_bus([])
+  var bus = bus_with([], default_waits)
   expect bus.write_chip(us, small_chip, 6, twelve) fails RequestFailure {
     reason: :no_answer,
     acknowledged: 0,
@@ -79,13 +79,13 @@ test "a missing chip is given up on just after the write time" {
 
   expect 5000 <= bus.ticks - times_of(bus, :start)[0] <= 5500
 
-  bus = chip_bus([])
+  bus = bus_with([], default_waits)
   expect bus.read_chip(us, small_chip, 0, 2) fails RequestFailure { reason: :no_answer, .. }
   expect 5000 <= bus.ticks - times_of(bus, :start)[0] <= 5500
 }
 
 test "a chip that takes exactly its write time is waited for" {
-  var bus = chip_bus([Device.memory(small_chip, 5ms)])
+  var bus = bus_with([Device.memory(small_chip, 5ms)], default_waits)
   bus.write_chip(us, small_chip, 6, twelve)
   expect bus.devices[0].save_count == 3
 }
@@ -94,7 +94,7 @@ test "a chip that takes exactly its write time is waited for" {
 test "the last try is the first that starts after the write time" {
   for micros in 300..530 {
     chip = Chip(0x50, 256, 8, :one_byte, 1us * micros)
-    var bus = chip_bus([Device.memory(chip, 1s)])
+    var bus = bus_with([Device.memory(chip, 1s)], default_waits)
     expect bus.write_chip(us, chip, 0, [1]) fails RequestFailure { reason: :no_answer, .. }
 
     // The first start is the page's, and the rest are tries of the closing empty write.
@@ -104,17 +104,15 @@ test "the last try is the first that starts after the write time" {
 }
 
 test "there's a pause between transactions, which can be changed" {
-  (waits, gap) = each((Patience {}, 103), (Patience { pause: 2ms }, 2003))
-  var bus = Bus(1000, [Device.memory(small_chip, 3ms)])
-  _ = bus.add_master(waits)
-  bus.start_recording()
+  (patience, gap) = each((default_waits, 103), (Patience { pause: 2ms }, 2003))
+  var bus = bus_with([Device.memory(small_chip, 3ms)], patience)
   bus.write_chip(us, small_chip, 6, twelve)
   stops = times_of(bus, :stop)
   for at, start in times_of(bus, :start)[1..] { expect start - stops[at] == gap }
 }
 
 test "a master has one request or transaction at a time, and each gives one outcome" {
-  var bus = chip_bus([Device.memory(small_chip, 0s)])
+  var bus = bus_with([Device.memory(small_chip, 0s)], default_waits)
   bus.masters[us].begin(write(0x50, []))
   expect bus.masters[us].begin_write(small_chip, 0, []) fails Unfinished {}
   expect bus.finish_request(us) is none and bus.finish(us) is not none
