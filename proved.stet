@@ -42,7 +42,7 @@ spec fn is_consistent(master: Master) -> Bool {
       :idle | :ended => link.phase == :idle and link.data_pin
       :pausing => false
       :waiting => link.phase == :idle and link.data_pin and is_yet_to_start
-      :clearing => link.phase is :low | :rising | :high
+      :freeing => link.phase is :low | :rising | :high
         and link.symbol == :listen
         and link.data_pin
         and is_yet_to_start

@@ -52,9 +52,12 @@ Unfinished is Shown {
 }
 
 // The most that a device can have left to pull low: an acknowledgment, and then eight zeros.
-const clearing_pulses = 9
+const most_freeing_pulses = 9
 
-internal type Stage = idle | pausing | waiting | clearing | transferring | ended
+// A transaction is :waiting until the bus is free, :freeing while it pulses a stuck data line, and
+// :transferring from its start on. It has then :ended, until its outcome is taken. A request is
+// :pausing between two of its tries.
+internal type Stage = idle | pausing | waiting | freeing | transferring | ended
 
 pub type Master {
   pub readonly timing: Timing,
@@ -64,11 +67,14 @@ pub type Master {
   internal readonly transfer: Transfer,
   // The request that this transaction is a try of, if any.
   internal readonly request: Request? = none,
-  // How many more ticks this transaction may wait for its turn, or a request's pause lasts.
-  internal readonly wait_left: Size = 0,
-  // How many more pulses it may spend on freeing the data line.
-  internal readonly pulses_left: Size = 0,
-  // After a transaction is cut off, how many more such pulses all later ones get together.
+  // How many more ticks that request pauses for before its next try.
+  internal readonly pause_left: Size = 0,
+  // How many more ticks this transaction may wait for its turn.
+  internal readonly turn_left: Size = 0,
+  // What's left of this transaction's own nine freeing pulses. Each transaction gets them afresh.
+  internal readonly freeing_pulses_left: Size = 0,
+  // A second, tighter limit on freeing pulses, which all transactions share. It lasts from when one
+  // is cut off until both lines are seen high.
   internal readonly restraint: Restraint? = none,
   internal readonly is_canceled: Bool = false,
 }
@@ -111,14 +117,14 @@ pub fn Master.begin_read(edit self, chip: Chip, offset: Size, size: Size)
 fn Master.begin_transaction(edit self) {
   if edit @request is some(request) { request.begin_try(edit @transfer) }
   @stage = if @transfer.messages.is_empty() { :ended } else { :waiting }
-  @wait_left = @timing.turn
-  @pulses_left = clearing_pulses
+  @turn_left = @timing.turn
+  @freeing_pulses_left = most_freeing_pulses
   @is_canceled = false
   @watch.renew_patience(@timing)
 
   // With no pulse to try, it would fail at its first tick, whose levels may be from before the
   // fault went.
-  if @restraint?.pulses == 0 { @watch.look_twice() }
+  if @restraint?.safe_pulses == 0 { @watch.look_twice() }
 }
 
 // Has the coming ticks end the running transaction or request as soon as they can. It fails with
@@ -147,7 +153,7 @@ pub fn Master.tick(edit self, seen: Lines) -> Lines {
   match @stage {
     :idle | :pausing | :ended => {}
     :waiting => @wait_for_bus(verdict)
-    :clearing => @step_clearing(seen)
+    :freeing => @step_freeing(seen)
     :transferring => match @link.step(seen, @timing) {
       :pending => {}
       :done(level) => @end_symbol(level)
@@ -199,7 +205,7 @@ fn Master.step_request(edit self) {
   edit request = @request else return
   if @stage == :ended and request.is_trying and request.end_try(edit @transfer) {
     @stage = :pausing
-    @wait_left = @timing.pause
+    @pause_left = @timing.pause
   }
 
   request.count_tick()
@@ -207,16 +213,16 @@ fn Master.step_request(edit self) {
   if @is_canceled {
     request.call_off()
     @stage = :ended
-  } else if @wait_left > 0 {
-    @wait_left -= 1
+  } else if @pause_left > 0 {
+    @pause_left -= 1
   } else {
     @begin_transaction()
   }
 }
 
 fn Master.wait_for_bus(edit self, verdict: Verdict) {
-  is_overdue = @wait_left == 0
-  if not is_overdue { @wait_left -= 1 }
+  is_overdue = @turn_left == 0
+  if not is_overdue { @turn_left -= 1 }
   match verdict {
     :free => if not @is_canceled {
       if edit @request is some(request) { request.note_start() }
@@ -235,18 +241,18 @@ fn Master.wait_for_bus(edit self, verdict: Verdict) {
 // A device whose master was reset in the middle of a byte is still waiting for its next pulse.
 // But if a fault holds the line, one that was being written to takes each pulse as a zero.
 fn Master.pulse_stuck_device(edit self) {
-  if @pulses_left == 0 or @restraint?.pulses == 0 { return @give_up(:data_stuck) }
+  if @freeing_pulses_left == 0 or @restraint?.safe_pulses == 0 { return @give_up(:data_stuck) }
   if @is_canceled { return @give_up(:canceled) }
-  @pulses_left -= 1
+  @freeing_pulses_left -= 1
   if edit @restraint is some(restraint) { restraint.spend_pulse() }
   @link.begin(:listen, @timing)
-  @stage = :clearing
+  @stage = :freeing
 }
 
 // The pulses end as soon as the data is high, since a device that was being written to would take
 // any more as a byte of ones. No stop follows either: it takes another pulse, in which a device
 // that was sending could pull the data low again. The transaction's own start resets every device.
-fn Master.step_clearing(edit self, seen: Lines) {
+fn Master.step_freeing(edit self, seen: Lines) {
   match @link.step(seen, @timing) {
     :pending => {}
     :done(false) => @pulse_stuck_device()

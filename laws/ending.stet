@@ -112,15 +112,15 @@ fn counted_tick(edit master: Master, seen: Lines) {
 spec fn ticks_to_go(master: Master) -> Int {
   timing = master.timing
   sending = master.transfer.symbols_left() * longest_symbol(timing) + timing.quiet
-  freeing = master.pulses_left * (longest_symbol(timing) + longest_verdict(timing))
+  freeing = master.freeing_pulses_left * (longest_symbol(timing) + longest_verdict(timing))
   verdict = longest_verdict(timing)
   match master.stage {
     :idle | :pausing | :ended => 0
     :waiting => sending
       + freeing
-      + master.wait_left
-      + if master.wait_left == 0 { max(master.watch.ticks_left, 1) } else { verdict }
-    :clearing => sending + freeing + master.wait_left + verdict + rest_of_symbol(master)
+      + master.turn_left
+      + if master.turn_left == 0 { max(master.watch.ticks_left, 1) } else { verdict }
+    :freeing => sending + freeing + master.turn_left + verdict + rest_of_symbol(master)
     :transferring => if master.link.phase == :stopping {
       max(master.link.ticks_left, 1)
     } else {

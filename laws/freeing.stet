@@ -33,7 +33,7 @@ pub fn frees_a_stuck_line(
 
   if messages.is_empty() { return true }
   var master = master_after(timing, earlier), device = StuckDevice { zeros }
-  if master.restraint?.pulses is some(pulses) and pulses < zeros { return true }
+  if master.restraint?.safe_pulses is some(pulses) and pulses < zeros { return true }
   master.begin(messages) catch Unfinished(_) { return true }
   for wish in wishes {
     invariant is_consistent(master) and master.timing == timing
@@ -56,13 +56,13 @@ spec fn is_being_freed(device: StuckDevice, master: Master) -> Bool {
   (link, lines) = (master.link, device.lines)
   is_noticed = master.watch.last_seen == lines
   0 <= device.pulses <= device.zeros
-    and device.pulses + master.pulses_left == longest_stuck
-    and (master.restraint?.pulses is not some(left) or device.pulses + left >= device.zeros)
+    and device.pulses + master.freeing_pulses_left == longest_stuck
+    and (master.restraint?.safe_pulses is not some(left) or device.pulses + left >= device.zeros)
     and (not lines.clock or lines.data == (device.pulses == device.zeros))
-    and master.stage is :waiting | :clearing
+    and master.stage is :waiting | :freeing
     and not master.is_canceled
     and match link.phase {
-      :idle => lines.clock and (is_noticed or master.wait_left >= 1)
+      :idle => lines.clock and (is_noticed or master.turn_left >= 1)
       :low => not lines.clock and device.held_for == 0
       :rising => lines.clock
         or (not master.watch.last_seen.clock

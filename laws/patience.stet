@@ -163,7 +163,7 @@ fn refereed_tick(edit master: Master, edit referee: Referee, seen: Lines) -> Boo
   (is_running, before) = (master.is_running(), master.pins())
 
   // `holds_back` and `allows_for_strays` show that this is what the pins and the wires make it.
-  is_restraint_spent = master.restraint?.pulses == 0
+  is_restraint_spent = master.restraint?.safe_pulses == 0
   after = tick(edit master, seen)
   is_start_or_stop = referee.follow(seen)
   if not is_running { return true }
@@ -183,14 +183,14 @@ spec fn keeps_time(referee: Referee, master: Master) -> Bool {
     and match master.stage {
       :idle | :pausing => true
       :ended => master.transfer.reason is not some(reason) or attempt.grounds.cover(reason)
-      :waiting | :clearing | :transferring => master.transfer.reason is none
+      :waiting | :freeing | :transferring => master.transfer.reason is none
           | some(:no_answer | :refused | :canceled)
         and (master.transfer.reason != :canceled or master.is_canceled)
         and attempt.is_canceled == master.is_canceled
         and min(attempt.ticks, min(attempt.held_for, attempt.stuck_for)) >= -1
         and attempt.has_started == (master.stage == :transferring)
-        and attempt.freeing_pulses + master.pulses_left == longest_stuck
-        and (attempt.has_started or attempt.ticks + 1 + master.wait_left >= timing.turn)
+        and attempt.freeing_pulses + master.freeing_pulses_left == longest_stuck
+        and (attempt.has_started or attempt.ticks + 1 + master.turn_left >= timing.turn)
         and match link.phase {
           :idle => seen.clock or attempt.held_for + watch_left >= timing.stretch
           :low => attempt.has_started or attempt.is_freeing

@@ -67,7 +67,7 @@ pub fn holds_back(timing: Timing, calls: [Call]) -> Bool {
     cut = receiver.cut else continue
     if not master.pins().data { return false }
     if cut.has_strays { continue }
-    if master.restraint?.pulses != cut.pulses_left() { return false }
+    if master.restraint?.safe_pulses != cut.pulses_left() { return false }
     if cut.pulses_left() < 0 or not cut.is_harmless() { return false }
   }
 
@@ -103,14 +103,14 @@ spec fn keeps_track(receiver: Receiver, master: Master) -> Bool {
     none => master.restraint is none
     some(cut) => 0 <= cut.pulse <= 8
       and cut.pulses_since >= 0
-      and master.restraint?.unspent == max(cut.pulses_left(), 0)
-      and (cut.has_strays or master.restraint?.pulses == cut.pulses_left())
+      and master.restraint?.allowance == max(cut.pulses_left(), 0)
+      and (cut.has_strays or master.restraint?.safe_pulses == cut.pulses_left())
       and master.stage != :transferring
   }
 
   is_restraint_right and receiver.last_seen == master.watch.last_seen and match master.stage {
     :idle | :pausing | :ended => true
-    :waiting | :clearing => agrees(receiver.observer, master)
+    :waiting | :freeing => agrees(receiver.observer, master)
     :transferring => agrees(receiver.observer, master)
       and (transfer.stage != :stop or transfer.pulse == 0)
       and (transfer.stage is not :header | :body

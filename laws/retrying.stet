@@ -130,7 +130,7 @@ spec fn is_audited(auditor: Auditor, master: Master) -> Bool {
     and auditor.has_ever_started == (request.latest_start != :yet_to_come)
     and (master.stage != :pausing or not request.steps[request.step].transfer.messages.is_empty())
     and (auditor.paused is not none) == (master.stage == :pausing)
-    and (auditor.paused is not some(ticks) or ticks + 1 + master.wait_left == master.timing.pause)
+    and (auditor.paused is not some(ticks) or ticks + 1 + master.pause_left == master.timing.pause)
     and (auditor.started_at is not none) == (master.stage == :transferring)
     and (auditor.started_at is not some(ticks)
       or request.latest_start == if ticks < auditor.write_ticks { :early } else { :late })

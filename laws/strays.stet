@@ -63,7 +63,7 @@ fn bystanders_tick(edit master: Master, edit bystander: Bystander, others: Lines
 
   if not master.pins().clock { return may_pulse or not before.clock }
   bystander.receiver.cut is not some(cut)
-    or (master.restraint?.pulses != 0) == bystander.has_pulse_for(cut)
+    or (master.restraint?.safe_pulses != 0) == bystander.has_pulse_for(cut)
 }
 
 // The watch is at the bystander's pulse, and so is the transfer, or the restraint that it left.
@@ -74,7 +74,7 @@ spec fn counts_alike(bystander: Bystander, master: Master) -> Bool {
   falls = bystander.falls
     else return watch.pulse is none
       and not has_started
-      and master.restraint?.pulses == master.restraint?.unspent
+      and master.restraint?.safe_pulses == master.restraint?.allowance
 
   // The master only sees its own pull at the next tick.
   made = falls + if link.phase == :low and watch.last_seen.clock { 1 } else { 0 }
@@ -88,9 +88,9 @@ spec fn counts_alike(bystander: Bystander, master: Master) -> Bool {
   is_restraint_right = match bystander.receiver.cut {
     none => true
     some(cut) if cut.has_strays => {
-      unspent = max(cut.pulses_left(), 0)
-      allowed = if pulse == 8 { max(unspent, 1) } else { min(unspent, 7 - pulse) }
-      made > 0 and master.restraint?.pulses == allowed
+      allowance = max(cut.pulses_left(), 0)
+      safe_pulses = if pulse == 8 { max(allowance, 1) } else { min(allowance, 7 - pulse) }
+      made > 0 and master.restraint?.safe_pulses == safe_pulses
     }
     // A fault that begins under a high clock is itself a start.
     some(cut) =>

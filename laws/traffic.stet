@@ -124,7 +124,7 @@ spec fn agrees(observer: Observer, master: Master) -> Bool {
       } else {
         transfer.reason is not none and (transfer.reason != :canceled or observer.starts == 0)
       }
-      :waiting | :clearing => observer
+      :waiting | :freeing => observer
           == Observer { level: observer.level, reading: observer.reading }
         and transfer.pulse == 0
       :transferring => (link.phase != :high

@@ -126,8 +126,8 @@ spec fn Pair.is_alike(self) -> Bool {
     and (twin.stage == :idle
       or (twin.transfer == master.transfer
         and twin.is_canceled == master.is_canceled
-        and twin.wait_left == master.wait_left
-        and twin.pulses_left == master.pulses_left))
+        and twin.turn_left == master.turn_left
+        and twin.freeing_pulses_left == master.freeing_pulses_left))
 }
 
 // The master has a request's transaction just during a try, unless that's an empty one.
@@ -135,7 +135,7 @@ spec fn is_in_order(request: Request, master: Master) -> Bool {
   match master.stage {
     :idle => false
     :pausing => not request.is_trying
-    :waiting | :clearing | :transferring => request.is_trying
+    :waiting | :freeing | :transferring => request.is_trying
     :ended =>
       not request.is_trying or (master.transfer.reason is none and not master.transfer.is_answered)
   }

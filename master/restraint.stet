@@ -4,27 +4,30 @@
 import ./transfer { Pulse, acknowledgment }
 
 pub type Restraint {
-  // What's left of the pulses that the cut-off allowed, for all later transactions together.
-  pub readonly unspent: Size,
-  // How many they may make from here. That's the same, until someone else pulses the clock.
-  pub readonly pulses: Size,
+  // What's left of the one or two pulses that the cut-off allowed, for all later transactions.
+  pub readonly allowance: Size,
+  // How many pulses the master may make from where the device is now. That's the allowance, until
+  // someone else pulses the clock.
+  pub readonly safe_pulses: Size,
 }
 
-pub fn Restraint.new(pulses: Size) -> Restraint { Restraint { unspent: pulses, pulses } }
+pub fn Restraint.new(allowance: Size) -> Restraint {
+  Restraint { allowance, safe_pulses: allowance }
+}
 
 pub fn Restraint.spend_pulse(edit self) {
-  proved require @pulses > 0
+  proved require @safe_pulses > 0
 
-  @pulses -= 1
-  if @unspent > 0 { @unspent -= 1 }
+  @safe_pulses -= 1
+  if @allowance > 0 { @allowance -= 1 }
 }
 
 // Someone else has clocked the device on to this pulse of a byte. If it's acknowledging, only
 // another pulse makes it let go. If not, it mustn't be taken that far, or it would store the byte.
 pub fn Restraint.move_to(edit self, pulse: Pulse) {
-  @pulses = if pulse == acknowledgment {
-    max(@unspent, 1)
+  @safe_pulses = if pulse == acknowledgment {
+    max(@allowance, 1)
   } else {
-    min(@unspent, acknowledgment - 1 - pulse)
+    min(@allowance, acknowledgment - 1 - pulse)
   }
 }
