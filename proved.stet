@@ -19,6 +19,7 @@ part laws/tries
 
 import ./master/link { data_for }
 import ./master/request { Request }
+import ./master/restraint { Restraint }
 import ./master/timing { ticks_beyond }
 import ./master/transfer { Transfer, symbols_in }
 import ./twowire {

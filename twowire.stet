@@ -196,7 +196,10 @@ pub fn Master.finish_request(edit self) -> List<u8>? fails RequestFailure {
 fn Master.step_restraint(edit self, pins: Lines, seen: Lines, verdict: Verdict) {
   if seen == released { @restraint = none }
   edit restraint = @restraint else return
-  is_stray_pulse = verdict == :moving and not seen.clock and pins.clock
+
+  // The master only sees its own pulse begin while it's pulling the clock, so any other fall is
+  // someone else's. That has moved the device on, and with it what's safe.
+  is_stray_pulse = verdict.is_clock_fall(seen) and pins.clock
   if is_stray_pulse and @watch.pulse is some(pulse) { restraint.move_to(pulse) }
 }
 
@@ -267,8 +270,9 @@ fn Master.end_symbol(edit self, level: Bool) {
   @send_next()
 }
 
+// The transaction has failed after its start, and its stop won't reach the wires.
 fn Master.cut_off(edit self, reason: Reason) {
-  @restraint = @transfer.restraint_if_cut_off(@link.symbol).map(pulses => Restraint(pulses))
+  @restraint = Restraint.left_by(@transfer, @link.symbol)
   @give_up(reason)
 }
 

@@ -118,6 +118,6 @@ spec fn keeps_track(receiver: Receiver, master: Master) -> Bool {
           == (transfer.messages[transfer.message].is_read
             and (transfer.stage == :body or transfer.pulse == 8)))
       and (receiver.is_in_read or not receiver.observer.is_read)
-      and receiver.is_in_read == (transfer.restraint_if_cut_off(master.link.symbol) is none)
+      and receiver.is_in_read == (Restraint.left_by(transfer, master.link.symbol) is none)
   }
 }

@@ -1,7 +1,8 @@
 // Limits the freeing pulses after a transaction is cut off, since a fault may be what holds the
 // data low, and a device that was being written to then takes each pulse as a zero.
 
-import ./transfer { Pulse, acknowledgment }
+import ./link { Symbol }
+import ./transfer { Pulse, Transfer, acknowledgment }
 
 pub type Restraint {
   // What's left of the one or two pulses that the cut-off allowed, for all later transactions.
@@ -11,7 +12,14 @@ pub type Restraint {
   pub readonly safe_pulses: Size,
 }
 
-pub fn Restraint.new(allowance: Size) -> Restraint {
+// Returns the restraint that a transfer leaves if it's cut off in this symbol, which allows the
+// pulses that it takes to end a device's acknowledgment. There's none if a device may be sending.
+pub fn Restraint.left_by(transfer: Transfer, symbol: Symbol) -> Restraint? {
+  // A :restart becomes a :start as its data falls, and that ends the read.
+  if transfer.is_in_read and symbol != :start { return none }
+
+  // After an eighth bit, one pulse begins the acknowledgment, and another ends it.
+  allowance = if transfer.pulse == acknowledgment - 1 { 2 } else { 1 }
   Restraint { allowance, safe_pulses: allowance }
 }
 

@@ -193,15 +193,6 @@ pub fn Transfer.abandon(edit self, reason: Reason) {
   @stage = :done
 }
 
-// Returns how many pulses it takes to end a device's acknowledgment if the transfer is cut off in
-// this symbol, or none if a device may be sending. A :restart becomes a :start as its data falls.
-pub fn Transfer.restraint_if_cut_off(self, symbol: Symbol) -> Size? {
-  if @is_in_read and symbol != :start { return none }
-
-  // After an eighth bit, one pulse begins the acknowledgment, and another ends it.
-  if @pulse == acknowledgment - 1 { 2 } else { 1 }
-}
-
 // How many of this message's bytes have been acknowledged or read. A device has given its byte with
 // the eighth bit, whatever becomes of the acknowledgment.
 pub fn Transfer.whole_bytes(self) -> Size {

@@ -8,6 +8,9 @@ import ./transfer { Pulse, acknowledgment }
 // long enough to say more.
 pub type Verdict = moving | settling | free | data_stuck | clock_held
 
+// Whether the clock fell in the tick that saw these levels. No other edge leaves it low.
+pub fn Verdict.is_clock_fall(self, seen: Lines) -> Bool { self == :moving and not seen.clock }
+
 pub type Watch {
   pub readonly last_seen: Lines,
   // A wait that begins between ticks gets one more, since the next tick may come at once.
