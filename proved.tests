@@ -37,7 +37,7 @@ test "the observer sees a loss at a repeated start, after a write or a read" {
   expect observe([shared, Message.reading(0x50, 1)], [shared]).was_outvoted
 }
 
-test "the observer tells a pulse that's cut short from a clock that's held" {
+test "the observer tells a pulse that a rival ends early from a clock that's held" {
   clock_low = Lines { clock: false, data: true }
   var observer = Observer { starts: 1, pulse: 3 }
   for seen in [clock_low, clock_low, released] { _ = observer.watch(released, seen, released) }

@@ -76,6 +76,14 @@ pub type Master {
   // A second, tighter limit on freeing pulses, which all transactions share. It lasts from when one
   // is cut off until both lines are seen high.
   internal readonly restraint: Restraint? = none,
+  // Whether the caller has canceled what's running. That's only a wish, which the coming ticks act
+  // on where they can:
+  // - Before its start, the transfer is withdrawn. After that, it's shortened at the first symbol
+  //   that allows it. Either sets `Transfer.is_shortened`.
+  // - A request that would go on to another try is called off, which sets `Request.was_called_off`.
+  //
+  // Those two say that something was left out, and only they make an outcome :canceled. So what
+  // would have ended just there anyway keeps its own outcome.
   internal readonly is_canceled: Bool = false,
 }
 
@@ -238,14 +246,14 @@ fn Master.wait_for_bus(edit self, verdict: Verdict) {
     :settling => {}
   }
 
-  if @is_canceled and @stage == :waiting { @give_up(:canceled) }
+  if @is_canceled and @stage == :waiting { @withdraw() }
 }
 
 // A device whose master was reset in the middle of a byte is still waiting for its next pulse.
 // But if a fault holds the line, one that was being written to takes each pulse as a zero.
 fn Master.pulse_stuck_device(edit self) {
   if @freeing_pulses_left == 0 or @restraint?.safe_pulses == 0 { return @give_up(:data_stuck) }
-  if @is_canceled { return @give_up(:canceled) }
+  if @is_canceled { return @withdraw() }
   @freeing_pulses_left -= 1
   if edit @restraint is some(restraint) { restraint.spend_pulse() }
   @link.begin(:listen, @timing)
@@ -266,12 +274,14 @@ fn Master.step_freeing(edit self, seen: Lines) {
 
 fn Master.end_symbol(edit self, level: Bool) {
   @transfer.advance(level)
-  if @is_canceled { @transfer.cut_short() }
+  if @is_canceled { @transfer.shorten() }
   @send_next()
 }
 
 // The transaction has failed after its start, and its stop won't reach the wires.
 fn Master.cut_off(edit self, reason: Reason) {
+  proved require reason != :canceled
+
   @restraint = Restraint.left_by(@transfer, @link.symbol)
   @give_up(reason)
 }
@@ -285,7 +295,15 @@ fn Master.send_next(edit self) {
   }
 }
 
+// Ends a canceled transaction that hasn't made its start.
+fn Master.withdraw(edit self) {
+  @transfer.withdraw()
+  @stage = :ended
+}
+
 fn Master.give_up(edit self, reason: Reason) {
+  proved require reason != :canceled
+
   @transfer.abandon(reason)
   @stage = :ended
 }

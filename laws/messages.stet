@@ -142,31 +142,30 @@ spec fn carries(master: Master, observer: Observer, messages: [Message]) -> Bool
   transfer.messages.size == messages.size
     and (every at in 0..messages.size { is_same_request(transfer.messages[at], messages[at]) })
     and (master.stage != :transferring or is_clear)
-    and (transfer.stage != :stop or transfer.reason is not none or is_complete(transfer))
-    and (transfer.stage != :body
-      or transfer.reason is none
-      or transfer.bytes_done + 1 < transfer.messages[transfer.message].bytes.size)
+    and (transfer.stage != :stop or transfer.reason() is not none or is_complete(transfer))
+    and (transfer.stage != :declining
+      or transfer.bytes_done < transfer.messages[transfer.message].bytes.size)
     and (not (transfer.stage == :stop or observer.has_stopped)
       or observer.refusal is not none
-      or (transfer.reason is none) == observer.has_seen_all_of(messages))
+      or (transfer.reason() is none) == observer.has_seen_all_of(messages))
 }
 
-// The master knows of the cancel, and has cut the transfer short wherever that's binding.
+// The master knows of the cancel, and has shortened the transfer wherever that's binding.
 spec fn heeds(master: Master, observer: Observer, cancel: Cancel) -> Bool {
   transfer = master.transfer
-  (is_binding, is_cut) = (cancel == :binding, transfer.reason == :canceled)
+  is_binding = cancel == :binding
   if not master.is_running() { return true }
   master.is_canceled == (cancel != :not_made) and match transfer.stage {
     :start => not is_binding
     :body => if transfer.is_reading() {
-      transfer.pulse < 8
-        or is_cut
-          == (is_binding
-            and transfer.bytes_done + 1 < transfer.messages[transfer.message].bytes.size)
+      not is_binding
+        or transfer.pulse < 8
+        or transfer.bytes_done + 1 == transfer.messages[transfer.message].bytes.size
     } else {
       not is_binding or transfer.pulse > 0
     }
-    :stop => not is_cut or (is_binding and not observer.is_devices_byte())
+    :declining => is_binding
+    :stop => transfer.reason() != :canceled or (is_binding and not observer.is_devices_byte())
     :header | :done => true
   }
 }

@@ -25,7 +25,7 @@ data Observer {
   received: List<u8> = [],
   was_outvoted: Bool = false,
   // Someone else ended a high pulse in the latest tick. Keeping the clock low doesn't count.
-  was_cut_short: Bool = false,
+  was_pulse_ended_early: Bool = false,
   refusal: Reason? = none,
   // The master has let go of the data under a high clock, and then the data has been seen high.
   is_stopping: Bool = false,
@@ -35,7 +35,7 @@ data Observer {
 fn Observer.watch(edit self, before: Lines, seen: Lines, after: Lines) -> Mark? {
   if @is_stopping and seen == released { @has_stopped = true }
   is_high_pulse = @starts > 0 and before.clock and (@reading != :unseen or @pulse < 0)
-  @was_cut_short = is_high_pulse and not seen.clock
+  @was_pulse_ended_early = is_high_pulse and not seen.clock
 
   // Data that stays low at a stop isn't a vote, since a rival may just be stopping more slowly.
   if not before.clock or @is_stopping { return none }

@@ -182,10 +182,10 @@ spec fn keeps_time(referee: Referee, master: Master) -> Bool {
     and (not seen.clock or referee.is_after_stop or referee.still + watch_left >= timing.quiet)
     and match master.stage {
       :idle | :pausing => true
-      :ended => master.transfer.reason is not some(reason) or attempt.grounds.cover(reason)
-      :waiting | :freeing | :transferring => master.transfer.reason is none
+      :ended => master.transfer.reason() is not some(reason) or attempt.grounds.cover(reason)
+      :waiting | :freeing | :transferring => master.transfer.reason() is none
           | some(:no_answer | :refused | :canceled)
-        and (master.transfer.reason != :canceled or master.is_canceled)
+        and (master.transfer.reason() != :canceled or master.is_canceled)
         and attempt.is_canceled == master.is_canceled
         and min(attempt.ticks, min(attempt.held_for, attempt.stuck_for)) >= -1
         and attempt.has_started == (master.stage == :transferring)

@@ -113,6 +113,7 @@ spec fn keeps_track(receiver: Receiver, master: Master) -> Bool {
     :waiting | :freeing => agrees(receiver.observer, master)
     :transferring => agrees(receiver.observer, master)
       and (transfer.stage != :stop or transfer.pulse == 0)
+      and (transfer.stage != :declining or transfer.is_in_read)
       and (transfer.stage is not :header | :body
         or transfer.is_in_read
           == (transfer.messages[transfer.message].is_read

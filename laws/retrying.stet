@@ -135,17 +135,18 @@ spec fn is_audited(auditor: Auditor, master: Master) -> Bool {
     and (auditor.started_at is not some(ticks)
       or request.latest_start == if ticks < auditor.write_ticks { :early } else { :late })
     and (master.stage == :pausing or knows_if_answered(transfer))
-    and (master.stage == :pausing or transfer.reason != :canceled or master.is_canceled)
+    and (master.stage == :pausing or transfer.reason() != :canceled or master.is_canceled)
 }
 
-// A try that a cancel has cut short is the last, whether it was answered or not.
+// A try that a cancel has shortened is the last, whether it was answered or not.
 spec fn knows_if_answered(transfer: Transfer) -> Bool {
-  if transfer.reason == :canceled { return is_cut_short(transfer) }
+  if transfer.reason() == :canceled { return is_winding_down(transfer) }
   transfer.is_answered
       == (transfer.message > 0
         or transfer.stage == :body
-        or (transfer.stage == :stop and transfer.reason != :no_answer))
+        or (transfer.stage == :stop and transfer.reason() != :no_answer))
+    and transfer.stage != :declining
     and (transfer.is_answered or transfer.bytes_done == 0)
-    and (transfer.reason is none
-      or (transfer.stage == :stop and transfer.reason is some(:no_answer | :refused)))
+    and (transfer.reason() is none
+      or (transfer.stage == :stop and transfer.reason() is some(:no_answer | :refused)))
 }

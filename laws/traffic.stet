@@ -60,7 +60,7 @@ pub fn yields_and_counts(
   not observer.was_outvoted and if received is none { not observer.has_stopped } else { is_success }
 }
 
-fn Observer.saw_a_rival(self) -> Bool { @was_outvoted or @was_cut_short }
+fn Observer.saw_a_rival(self) -> Bool { @was_outvoted or @was_pulse_ended_early }
 
 fn refusal_in(reason: Reason?) -> Reason? {
   if reason is some(:no_answer | :refused) { reason } else { none }
@@ -80,9 +80,8 @@ fn observed_tick(edit master: Master, edit observer: Observer, seen: Lines) -> M
 }
 
 // A cancel has left only the stop to send, or a read's missing acknowledgment and then the stop.
-spec fn is_cut_short(transfer: Transfer) -> Bool {
-  transfer.reason == :canceled
-    and (transfer.stage == :stop or (transfer.is_reading() and transfer.pulse == 8))
+spec fn is_winding_down(transfer: Transfer) -> Bool {
+  transfer.reason() == :canceled and transfer.stage is :declining | :stop
 }
 
 // The observer and the master are at the same place in the transaction.
@@ -103,26 +102,26 @@ spec fn agrees(observer: Observer, master: Master) -> Bool {
     transfer.message < transfer.messages.size and transfer.messages[transfer.message].is_read
   is_between_bytes = observer.pulse == 0 and not observer.is_address
   is_count_right
-    and observer.refusal == refusal_in(transfer.reason)
+    and observer.refusal == refusal_in(transfer.reason())
     and (master.stage == :ended
-      or transfer.reason is none
+      or transfer.reason() is none
       or (observer.refusal is not none and transfer.stage == :stop)
-      or is_cut_short(transfer))
-    and (transfer.reason != :canceled or master.is_canceled)
+      or is_winding_down(transfer))
+    and (not transfer.is_shortened or master.is_canceled)
     and not (observer.is_stopping and observer.is_address)
     and (not observer.was_outvoted
-      or (master.stage == :ended and transfer.reason == :lost_arbitration))
-    and (transfer.reason != :lost_arbitration or observer.saw_a_rival())
+      or (master.stage == :ended and transfer.reason() == :lost_arbitration))
+    and (transfer.reason() != :lost_arbitration or observer.saw_a_rival())
     and (master.stage == :ended
       or (not observer.has_stopped and observer.is_stopping == (link.phase == :stopping)))
     and match master.stage {
       :idle | :pausing => false
       :ended => if transfer.messages.is_empty() {
-        transfer.reason is none and observer == Observer {}
+        transfer.reason() is none and observer == Observer {}
       } else if observer.has_stopped {
-        transfer.reason == observer.refusal or transfer.reason == :canceled
+        transfer.reason() == observer.refusal or transfer.reason() == :canceled
       } else {
-        transfer.reason is not none and (transfer.reason != :canceled or observer.starts == 0)
+        transfer.reason() is not none and (transfer.reason() != :canceled or observer.starts == 0)
       }
       :waiting | :freeing => observer
           == Observer { level: observer.level, reading: observer.reading }
@@ -147,9 +146,14 @@ spec fn agrees(observer: Observer, master: Master) -> Bool {
             and not observer.is_address
             and observer.pulse == transfer.pulse
             and observer.is_read == is_read
+          :declining => has_started
+            and observer.is_devices_byte()
+            and observer.pulse == 8
+            and transfer.pulse == 8
+            and transfer.reason() == :canceled
           :stop => observer.starts > 0
             and is_between_bytes
-            and (transfer.reason == :canceled or has_started)
+            and (transfer.reason() == :canceled or has_started)
           :done => false
         }
     }

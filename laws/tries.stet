@@ -136,7 +136,7 @@ spec fn is_in_order(request: Request, master: Master) -> Bool {
     :idle => false
     :pausing => not request.is_trying
     :waiting | :freeing | :transferring => request.is_trying
-    :ended =>
-      not request.is_trying or (master.transfer.reason is none and not master.transfer.is_answered)
+    :ended => not request.is_trying
+      or (master.transfer.reason() is none and not master.transfer.is_answered)
   }
 }

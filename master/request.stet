@@ -35,7 +35,7 @@ pub type Request {
   pub readonly latest_start: Start = :yet_to_come,
   // Whether the master has this step's transaction.
   pub readonly is_trying: Bool = false,
-  // Whether it was canceled where it would have gone on to another try.
+  // Whether a cancel has left out its next try. See `Master.is_canceled`.
   pub readonly was_called_off: Bool = false,
 }
   claim @step < @steps.size
@@ -137,7 +137,7 @@ pub fn Request.note_start(edit self) {
 
 // Takes the transaction back, and returns whether the request goes on to another try.
 pub fn Request.end_try(edit self, edit transfer: Transfer) -> Bool {
-  (is_answered, reason) = (transfer.is_answered, transfer.reason)
+  (is_answered, reason) = (transfer.is_answered, transfer.reason())
   swap(edit transfer, edit @steps[@step].transfer)
   @is_trying = false
   if not is_answered {
@@ -164,7 +164,7 @@ pub fn Request.count_tick(edit self) {
 
 // Why it failed, once it has ended.
 pub fn Request.reason(self) -> Reason? {
-  if @was_called_off { :canceled } else { @steps[@step].transfer.reason }
+  if @was_called_off { :canceled } else { @steps[@step].transfer.reason() }
 }
 
 pub fn Request.outcome(self) -> List<u8> fails RequestFailure {

@@ -34,7 +34,9 @@ fn Message.header(self) -> u8 {
   (u8(@address) << 1) | if @is_read { 1 } else { 0 }
 }
 
-pub type Stage = start | header | body | stop | done
+// A read that a cancel has shortened is :declining, in the pulse that leaves its last byte
+// unacknowledged.
+pub type Stage = start | header | body | declining | stop | done
 
 // A byte takes nine pulses: its bits, highest first, and then the receiver's acknowledgment.
 pub const acknowledgment = 8
@@ -47,7 +49,10 @@ pub type Transfer {
   pub readonly message: Size = 0,
   pub readonly bytes_done: Size = 0,
   pub readonly pulse: Pulse = 0,
-  pub readonly reason: Reason? = none,
+  // The first thing that went wrong. A cancel is never one.
+  pub readonly problem: Reason? = none,
+  // Whether a cancel has left out some of what was asked for. See `Master.is_canceled`.
+  pub readonly is_shortened: Bool = false,
   // Whether its first address has been acknowledged.
   pub readonly is_answered: Bool = false,
   // Whether all eight bits of a read's address have gone out since the latest start.
@@ -61,6 +66,7 @@ pub type Transfer {
   claim if @message < @messages.size { @bytes_done <= @messages[@message].bytes.size }
   claim if @stage == :body { @bytes_done < @messages[@message].bytes.size }
   claim if @stage is :start | :header { @bytes_done == 0 }
+  claim @problem != :canceled
   claim @is_answered or (@message == 0 and @bytes_done == 0 and @stage != :body)
 
 pub fn Transfer.new(take messages: List<Message>) -> Transfer {
@@ -74,7 +80,8 @@ pub fn Transfer.rewind(edit self) {
   @message = 0
   @bytes_done = 0
   @pulse = 0
-  @reason = none
+  @problem = none
+  @is_shortened = false
   @is_answered = false
   @is_in_read = false
 }
@@ -85,6 +92,7 @@ pub fn Transfer.symbol(self) -> Symbol? {
     :start => if @message == 0 { :start } else { :restart }
     :header => sending(@messages[@message].header(), @pulse)
     :body => @body_symbol(@messages[@message])
+    :declining => :send(true)
     :stop => :stop
     :done => none
   }
@@ -95,7 +103,7 @@ fn Transfer.body_symbol(self, message: Message) -> Symbol {
   if @pulse < acknowledgment { return :listen }
 
   // Leaving the last byte unacknowledged tells the device to let go of the data line.
-  :send(@bytes_done + 1 == message.bytes.size or @reason == :canceled)
+  :send(@bytes_done + 1 == message.bytes.size)
 }
 
 fn sending(byte: u8, pulse: Pulse) -> Symbol {
@@ -124,6 +132,10 @@ pub fn Transfer.advance(edit self, level: Bool) {
       @is_in_read = false
     }
     :header | :body => if @pulse < acknowledgment { @end_bit(level) } else { @end_byte(level) }
+    :declining => {
+      @pulse = 0
+      @stage = :stop
+    }
     :stop | :done => @stage = :done
   }
 }
@@ -144,7 +156,7 @@ fn Transfer.end_byte(edit self, is_unacknowledged: Bool) {
 
   @pulse = 0
   if is_unacknowledged and (@stage == :header or not @messages[@message].is_read) {
-    @reason = if @stage == :header { :no_answer } else { :refused }
+    @problem = if @stage == :header { :no_answer } else { :refused }
     @stage = :stop
     return
   }
@@ -164,33 +176,50 @@ fn Transfer.end_byte(edit self, is_unacknowledged: Bool) {
   }
 }
 
-// Heads for the stop, if that can be done from the symbol that's next. A cancel calls this before
-// each, and only becomes the reason once it leaves something out.
-pub fn Transfer.cut_short(edit self) {
+// Heads for the stop, if that can be done from the symbol that's next, and would leave something
+// out. The master calls this before each symbol of a transaction that has been canceled.
+pub fn Transfer.shorten(edit self) {
   spec was = old self
   claim @symbols_left() <= was.symbols_left()
-  claim @read_so_far() == was.read_so_far() and @bits_so_far() == was.bits_so_far()
+  claim @read_so_far() == was.read_so_far()
+  claim @stage == :declining or @bits_so_far() == was.bits_so_far()
 
-  // I²C forbids a stop straight after a start, so an address always goes out whole.
-  if @stage is :header | :stop | :done { return }
-  if @is_reading() and @reason is none {
+  if @is_reading() {
     // The device goes on sending until one of its bytes is left unacknowledged.
-    has_more = @bytes_done + 1 < @messages[@message].bytes.size
-    if @pulse == acknowledgment and has_more { @reason = :canceled }
-  } else if @pulse == 0 {
-    @reason = :canceled
+    if @pulse < acknowledgment or @bytes_done + 1 == @messages[@message].bytes.size { return }
+    @bytes_done += 1
+    @stage = :declining
+  } else {
+    // I²C forbids a stop straight after a start, so an address always goes out whole.
+    if @stage is not :start | :body or @pulse > 0 { return }
     @stage = :stop
   }
+
+  @is_shortened = true
+}
+
+// Leaves out all of a transfer that was canceled before its start, and so needs no stop.
+pub fn Transfer.withdraw(edit self) {
+  claim (old self).is_reading() or @read_so_far() == (old self).read_so_far()
+
+  @is_shortened = true
+  @stage = :done
 }
 
 // Ends the transfer where it is. If it was already stopping for a refusal, that stays the reason.
-// A cancel doesn't, since callers take :canceled to mean that nothing else went wrong.
-pub fn Transfer.abandon(edit self, reason: Reason) {
+pub fn Transfer.abandon(edit self, problem: Reason) {
+  proved require problem != :canceled
   claim @read_so_far() == (old self).read_so_far()
 
   @bytes_done = @whole_bytes()
-  if @reason is none or @reason == :canceled { @reason = reason }
+  if @problem is none { @problem = problem }
   @stage = :done
+}
+
+// Why it fails, if it does. A problem comes first, since callers take :canceled to mean that
+// nothing else went wrong.
+pub fn Transfer.reason(self) -> Reason? {
+  if @is_shortened and @problem is none { :canceled } else { @problem }
 }
 
 // How many of this message's bytes have been acknowledged or read. A device has given its byte with
@@ -204,7 +233,7 @@ pub fn Transfer.is_reading(self) -> Bool { @stage == :body and @messages[@messag
 // Returns the bytes of all the reads, in order.
 pub fn Transfer.outcome(self) -> List<u8> fails Failure {
   received = @received()
-  reason = @reason else return received
+  reason = @reason() else return received
   fail Failure { reason, message: @message, bytes: @whole_bytes(), received }
 }
 
@@ -232,6 +261,7 @@ pub spec fn Transfer.symbols_left(self) -> Int {
     :start => symbols_in(@messages[@message..]) + 1
     :header => symbols_in(@messages[@message..]) - @pulse
     :body => symbols_in(@messages[@message..]) - 9 * (1 + @bytes_done) - @pulse
+    :declining => 2
     :stop => 1
     :done => 0
   }

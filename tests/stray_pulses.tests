@@ -109,7 +109,7 @@ test "a fault that begins under a high clock is a start, and a general call afte
 
 type Ticks = Int where 1 <= it <= 12
 
-// These can overlap, so that a stray pulse cuts a freeing pulse short.
+// These can overlap, so that a stray pulse ends a freeing pulse early.
 type Event = pulse(Ticks) | wait(Ticks) | our_retry | their_retry | until_a_pulse
 
 test "however stray pulses and retries overlap, the bus works once the fault has gone" (
