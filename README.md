@@ -178,7 +178,7 @@ Rules about an outcome are for plain transactions. **A request's outcome is only
 - A device that's stuck for up to nine pulses gets just as many as it needs, and then a start, with no stop in between. It may hold the clock at each, for less than `stretch`. This assumes that you don't cancel, that nothing else moves the wires, and that any restraint has enough pulses left.
 - A tick always returns, and never panics, allocates or frees, in a request too. Beginning and finishing a transaction or a request never panic.
 
-**Requests** (tries, retrying, outcomes, and the claims in master/request.stet)
+**Requests** (tries, write_time, outcomes, and the claims in master/request.stet)
 - Throughout a request, the pins are just those of a master that's given each try as a plain transaction. So the rules above on pulses, yielding, freeing and restraint hold for every try, and each try ends.
 - Unless it's canceled, a request only gives up on an unanswered first address in a try that started after the write time, whatever a rival did meanwhile. That time is counted as under "Memory chips" above, and not from when the chip really began to save.
 - A failed try is only made again if it started within the write time, and either its first address wasn't answered, or it lost the bus before any byte was acknowledged.
@@ -186,7 +186,7 @@ Rules about an outcome are for plain transactions. **A request's outcome is only
 - Between tries it pauses for a fixed number of ticks, which outlast `pause`. It follows from these rules that every request ends, though no claim says so or gives a bound.
 - A write is split into transactions that hold your bytes once and in order, each at the right address and offset, and none crosses a page. A write or a read that passes the chip's end is refused. Sending those transactions in order, the closing empty write and the splitting of a read are only tested.
 
-**Canceling** (messages, traffic, ending, patience, retrying, outcomes, and the claims on `Master.cancel`)
+**Canceling** (messages, traffic, ending, patience, write_time, outcomes, and the claims on `Master.cancel`)
 - After a cancel, the master begins no start and no byte of a write. In a read, it begins no more acknowledgments. It never follows a start with a stop before it has sent a whole address. That it finishes the address or the byte under way, and then makes its stop, is only tested.
 - A transaction that hasn't pulled either line ends at the next tick, and pulls neither. So does a request that's pausing between tries. A canceled request makes no more tries.
 - A transaction only reports `:canceled` if it was canceled while it ran, and either made no start or saw its stop on the wires.

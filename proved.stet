@@ -1,21 +1,28 @@
 // The rules that take more than one call to state. Each law drives the real master in any way that
-// a caller could, with any levels at all on the wires, and judges it by its pins. The laws are in
-// laws/, and this file has what they share. Users can't import it.
+// a caller could, with any levels at all on the wires, and judges it by its pins. Users can't
+// import it.
+//
+// Each file in laws/ has the laws on one subject, and the parts that only they use. This file has
+// the small parts that they share, and laws/shared/ has the large ones.
 
 part laws/ending
 part laws/freeing
 part laws/messages
-part laws/observer
 part laws/outcomes
 part laws/patience
 part laws/pulses
 part laws/reads
 part laws/restraint
-part laws/retrying
 part laws/spacing
 part laws/strays
 part laws/traffic
 part laws/tries
+part laws/write_time
+
+part laws/shared/agreement
+part laws/shared/observer
+part laws/shared/receiver
+part laws/shared/twin
 
 import ./master/link { data_for }
 import ./master/request { Request }
@@ -31,6 +38,11 @@ pub type Call = begin(List<Message>) | tick(Lines) | cancel | finish
 
 // The levels at one tick, and whether the caller cancels just before it.
 pub data Instant { seen: Lines, cancels: Bool }
+
+// The most that a reset can leave a device to pull low: an acknowledgment, and eight zeros.
+const longest_stuck = 9
+
+const stuck = Lines { clock: true, data: false }
 
 // The master's parts agree on what it's doing, which is a plain transaction or nothing.
 spec fn is_consistent(master: Master) -> Bool {
@@ -84,4 +96,18 @@ fn master_after(timing: Timing, calls: [Call]) -> Master {
   }
 
   master
+}
+
+// Begins a transaction, and returns whether the master accepted it.
+fn accepts(edit master: Master, take messages: List<Message>) -> Bool {
+  master.begin(messages) catch Unfinished(_) { return false }
+  true
+}
+
+// What `finish` gave, as a value that can be compared.
+type Ending = not_yet | received(List<u8>) | failed(Failure)
+
+fn ending(edit master: Master) -> Ending {
+  received = master.finish() catch failure { return :failed(failure) }
+  :received(received else return :not_yet)
 }

@@ -29,11 +29,6 @@ pub fn gives_one_outcome_each(timing: Timing, calls: [Call]) -> Bool {
   true
 }
 
-fn accepts(edit master: Master, take messages: List<Message>) -> Bool {
-  master.begin(messages) catch Unfinished(_) { return false }
-  true
-}
-
 fn gives_outcome(edit master: Master) -> Bool {
   received = master.finish() catch _ { return true }
   received is not none

@@ -2,11 +2,6 @@
 
 part of proved
 
-// The most that a reset can leave a device to pull low: an acknowledgment, and eight zeros.
-const longest_stuck = 9
-
-const stuck = Lines { clock: true, data: false }
-
 // Keeps the time as a rival or a slow device would. It knows nothing of the master's state.
 data Referee {
   last_seen: Lines = released,

@@ -80,6 +80,8 @@ fn Observer.is_masters_bit(self) -> Bool {
 
 fn Observer.is_devices_byte(self) -> Bool { @is_read and not @is_address }
 
+fn Observer.saw_a_rival(self) -> Bool { @was_outvoted or @was_pulse_ended_early }
+
 fn Observer.end_pulse(edit self, data_pin: Bool) {
   if @is_address and @pulse == 7 { @is_read = data_pin }
   if @pulse < 8 {

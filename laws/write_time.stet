@@ -1,4 +1,4 @@
-// When a request tries again, and that it ends.
+// That a request tries for just as long as a chip's write time, and so ends.
 
 part of proved
 
@@ -6,8 +6,8 @@ part of proved
 data Auditor {
   // The fewest ticks that outlast the chip's write time.
   write_ticks: Int,
-  // Whether this transaction's first try has started, and the ticks since it did.
-  has_ever_started: Bool = false,
+  // Whether this transaction's first try has started, and the ticks since. A success resets both.
+  has_first_try_started: Bool = false,
   waited: Int = 0,
   // What `waited` was when this try started.
   started_at: Int? = none,
@@ -88,7 +88,7 @@ fn audited_tick(edit pair: Pair, edit auditor: Auditor, seen: Lines) -> Bool {
   if was_called_off and (not auditor.is_canceled or pair.master.is_running()) { return false }
   if auditor.started_at is none and not pair.master.pins().data {
     auditor.started_at = auditor.waited
-    auditor.has_ever_started = true
+    auditor.has_first_try_started = true
   }
 
   if auditor.paused is some(ticks) {
@@ -106,12 +106,12 @@ fn audited_tick(edit pair: Pair, edit auditor: Auditor, seen: Lines) -> Bool {
     auditor.paused = 0
     if outcome is :received(_) {
       auditor.successes += 1
-      auditor.has_ever_started = false
+      auditor.has_first_try_started = false
       auditor.waited = 0
     }
   }
 
-  if auditor.has_ever_started { auditor.waited += 1 }
+  if auditor.has_first_try_started { auditor.waited += 1 }
   true
 }
 
@@ -124,10 +124,10 @@ spec fn is_audited(auditor: Auditor, master: Master) -> Bool {
     and auditor.is_canceled == master.is_canceled
     and not request.was_called_off
     and auditor.waited >= 0
-    and (auditor.has_ever_started or auditor.waited == 0)
+    and (auditor.has_first_try_started or auditor.waited == 0)
     and request.write_left == max(auditor.write_ticks - auditor.waited, 0)
     and request.step == auditor.successes
-    and auditor.has_ever_started == (request.latest_start != :yet_to_come)
+    and auditor.has_first_try_started == (request.latest_start != :yet_to_come)
     and (master.stage != :pausing or not request.steps[request.step].transfer.messages.is_empty())
     and (auditor.paused is not none) == (master.stage == :pausing)
     and (auditor.paused is not some(ticks) or ticks + 1 + master.pause_left == master.timing.pause)
