@@ -24,7 +24,7 @@ part laws/shared/observer
 part laws/shared/receiver
 part laws/shared/twin
 
-import ./master/link { data_for }
+import ./master/link { Link, data_for }
 import ./master/request { Request }
 import ./master/restraint { Restraint }
 import ./master/timing { ticks_beyond }

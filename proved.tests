@@ -148,7 +148,7 @@ test "the receiver sees where a write was cut off, and counts the pulses of its 
     expect master.finish() fails _
   }
 
-  expect receiver.cut == Cut { pulse, pulses_since }
+  expect receiver.cut_off == CutOff { pulse, pulses_since }
 }
 
 test "the twin carries out each of a request's tries" {
@@ -221,7 +221,7 @@ test "the bystander counts others' pulses, and finds the eighth bit and the ackn
       expect bystanders_tick(edit master, edit bystander, Lines { clock, data: false })
     }
 
-    has_pulse.push(bystander.receiver.cut is some(cut) and bystander.has_pulse_for(cut))
+    has_pulse.push(bystander.receiver.cut_off is some(cut_off) and bystander.has_pulse_for(cut_off))
   }
 
   expect has_pulse == [true, true, false, true, true]

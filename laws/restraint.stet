@@ -14,7 +14,7 @@ pub fn holds_back(timing: Timing, calls: [Call]) -> Bool {
 
   var master = Master(timing), receiver = Receiver {}
   for call in calls {
-    // A cut outlasts its transaction, so this has to hold between transactions too.
+    // A cut-off outlasts its transaction, so this has to hold between transactions too.
     invariant is_consistent(master) and keeps_track(receiver, master)
 
     match call {
@@ -27,12 +27,12 @@ pub fn holds_back(timing: Timing, calls: [Call]) -> Bool {
       :tick(seen) => received_tick(edit master, edit receiver, seen)
     }
 
-    if (master.restraint is none) != (receiver.cut is none) { return false }
-    cut = receiver.cut else continue
+    if (master.restraint is none) != (receiver.cut_off is none) { return false }
+    cut_off = receiver.cut_off else continue
     if not master.pins().data { return false }
-    if cut.has_strays { continue }
-    if master.restraint?.safe_pulses != cut.pulses_left() { return false }
-    if cut.pulses_left() < 0 or not cut.is_harmless() { return false }
+    if cut_off.has_strays { continue }
+    if master.restraint?.safe_pulses != cut_off.pulses_left() { return false }
+    if cut_off.pulses_left() < 0 or not cut_off.is_harmless() { return false }
   }
 
   true

@@ -6,18 +6,18 @@ part of proved
 data Bystander { receiver: Receiver = Receiver {}, falls: Int? = none }
 
 // The first fall begins a byte's first bit, and the ninth its acknowledgment.
-fn Bystander.has_pulse_for(self, cut: Cut) -> Bool {
+fn Bystander.has_pulse_for(self, cut_off: CutOff) -> Bool {
   match @falls {
     some(falls) if falls > 0 and falls % 9 == 0 => true
-    some(falls) if falls % 9 == 8 => cut == Cut { pulse: 7 }
-    else => cut.pulses_left() > 0
+    some(falls) if falls % 9 == 8 => cut_off == CutOff { pulse: 7 }
+    else => cut_off.pulses_left() > 0
   }
 }
 
 // For any calls, and whatever others do to the wires, a master that's under a restraint:
 // - Always has a pulse to end an acknowledgment, so no device that's being written to stays stuck.
 // - Never ends an eighth bit, which would store a byte, other than the one that it was cut off in.
-// - Anywhere else, has a pulse just if it hasn't yet made the one or two that its cut allows.
+// - Anywhere else, has a pulse just if it hasn't yet made the one or two that its cut-off allows.
 //
 // As in `edges_are_spaced`, a tick gives what the others do, and the master sees its own pull too.
 pub fn allows_for_strays(timing: Timing, calls: [Call]) -> Bool {
@@ -53,7 +53,7 @@ fn bystanders_tick(edit master: Master, edit bystander: Bystander, others: Lines
 
   (before, earlier) = (master.pins(), bystander.receiver.last_seen)
   seen = Lines { clock: before.clock and others.clock, data: before.data and others.data }
-  may_pulse = bystander.receiver.cut is not some(cut) or bystander.has_pulse_for(cut)
+  may_pulse = bystander.receiver.cut_off is not some(cut_off) or bystander.has_pulse_for(cut_off)
   received_tick(edit master, edit bystander.receiver, seen)
   if earlier.clock and not seen.clock and bystander.falls is some(falls) {
     bystander.falls = falls + 1
@@ -62,8 +62,8 @@ fn bystanders_tick(edit master: Master, edit bystander: Bystander, others: Lines
   }
 
   if not master.pins().clock { return may_pulse or not before.clock }
-  bystander.receiver.cut is not some(cut)
-    or (master.restraint?.safe_pulses != 0) == bystander.has_pulse_for(cut)
+  bystander.receiver.cut_off is not some(cut_off)
+    or (master.restraint?.safe_pulses != 0) == bystander.has_pulse_for(cut_off)
 }
 
 // The watch is at the bystander's pulse, and so is the transfer, or the restraint that it left.
@@ -85,16 +85,16 @@ spec fn counts_alike(bystander: Bystander, master: Master) -> Bool {
     made > 0 and pulse == master.transfer.pulse
   }
 
-  is_restraint_right = match bystander.receiver.cut {
+  is_restraint_right = match bystander.receiver.cut_off {
     none => true
-    some(cut) if cut.has_strays => {
-      allowance = max(cut.pulses_left(), 0)
+    some(cut_off) if cut_off.has_strays => {
+      allowance = max(cut_off.pulses_left(), 0)
       safe_pulses = if pulse == 8 { max(allowance, 1) } else { min(allowance, 7 - pulse) }
       made > 0 and master.restraint?.safe_pulses == safe_pulses
     }
     // A fault that begins under a high clock is itself a start.
-    some(cut) =>
-      made == cut.pulses_since or (made > 0 and pulse == (cut.pulse + cut.pulses_since) % 9)
+    some(cut_off) => made == cut_off.pulses_since
+      or (made > 0 and pulse == (cut_off.pulse + cut_off.pulses_since) % 9)
   }
 
   falls >= 0

@@ -10,32 +10,32 @@ data Receiver {
   // All eight bits of a read's address have gone out since the latest start.
   is_in_read: Bool = false,
   // What it was left in the middle of, until it sees both lines high.
-  cut: Cut? = none,
+  cut_off: CutOff? = none,
   last_seen: Lines = released,
 }
 
 // The pulse of a byte, from 0 to 8, in which a transaction was cut off, the pulses that the master
 // has made since, and whether anyone else has made one.
-data Cut { pulse: Int, pulses_since: Int = 0, has_strays: Bool = false }
+data CutOff { pulse: Int, pulses_since: Int = 0, has_strays: Bool = false }
 
-fn Cut.pulses_left(self) -> Int {
+fn CutOff.pulses_left(self) -> Int {
   (if @pulse == 7 { 2 } else { 1 }) - @pulses_since
 }
 
 // A device has been sent at most one bit beyond the byte that was under way, and if it's
 // acknowledging that byte, there's a pulse left to end that.
-fn Cut.is_harmless(self) -> Bool {
+fn CutOff.is_harmless(self) -> Bool {
   reached = @pulse + @pulses_since
   reached <= 9 and (reached != 8 or @pulses_left() > 0)
 }
 
-fn Receiver.begin(edit self) { self = Receiver { cut: @cut, last_seen: @last_seen } }
+fn Receiver.begin(edit self) { self = Receiver { cut_off: @cut_off, last_seen: @last_seen } }
 
 // Takes in what the observer has made of a transaction's latest tick.
 fn Receiver.note(edit self, mark: Mark?, is_last: Bool) {
   @is_in_read = @observer.is_read or (@is_in_read and mark != :start)
   if is_last and @observer.starts > 0 and not @observer.has_stopped and not @is_in_read {
-    @cut = Cut { pulse: max(@observer.pulse, 0) }
+    @cut_off = CutOff { pulse: max(@observer.pulse, 0) }
   }
 }
 
@@ -53,23 +53,23 @@ fn received_tick(edit master: Master, edit receiver: Receiver, seen: Lines) {
   }
 
   earlier = replace(edit receiver.last_seen, seen)
-  if before.clock and edit receiver.cut is some(cut) {
-    if not master.pins().clock { cut.pulses_since += 1 }
-    if earlier.clock and not seen.clock { cut.has_strays = true }
+  if before.clock and edit receiver.cut_off is some(cut_off) {
+    if not master.pins().clock { cut_off.pulses_since += 1 }
+    if earlier.clock and not seen.clock { cut_off.has_strays = true }
   }
 
-  if seen == released { receiver.cut = none }
+  if seen == released { receiver.cut_off = none }
 }
 
-// The receiver and the master agree on the restraint, and on what a cut would make it now.
+// The receiver and the master agree on the restraint, and on what a cut-off would make it now.
 spec fn keeps_track(receiver: Receiver, master: Master) -> Bool {
   transfer = master.transfer
-  is_restraint_right = match receiver.cut {
+  is_restraint_right = match receiver.cut_off {
     none => master.restraint is none
-    some(cut) => 0 <= cut.pulse <= 8
-      and cut.pulses_since >= 0
-      and master.restraint?.allowance == max(cut.pulses_left(), 0)
-      and (cut.has_strays or master.restraint?.safe_pulses == cut.pulses_left())
+    some(cut_off) => 0 <= cut_off.pulse <= 8
+      and cut_off.pulses_since >= 0
+      and master.restraint?.allowance == max(cut_off.pulses_left(), 0)
+      and (cut_off.has_strays or master.restraint?.safe_pulses == cut_off.pulses_left())
       and master.stage != :transferring
   }
 
