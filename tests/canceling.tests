@@ -9,6 +9,7 @@ import ./helpers {
   read_from, readings, rival, sensor, short_waits, small_chip, tick_to_end, tick_until,
   tick_until_just_before, times_of, transaction_failure, us, write,
 }
+import ./scripts { messages }
 
 fn sensor_bus() -> Bus { bus_with([Device(sensor, readings)], default_waits) }
 

@@ -2,6 +2,7 @@
 // every microsecond, has pulses of its own, and starts as soon after a stop as the standard allows.
 
 import ../twowire { Lines, Message, released }
+import ./scripts { messages }
 
 // Its pulses in microseconds, and how long after the clock falls it changes the data.
 pub data Pace { low: Int, high: Int, hold: Int } where 0 <= hold < low

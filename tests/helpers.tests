@@ -3,6 +3,7 @@ import ../twowire {
   Address, Chip, Edge, Failure, Lines, Message, Patience, ReadSize, RequestFailure, Speed, TickNs,
   fast, fast_plus, released, standard,
 }
+import ./scripts { devices, messages }
 
 // The masters' positions on a bus.
 pub const us: Size = 0

@@ -6,6 +6,7 @@ import ./helpers {
   bus_with, clock_low, count_pulses, data_low, read_from, retry_while_stuck, rival, tick_until,
   transaction_failure, us, write,
 }
+import ./scripts { messages }
 
 const contents: List<u8> = [0x11, 0x22, 0x33, 0x44, 0x55, 0x66, 0x77, 0x88]
 

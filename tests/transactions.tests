@@ -1,6 +1,7 @@
 import ../simulator { Device }
 import ../twowire { Failure, Message, released }
 import ./helpers { bus_with, read_from, us, write }
+import ./scripts { messages }
 
 test "what's written can be read back, and other devices aren't touched" {
   var bus = bus_with([Device(0x50, [0, 0, 0, 0]), Device(0x51, [9, 9])])
