@@ -3,12 +3,13 @@
 // The first byte of a write selects a register, and each byte that's written or read after that
 // moves on to the next. Past the last register, writes are refused and reads give 0xff.
 //
-// One that's made from a Chip is selected by an address and an offset instead. Its writes wrap
-// within their page and its reads within their block, and it takes time to save.
+// One that's made from a Chip leaves it to its MemoryChip to say which register is selected, and
+// when it's too busy saving to answer.
 
 import ../twowire { Address, Chip, Lines, Speed, TickNs, Wait, standard }
+import ./memory_chip { MemoryChip }
 
-type Role = ignoring | matching_address | selecting_high | selecting | storing | sending
+type Role = ignoring | matching_address | selecting | storing | sending
 
 // When a device holds the clock low: after each acknowledgment, before each, or before every bit.
 pub type Holds = after_byte | before_acknowledgment | every_bit
@@ -28,16 +29,10 @@ pub type Device {
   pub protected_from: Size? = none,
   // How many stops have found it with something to save.
   pub readonly save_count: Size = 0,
-  chip: Chip? = none,
-  // For this long after it saves, it ignores every start.
-  save_time: Wait = 0s,
-  saving_left: Size = 0,
+  memory_chip: MemoryChip? = none,
   // The registers and bytes that are waiting for a stop.
   unsaved: List<(Size, u8)> = [],
   selected: Size = 0,
-  // The block that a chip was addressed in, and the high byte of a two-byte offset.
-  block: Size = 0,
-  offset_high: u8 = 0,
   role: Role = :ignoring,
   // The role that it takes on once this byte has been acknowledged.
   next_role: Role = :ignoring,
@@ -75,8 +70,7 @@ pub fn Device.memory(
     stretch_ticks,
     holds,
     saves: :at_stop,
-    chip,
-    save_time,
+    memory_chip: MemoryChip(chip, save_time),
   }
 }
 
@@ -84,12 +78,13 @@ pub fn Device.memory(
 // of a tick only matters to a memory chip, which times its saves by it.
 pub fn Device.tick(edit self, seen: Lines, tick_ns: TickNs = 1000) -> Lines {
   if @hold_left > 0 { @hold_left -= 1 }
-  if @saving_left > 0 { @saving_left -= 1 }
+  if edit @memory_chip is some(chip) { chip.count_tick() }
   if seen.edge_from(@last_seen else seen) is some(edge) {
     match edge {
       :start => {
         @unsaved.clear()
-        @restart(if @saving_left > 0 { :ignoring } else { :matching_address })
+        is_saving = @memory_chip is some(chip) and chip.is_saving()
+        @restart(if is_saving { :ignoring } else { :matching_address })
       }
       :stop => {
         @save(tick_ns)
@@ -107,10 +102,7 @@ pub fn Device.tick(edit self, seen: Lines, tick_ns: TickNs = 1000) -> Lines {
 fn Device.save(edit self, tick_ns: TickNs) {
   if @unsaved.is_empty() { return }
   @save_count += 1
-
-  // No Size is large enough for the longest times, but no simulation lasts for the largest.
-  @saving_left =
-    Size(min((i128(@save_time.micros()) * 1000 + i128(tick_ns) - 1) / i128(tick_ns), 1 << 56))
+  if edit @memory_chip is some(chip) { chip.begin_saving(tick_ns) }
   for (register, byte) in replace(edit @unsaved, []) {
     // A test may have taken registers away since.
     if register < @registers.size { @registers[register] = byte }
@@ -156,8 +148,8 @@ fn Device.begin_byte(edit self) {
   @restart(@next_role)
   if @role == :sending {
     @byte = @registers.get(@selected) else 0xff
-    @selected = if @chip is some(chip) {
-      in_block(chip, @block, @selected % chip.block_size() + 1)
+    @selected = if @memory_chip is some(chip) {
+      chip.next_to_read(@selected)
     } else {
       @selected + 1
     }
@@ -166,62 +158,44 @@ fn Device.begin_byte(edit self) {
 
 // Acts on a whole byte, and returns the next role, which is :ignoring if it refuses the byte.
 fn Device.receive(edit self) -> Role {
-  if @chip is some(chip) { return @receive_as(chip) }
-  if @role == :matching_address {
-    if (@byte >> 1) != @address { return :ignoring }
-    return if (@byte & 1) == 1 { :sending } else { :selecting }
+  match @role {
+    :matching_address => @match_address()
+    :selecting => @select()
+    :storing => @store()
+    :ignoring | :sending => @role
+  }
+}
+
+fn Device.match_address(edit self) -> Role {
+  address = @byte >> 1
+  if edit @memory_chip is some(chip) {
+    @selected = chip.take_address(address, @selected) else return :ignoring
+  } else if address != @address {
+    return :ignoring
   }
 
-  if @role == :selecting {
+  if (@byte & 1) == 1 { :sending } else { :selecting }
+}
+
+fn Device.select(edit self) -> Role {
+  if edit @memory_chip is some(chip) {
+    @selected = chip.take_offset(@byte) else return :selecting
+  } else {
     if @byte >= @registers.size { return :ignoring }
     @selected = @byte
-  } else {
-    if not @store() { return :ignoring }
-    @selected += 1
   }
 
   :storing
 }
 
-fn Device.receive_as(edit self, chip: Chip) -> Role {
-  if @role == :matching_address {
-    block = Int(@byte >> 1) - @address
-    if block < 0 or block * chip.block_size() >= chip.size { return :ignoring }
-    @block = block
-    @selected = in_block(chip, block, @selected % chip.block_size())
-    if (@byte & 1) == 1 { return :sending }
-    return if chip.offset_width == :two_bytes { :selecting_high } else { :selecting }
-  }
-
-  if @role == :selecting_high {
-    @offset_high = @byte
-    return :selecting
-  }
-
-  if @role == :selecting {
-    @selected = in_block(chip, @block, 256 * Int(@offset_high) + @byte)
-  } else {
-    if not @store() { return :ignoring }
-    @selected += (@selected + 1) % chip.page_size - @selected % chip.page_size
-  }
-
-  :storing
-}
-
-// Takes the byte for the selected register, or returns false if it refuses it.
-fn Device.store(edit self) -> Bool {
+fn Device.store(edit self) -> Role {
   is_protected = @protected_from is some(first) and @selected >= first
-  if is_protected or @selected >= @registers.size { return false }
+  if is_protected or @selected >= @registers.size { return :ignoring }
   match @saves {
     :each_byte => @registers[@selected] = @byte
     :at_stop => @unsaved.push((@selected, @byte))
   }
 
-  true
-}
-
-// Returns the register that an offset selects in a block. The last block may be a short one.
-fn in_block(chip: Chip, block: Size, offset: Size) -> Size {
-  first = block * chip.block_size()
-  first + offset % min(chip.block_size(), chip.size - first)
+  @selected = if @memory_chip is some(chip) { chip.next_to_write(@selected) } else { @selected + 1 }
+  :storing
 }
