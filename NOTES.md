@@ -4,7 +4,7 @@
 None.
 
 ## Rules that must always hold
-These use README.md's terms. A spike is a pulse on either line that falls between two ticks, from noise or from a rival's reset. Any rival is taken to be set up as README.md asks.
+These use README.md's terms, and take any rival to be set up as it asks.
 
 1. **Pulses.** The master never makes a clock pulse, high or low, shorter than the slowest attached device allows, however long a device holds the clock.
 2. **Yielding.** A master that sends a one and sees a zero lets go of both lines before the next bit, and the winner's transaction is unharmed.
@@ -24,7 +24,7 @@ These use README.md's terms. A spike is a pulse on either line that falls betwee
 ## Other rules
 ### Messages and timing
 - A read is of at least one byte. A write may be empty, which asks whether the device is there. An empty list succeeds without touching the wires.
-- A transaction has one stop. If that doesn't reach the wires, it fails with the counts that it had reached. If it was stopping for a refusal, that stays the reason.
+- If a transaction's stop doesn't reach the wires, it fails with the counts that it had reached. If it was stopping for a refusal, that stays the reason.
 - The reserved addresses aren't refused, so a caller can send a general call.
 - Masters that send the very same message at once can both succeed, and the device sees it once.
 - With no devices listed, the clock runs at the standard 100 kHz.
@@ -34,7 +34,7 @@ These use README.md's terms. A spike is a pulse on either line that falls betwee
 
 ### Freeing and the restraint
 - No stop follows the freeing pulses, so a device that only saves on a stop drops a write that a reset interrupted. But a reset that lets go of a zero under a high clock is itself a stop, and then such a device saves the whole bytes that it has.
-- A transaction never has more than nine freeing pulses. If a restraint ends during it, those that it has made count among them.
+- If a restraint ends during a transaction, the freeing pulses that it has made count among its nine.
 - For the restraint, a start or a repeated start counts from when the master pulls the data, even if it's lost to a falling clock. A failure whose own tick sees both lines high leaves no restraint.
 - After someone else's pulse, a restrained master makes none in an eighth bit, even of the byte that was under way, and keeps its own for later. A pulse that ends an acknowledgment uses one of its own if it has any. If it has seen no start, or a stop since, others' pulses change nothing.
 - A transaction with no pulses left looks at the data line for at least two ticks before it fails, since the levels of its first may be from before it was begun.
@@ -43,7 +43,7 @@ These use README.md's terms. A spike is a pulse on either line that falls betwee
 - A try starts when the master pulls the data for its start, and not when it begins to wait for its turn. An address is answered once its acknowledgment's pulse has ended.
 - A transaction's first try never counts as starting after the write time, so even a chip whose write time is 0 gets a second.
 - A try that isn't answered is made again even if its stop fails. A read's second address isn't waited for.
-- A write can fail with all of its bytes saved, if its closing empty write is answered and then loses its stop.
+- A write can fail with all of its bytes saved, if its closing write is answered and then loses its stop.
 - The pause always outlasts the wait before a start, so that a rival with the same timing gets in even on a very slow bus. There's none before a request's first try or after its last, and it doesn't use up `turn`.
 - An empty request beyond the chip's end is refused. One exactly at the end succeeds.
 
