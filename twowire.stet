@@ -5,7 +5,6 @@
 
 pub module
 
-import hint
 import ./master/chip as chips
 import ./master/failure
 import ./master/link { Link }
@@ -124,8 +123,6 @@ pub fn Master.begin_read(edit self, chip: Chip, offset: Size, size: Size)
 }
 
 fn Master.begin_transaction(edit self) {
-  // Few ticks begin a try, and a copy of this inside `tick` slows all the others.
-  hint.no_inline()
   if edit @request is some(request) { request.begin_try(edit @transfer) }
   @stage = if @transfer.messages.is_empty() { :ended } else { :waiting }
   @turn_left = @timing.turn

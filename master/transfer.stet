@@ -219,7 +219,8 @@ pub fn Transfer.abandon(edit self, problem: Reason) {
 // Why it fails, if it does. A problem comes first, since callers take :canceled to mean that
 // nothing else went wrong.
 pub fn Transfer.reason(self) -> Reason? {
-  if @is_shortened and @problem is none { :canceled } else { @problem }
+  if @problem is some(problem) { return problem }
+  if @is_shortened { :canceled } else { none }
 }
 
 // How many of this message's bytes have been acknowledged or read. A device has given its byte with

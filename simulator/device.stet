@@ -96,7 +96,8 @@ pub fn Device.tick(edit self, seen: Lines, tick_ns: TickNs = 1000) -> Lines {
   }
 
   @last_seen = seen
-  Lines { clock: @hold_left == 0, data: @data_pin or @hold_left > 1 }
+  if @hold_left == 0 { return Lines { clock: true, data: @data_pin } }
+  Lines { clock: false, data: @data_pin or @hold_left > 1 }
 }
 
 fn Device.save(edit self, tick_ns: TickNs) {
