@@ -25,6 +25,7 @@ pub fn allows_for_strays(timing: Timing, calls: [Call]) -> Bool {
 
   var master = Master(timing), bystander = Bystander {}
   for call in calls {
+    // The cut-off that `holds_back` follows is the one that's judged here.
     invariant is_consistent(master) and keeps_track(bystander.receiver, master)
 
     // The master counts the pulses as the bystander does, which is how it knows when one is safe.

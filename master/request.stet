@@ -52,6 +52,8 @@ pub fn Request.writing(chip: Chip, offset: Size, bytes: [u8], timing: Timing) ->
   var steps = List<Step>(), done = 0
   while done < bytes.size {
     invariant 0 <= done <= bytes.size and are_pages(steps, chip, offset, bytes, done)
+
+    // None has been tried yet, which `Request.new` requires.
     invariant every step in steps { step.transfer.stage == :start }
 
     at = offset + done
